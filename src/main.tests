@@ -1,0 +1,74 @@
+// These tests run the real main on a simulated network and clock.
+import server/scenarios { checkpoint, send_sigterm, wait, write_bytes }
+
+with scenarios
+
+fn with_server(scenario: fn()) { scenarios.run(main, settings: ["--port", "8090"], scenario) }
+
+// Sends bytes on the named connection, which stays open, and returns what arrives within a second.
+fn send(connection: Str, bytes: [u8]) -> Text {
+  write_bytes(connection, bytes, 1s).bytes().utf8_lossy()
+}
+
+fn receive(connection: Str) -> Text { send(connection, "") }
+
+// Like `send`, but returns just the code of each SMTP reply, as in "250 354".
+fn codes(connection: Str, bytes: [u8]) -> Text {
+  replies = send(connection, bytes)
+  replies.lines().filter(line => line.get(3) == ' ').map(line => line.first_bytes(3)).join(" ")
+}
+
+fn greet(connection: Str) { expect codes(connection, "EHLO app\r\n") == "220 250" }
+
+// ## Greeting and leaving
+
+test "the server speaks first, and closes the connection after QUIT" {
+  with_server(() => {
+    expect receive("app") == "220 mail-catcher ESMTP ready\r\n"
+    expect send("app", "helo app\r\n") == "250 mail-catcher\r\n"
+    expect send("app", "EHLO app\r\n") == "250-mail-catcher\r\n250 PIPELINING\r\n"
+
+    reply = write_bytes("app", "QUIT\r\nNOOP\r\n", 1s)
+    expect reply.bytes() == "221 Bye\r\n"
+    expect reply.is_closed()
+  })
+}
+
+test "after a greeting, a bad line gets one reply and the client can carry on" {
+  with_server(() => {
+    greet("app")
+    expect codes("app", "DANCE\r\nEHLO\r\nQUIT now\r\nSTARTTLS\r\nVRFY ann\r\n")
+      == "500 501 501 502 252"
+    expect codes("app", "NOOP {"x".repeat(5000)}\r\nNOOP\r\n") == "500 250"
+  })
+}
+
+test "before a greeting, a line that isn't SMTP closes the connection" {
+  with_server(() => {
+    expect codes("stranger", "") == "220"
+    reply = write_bytes("stranger", "{each("DANCE", "x".repeat(5000))}\r\nEHLO app\r\n", 1s)
+    expect reply.bytes().starts_with("500 ") and not reply.bytes().contains("250")
+    expect reply.is_closed()
+  })
+}
+
+test "a client that's silent for five minutes is dropped" {
+  with_server(() => {
+    greet("app")
+    wait(290s)
+    expect receive("app") == ""
+    wait(20s)
+    expect receive("app") == "421 Timed out waiting for you\r\n"
+  })
+}
+
+test "a shutdown doesn't wait for an idle client" {
+  with_server(() => {
+    greet("app")
+    since = checkpoint()
+    send_sigterm()
+    expect since.exit_codes() == [0]
+    expect checkpoint().at - since.at < 1000
+    expect receive("app") == "421 Shutting down\r\n"
+  })
+}
