@@ -1,7 +1,16 @@
 // Parses a line from an SMTP client.
+import ./envelope { Address }
 import ./replies { Reply }
 
-pub type Command = helo | ehlo | noop | verify | quit
+pub type Command =
+  | helo
+  | ehlo
+  | mail(sender: Address?)
+  | recipient(Address)
+  | reset
+  | noop
+  | verify
+  | quit
 
 // Fails with the reply for a line that isn't a valid command.
 pub fn parse(line: [u8]) -> Command fails Reply {
@@ -10,6 +19,9 @@ pub fn parse(line: [u8]) -> Command fails Reply {
   match verb.upper_ascii().utf8_lossy() {
     "HELO" => needing(argument, :helo)
     "EHLO" => needing(argument, :ehlo)
+    "MAIL" => parse_mail(argument)
+    "RCPT" => parse_recipient(argument)
+    "RSET" => refusing(argument, :reset)
     "VRFY" => needing(argument, :verify)
     "NOOP" => :noop
     "QUIT" => refusing(argument, :quit)
@@ -26,4 +38,31 @@ fn needing(argument: Str, take command: Command) -> Command {
 fn refusing(argument: Str, take command: Command) -> Command {
   if not argument.is_empty() { fail Reply.bad_arguments }
   command
+}
+
+fn parse_mail(argument: Str) -> Command {
+  path = parse_path(argument, "FROM:")
+  for parameter in path.rest.upper_ascii().words() {
+    match parameter {
+      "BODY=7BIT" | "BODY=8BITMIME" | "SMTPUTF8" => {}
+      else => fail Reply.unknown_parameter
+    }
+  }
+
+  :mail(path.address)
+}
+
+fn parse_recipient(argument: Str) -> Command {
+  path = parse_path(argument, "TO:")
+  if not path.rest.is_empty() { fail Reply.unknown_parameter }
+  :recipient(path.address else fail Reply.bad_address)
+}
+
+// Many clients put a space after the keyword's colon, though the standard has none.
+fn parse_path(argument: Str, keyword: Str) -> envelope.Bracketed {
+  start = argument.first_bytes(keyword.size)
+  if not start.equals_no_case_ascii(keyword) { fail Reply.bad_arguments }
+  path = envelope.parse_bracketed(argument[start.size..].trim_start()) else fail Reply.bad_address
+  if not path.rest.is_empty() and not path.rest.starts_with(" ") { fail Reply.bad_address }
+  path
 }

@@ -26,7 +26,8 @@ test "the server speaks first, and closes the connection after QUIT" {
   with_server(() => {
     expect receive("app") == "220 mail-catcher ESMTP ready\r\n"
     expect send("app", "helo app\r\n") == "250 mail-catcher\r\n"
-    expect send("app", "EHLO app\r\n") == "250-mail-catcher\r\n250 PIPELINING\r\n"
+    expect send("app", "EHLO app\r\n")
+      == "250-mail-catcher\r\n250-8BITMIME\r\n250-SMTPUTF8\r\n250 PIPELINING\r\n"
 
     reply = write_bytes("app", "QUIT\r\nNOOP\r\n", 1s)
     expect reply.bytes() == "221 Bye\r\n"
@@ -70,5 +71,26 @@ test "a shutdown doesn't wait for an idle client" {
     expect since.exit_codes() == [0]
     expect checkpoint().at - since.at < 1000
     expect receive("app") == "421 Shutting down\r\n"
+  })
+}
+
+// ## The envelope
+
+test "commands have to come in order" {
+  with_server(() => {
+    expect codes("app", "MAIL FROM:<app@x>\r\nRSET\r\nMAIL FROM:<app@x>\r\n") == "220 503 250 503"
+    expect codes("app", "HELO app\r\nRCPT TO:<ann@x>\r\n") == "250 503"
+    expect codes("app", "MAIL FROM:<app@x>\r\nMAIL FROM:<app@x>\r\nRCPT TO:<ann@x>\r\n")
+      == "250 503 250"
+    expect codes("app", "{each("RSET", "HELO app", "EHLO app")}\r\nRCPT TO:<ann@x>\r\n")
+      == "250 503"
+  })
+}
+
+test "a message can have 1,000 recipients" {
+  with_server(() => {
+    greet("app")
+    expect codes("app", "MAIL FROM:<app@x>\r\n") == "250"
+    expect codes("app", "RCPT TO:<ann@x>\r\n".repeat(1001)) == "{"250 ".repeat(1000)}452"
   })
 }

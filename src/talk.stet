@@ -1,8 +1,9 @@
 // Handles one connection: it reads each SMTP command, and sends the reply.
 import net
 import server/listener { Connection }
-import ./commands
+import ./commands { Command }
 import ./replies { Reply }
+import ./session { Session }
 
 const max_command_size = 2048  // RFC 5321 asks for 512 bytes, and extensions add to that.
 
@@ -14,25 +15,41 @@ pub const options: listener.Options = listener.Options {
 
 pub fn handle_connection(edit connection: Connection) {
   connection.send(Reply.ready.line())
-  var is_greeted = false
+  var client = Session.new()
   loop {
-    command = commands.parse(read_command(edit connection)) catch Reply(refusal) {
+    {
+      command = commands.parse(read_command(edit connection))
+      connection.send(run_command(edit client, command))
+      if command is :quit { return }
+    } catch Reply(refusal) {
       connection.send(refusal.line())
 
       // A client that hasn't greeted may be speaking some other protocol, as a browser would.
-      if not is_greeted and refusal is (:unknown_command | :line_too_long) { return }
-      continue
-    }
-
-    if command is (:helo | :ehlo) { is_greeted = true }
-    match command {
-      :helo => connection.send(Reply.hello.line())
-      :ehlo => connection.send(replies.extensions())
-      :noop => connection.send(Reply.ok.line())
-      :verify => connection.send(Reply.cannot_verify.line())
-      :quit => return connection.send(Reply.bye.line())
+      if not client.is_greeted and refusal is (:unknown_command | :line_too_long) { return }
     }
   }
+}
+
+// Returns the reply, or fails with a refusal.
+fn run_command(edit client: Session, command: Command) -> Text {
+  match command {
+    :helo => {
+      client.greet()
+      return Reply.hello.line()
+    }
+    :ehlo => {
+      client.greet()
+      return replies.extensions()
+    }
+    :mail(sender) => client.begin_mail(sender)
+    :recipient(address) => client.add_recipient(address)
+    :reset => client.reset()
+    :noop => {}
+    :verify => return Reply.cannot_verify.line()
+    :quit => return Reply.bye.line()
+  }
+
+  Reply.ok.line()
 }
 
 fn read_command(edit connection: Connection) -> List<u8> {
