@@ -5,8 +5,9 @@ import ./replies { Reply }
 pub type Command =
   | helo
   | ehlo
-  | mail(sender: Address?)
+  | mail(sender: Address?, declared_size: u64?)
   | recipient(Address)
+  | begin_body
   | reset
   | noop
   | verify
@@ -15,12 +16,13 @@ pub type Command =
 // Fails with the reply for a line that isn't a valid command.
 pub fn parse(line: [u8]) -> Command fails Reply {
   (verb, rest) = line.cut(' ')
-  argument = (rest else []).trim().utf8() else fail Reply.bad_arguments
+  argument = (rest else []).trim().utf8() else fail Reply.not_utf8
   match verb.upper_ascii().utf8_lossy() {
     "HELO" => needing(argument, :helo)
     "EHLO" => needing(argument, :ehlo)
     "MAIL" => parse_mail(argument)
     "RCPT" => parse_recipient(argument)
+    "DATA" => refusing(argument, :begin_body)
     "RSET" => refusing(argument, :reset)
     "VRFY" => needing(argument, :verify)
     "NOOP" => :noop
@@ -42,14 +44,16 @@ fn refusing(argument: Str, take command: Command) -> Command {
 
 fn parse_mail(argument: Str) -> Command {
   path = parse_path(argument, "FROM:")
+  var declared_size: u64? = none
   for parameter in path.rest.upper_ascii().words() {
-    match parameter {
-      "BODY=7BIT" | "BODY=8BITMIME" | "SMTPUTF8" => {}
-      else => fail Reply.unknown_parameter
+    if parameter.strip_prefix("SIZE=") is some(digits) {
+      declared_size = digits.to_u64() else fail Reply.bad_arguments
+    } else if parameter is not ("BODY=7BIT" | "BODY=8BITMIME" | "SMTPUTF8") {
+      fail Reply.unknown_parameter
     }
   }
 
-  :mail(path.address)
+  :mail(path.address, declared_size)
 }
 
 fn parse_recipient(argument: Str) -> Command {

@@ -34,11 +34,13 @@ test "a malformed recipient is refused" {
   expect parse("RCPT TO:{path}") fails :bad_address
 }
 
-expect parse("MAIL FROM:<>") == :mail(none)
-expect parse("MAIL FROM:<app@x> body=8bitmime SMTPUTF8") == :mail("app@x")
+expect parse("MAIL FROM:<>") == :mail(none, none)
+expect parse("MAIL FROM:<app@x> body=8bitmime size=12 SMTPUTF8") == :mail("app@x", 12)
+expect parse("MAIL FROM:<app@x> SIZE=-1") fails :bad_arguments
 expect parse("MAIL FROM:<app@x> BODY=BINARYMIME") fails :unknown_parameter
 expect parse("RCPT TO:<ann@x> NOTIFY=NEVER") fails :unknown_parameter
 expect parse("MAIL TO:<app@x>") fails :bad_arguments
+expect parse(concat(["RCPT TO:<", [0xe9], "@x>"])) fails :not_utf8
 expect parse("RCPT") fails :bad_arguments
 
 test "whatever follows TO:, a recipient has no control characters" (path: List<u8>) {

@@ -6,24 +6,36 @@ pub table Reply       | code: Int | message: Str {
   ok                  | 250       | "OK"
   hello               | 250       | "mail-catcher"
   cannot_verify       | 252       | "Mail for any address is accepted"
+  send_body           | 354       | "End the message with <CR><LF>.<CR><LF>"
   busy                | 421       | "Too busy, try again later"
   shutting_down       | 421       | "Shutting down"
   timed_out           | 421       | "Timed out waiting for you"
   too_many_recipients | 452       | "Too many recipients"
+  mailroom_full       | 452       | "No room for more mail until a test clears it"
   unknown_command     | 500       | "Unknown command"
   line_too_long       | 500       | "Line too long"
+  not_utf8            | 500       | "A command has to be UTF-8"
   bad_arguments       | 501       | "Wrong arguments for that command"
   bad_address         | 501       | "Expected an address, as in <ann@example.com>"
   not_implemented     | 502       | "Not implemented"
   need_greeting       | 503       | "Send EHLO or HELO first"
   need_sender         | 503       | "Send MAIL first"
   already_has_sender  | 503       | "A message has already begun"
+  need_recipient      | 503       | "Send RCPT first"
+  too_large           | 552       | "Message too large"
+  ambiguous_dots      | 554       | "Two dots follow a bare LF. End each line with CR LF"
   unknown_parameter   | 555       | "Unknown parameter"
 }
 
 pub fn Reply.line(self) -> Text { "{@code} {@message}\r\n" }
 
+// Whether this refuses a line that may not be SMTP at all.
+pub fn Reply.is_unrecognized(self) -> Bool { @code == 500 }
+
 // The reply to EHLO, which lists the extensions.
-pub fn extensions() -> Text {
-  "250-mail-catcher\r\n250-8BITMIME\r\n250-SMTPUTF8\r\n250 PIPELINING\r\n"
+pub fn extensions(max_message_size: Size) -> Text {
+  "250-mail-catcher\r\n250-SIZE {max_message_size}\r\n250-8BITMIME\r\n250-SMTPUTF8\r\n250 PIPELINING\r\n"
 }
+
+// The reply to a closing dot.
+pub fn kept(id: Int) -> Text { "250 Kept as {id}\r\n" }

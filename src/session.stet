@@ -57,3 +57,16 @@ pub fn Session.add_recipient(edit self, recipient: Address) fails Reply {
   if draft.recipients.size >= max_recipients { fail Reply.too_many_recipients }
   draft.recipients.push(recipient)
 }
+
+// Hands over the envelope as the body begins. So however the body ends, the session has nothing
+// left of it.
+pub fn Session.take_envelope(edit self) -> Envelope fails Reply {
+  claim succeeds == (old @envelope is some(before) and not before.recipients.is_empty())
+  claim if fails { self == old self }
+  claim if succeeds { old @envelope == result and @envelope is none }
+
+  whole = @envelope else fail Reply.need_sender
+  if whole.recipients.is_empty() { fail Reply.need_recipient }
+  @reset()
+  whole
+}

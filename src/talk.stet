@@ -1,37 +1,51 @@
 // Handles one connection: it reads each SMTP command, and sends the reply.
 import net
+import server/config
 import server/listener { Connection }
+import ./body { Body }
 import ./commands { Command }
+import ./envelope { Envelope }
+import ./lines
+import ./mailroom { Kept, Mail }
 import ./replies { Reply }
 import ./session { Session }
 
-const max_command_size = 2048  // RFC 5321 asks for 512 bytes, and extensions add to that.
+pub const largest_message = 50 << 20
+pub type MessageSize = Int where 1 <= it <= largest_message
 
 pub const options: listener.Options = listener.Options {
   idle_timeout: 5m,  // RFC 5321, section 4.5.3.2.7
+  crlf: true,        // A dot between bare LFs must not end a message.
   shutdown_timeout: 4s,
   files_per_connection: 0,
 }
 
-pub fn handle_connection(edit connection: Connection) {
+pub fn handle_connection(edit connection: Connection, max_size: MessageSize) {
   connection.send(Reply.ready.line())
   var client = Session.new()
   loop {
     {
-      command = commands.parse(read_command(edit connection))
-      connection.send(run_command(edit client, command))
+      line = lines.read_command(edit connection) else fail Reply.line_too_long
+      command = commands.parse(line)
+      reply = run_command(edit connection, edit client, command, max_size)
+      connection.send(reply)
       if command is :quit { return }
     } catch Reply(refusal) {
       connection.send(refusal.line())
 
       // A client that hasn't greeted may be speaking some other protocol, as a browser would.
-      if not client.is_greeted and refusal is (:unknown_command | :line_too_long) { return }
+      if not client.is_greeted and refusal.is_unrecognized() { return }
     }
   }
 }
 
 // Returns the reply, or fails with a refusal.
-fn run_command(edit client: Session, command: Command) -> Text {
+fn run_command(
+  edit connection: Connection,
+  edit client: Session,
+  command: Command,
+  max_size: MessageSize,
+) -> Text {
   match command {
     :helo => {
       client.greet()
@@ -39,10 +53,13 @@ fn run_command(edit client: Session, command: Command) -> Text {
     }
     :ehlo => {
       client.greet()
-      return replies.extensions()
+      return replies.extensions(max_size)
     }
-    :mail(sender) => client.begin_mail(sender)
+    :mail(_, some(declared_size)) if declared_size > u64(max_size) => fail Reply.too_large
+    :mail(sender, _) => client.begin_mail(sender)
     :recipient(address) => client.add_recipient(address)
+    :begin_body =>
+      return replies.kept(receive_mail(edit connection, client.take_envelope(), max_size))
     :reset => client.reset()
     :noop => {}
     :verify => return Reply.cannot_verify.line()
@@ -52,11 +69,32 @@ fn run_command(edit client: Session, command: Command) -> Text {
   Reply.ok.line()
 }
 
-fn read_command(edit connection: Connection) -> List<u8> {
-  connection.mark_idle()  // A shutdown doesn't wait for a connection that is between commands.
-  connection.read_line(max_command_size) catch :too_long {
-    connection.skip_line()
-    fail Reply.line_too_long
+// Returns the id that the message is kept under.
+fn receive_mail(
+  edit connection: Connection,
+  take addressed: Envelope,
+  max_size: MessageSize,
+) -> Int {
+  connection.send(Reply.send_body.line())
+  content = read_body(edit connection, max_size)
+  if not config.has_memory_for_growth(content.size) { fail Reply.mailroom_full }
+  Kept.deliver(Frozen.of(Mail { envelope: addressed, received: Clock.now(), content })) catch _ {
+    fail Reply.mailroom_full
+  }
+}
+
+// Even a message that's refused is read to its closing dot, so that none of it is run as commands.
+fn read_body(edit connection: Connection, max_size: MessageSize) -> List<u8> {
+  var collected = Body.new(max_size)
+  loop {
+    line = connection.read_line(max_size) catch :too_long {
+      collected.refuse(:too_large)
+      connection.skip_line()
+      continue
+    }
+
+    if line == "." { return collected.finish() }
+    collected.add_line(line)
   }
 }
 
