@@ -11,6 +11,7 @@ pub type Command =
   | reset
   | noop
   | verify
+  | inspect
   | quit
 
 // Fails with the reply for a line that isn't a valid command.
@@ -26,6 +27,7 @@ pub fn parse(line: [u8]) -> Command fails Reply {
     "RSET" => refusing(argument, :reset)
     "VRFY" => needing(argument, :verify)
     "NOOP" => :noop
+    "INSPECT" => refusing(argument, :inspect)
     "QUIT" => refusing(argument, :quit)
     "AUTH" | "BDAT" | "EXPN" | "HELP" | "STARTTLS" => fail Reply.not_implemented
     else => fail Reply.unknown_command

@@ -1,6 +1,7 @@
 // These tests run the real main on a simulated network and clock.
+import json
 import tasks
-import server/scenarios { checkpoint, send_sigterm, wait, write_bytes }
+import server/scenarios { checkpoint, close, send_sigterm, wait, write_bytes }
 
 with scenarios
 
@@ -36,6 +37,32 @@ fn begin_body(connection: Str, recipients: [Str]) {
 
   expect codes(connection, "DATA\r\n") == "354"
 }
+
+fn send_mail(connection: Str, recipients: [Str], content: Str) {
+  begin_body(connection, recipients)
+  expect codes(connection, "{content}.\r\n") == "250"
+}
+
+fn begin_inspecting(connection: Str) { expect codes(connection, "INSPECT\r\n") == "220 250" }
+
+// Starts the server with one connection that has greeted, "app", and one that's inspecting, "test".
+fn with_clients(scenario: fn()) {
+  with_server(() => {
+    greet("app")
+    begin_inspecting("test")
+    scenario()
+  })
+}
+
+fn ask(request: Str) -> Text { send("test", "{request}\r\n") }
+
+data Listed is json.Json { id: Int, sender: Text?, recipients: List<Text> }
+
+fn listed_in(answer: Str) -> List<Listed> {
+  json.try_decode<List<Listed>>(answer.trim_prefix("OK ")) else panic("that isn't a list")
+}
+
+fn ids(request: Str) -> List<Int> { listed_in(ask(request)).map(listed => listed.id) }
 
 // ## Greeting and leaving
 
@@ -163,5 +190,106 @@ test "a shutdown lets a message that has begun finish" {
     }, send_sigterm)
 
     expect reply == "250 Kept as 1\r\n421 Shutting down\r\n"
+  })
+}
+
+// ## Finding mail
+
+test "the envelope decides who received a message, whatever the headers say" {
+  with_clients(() => {
+    send_mail(
+      "app",
+      ["Ann@x", "hidden@x"],
+      "From: eve@x\r\nTo: bob@x\r\nCc: cy@x\r\nBcc: di@x\r\n\r\n",
+    )
+    expected = Listed { id: 1, sender: "app@x", recipients: ["Ann@x", "hidden@x"] }
+    for request in ["LIST", "LIST ann@x", "list <HIDDEN@x>"] {
+      expect listed_in(ask(request)) == [expected]
+    }
+
+    for name in ["app", "eve", "bob", "cy", "di"] { expect ask("LIST {name}@x") == "OK []\r\n" }
+  })
+}
+
+test "a reset leaves no recipients behind" {
+  with_clients(() => {
+    expect codes("app", "MAIL FROM:<old@x>\r\nRCPT TO:<ann@x>\r\n") == "250 250"
+    expect codes("app", "{each("RSET", "HELO app", "EHLO app")}\r\n") == "250"
+    send_mail("app", ["bob@x"], "")
+    send_mail("app", [`"c y"@x`], "")
+    expect ids("LIST ann@x") == [] and ids("LIST bob@x") == [1] and ids(`LIST "c y"@x`) == [2]
+  })
+}
+
+test "a message isn't there before its dot, or ever if it's cut off" {
+  with_clients(() => {
+    begin_body("app", ["ann@x"])
+    expect send("app", "Subject: Hi\r\n\r\nHello{each("", "\r\n", "\r\n.", "\r\n.\r", "\r\n.\n")}")
+      == ""
+    expect ids("LIST") == []
+    if each(true, false) { close("app") }
+    wait(6m)
+
+    begin_inspecting("later")
+    expect send("later", "LIST\r\n") == "OK []\r\n"
+  })
+}
+
+test "RAW returns what the application wrote, without the dots that SMTP added" {
+  with_clients(() => {
+    send_mail("app", ["ann@x"], "A: b\r\n\r\n..\r\n...é\n.\r\n")
+    expect ask("RAW 1") == "BYTES 19\r\nA: b\r\n\r\n.\r\n..é\n.\r\n"
+  })
+}
+
+test "when there's no room, new mail is refused until a test clears the old" {
+  with_clients(() => {
+    for _ in 0..14 { send_mail("app", ["ann@x"], "{"x".repeat(4998)}\r\n") }
+    begin_body("app", ["bob@x"])
+    expect codes("app", ".\r\n") == "452"
+    expect ids("LIST ann@x").size == 14 and ids("LIST bob@x") == []
+
+    expect ask("CLEAR") == "OK 14\r\n"
+    send_mail("app", ["ann@x"], "")
+    expect ids("LIST") == [15] and ids("LIST ann@x") == [15]
+    expect ask("RAW 1").starts_with("ERR no_message ")
+  })
+}
+
+test "a bad request is refused, and the connection stays open until QUIT" {
+  with_clients(() => {
+    send_mail("app", ["ann@x"], "")
+    for request in ["", "RAW", "RAW one", "RAW 1 2", "CLEAR ann@x", "EHLO app", "x".repeat(5000)] {
+      expect ask(request) == "ERR bad_request That isn't a request\r\n"
+    }
+
+    expect ids("LIST") == [1]
+    reply = write_bytes("test", "QUIT\n", 1s)
+    expect reply.bytes() == "OK null\r\n" and reply.is_closed()
+  })
+}
+
+test "neither an application's connection nor a web page can inspect" {
+  with_clients(() => {
+    send_mail("app", ["ann@x"], "")
+    expect codes("app", "INSPECT\r\nCLEAR\r\n") == "503 500"
+    expect write_bytes("browser", "POST / HTTP/1.1\r\n\r\nINSPECT\r\nCLEAR\r\n", 1s).is_closed()
+    expect ids("LIST") == [1]
+  })
+}
+
+test "applications that send at once don't get their messages mixed up" {
+  with_clients(() => {
+    simulate(only: [], () => {
+      _ = tasks.map(["a", "b", "c"], name => {
+        greet(name)
+        send_mail(name, ["{name}@x", "all@x"], "{name}\r\n")
+      })
+    })
+
+    expect ids("LIST all@x") == [1, 2, 3]
+    for name in ["a", "b", "c"] {
+      expect ids("LIST {name}@x") is [id] and ask("RAW {id}") == "BYTES 3\r\n{name}\r\n"
+    }
   })
 }

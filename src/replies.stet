@@ -5,6 +5,7 @@ pub table Reply       | code: Int | message: Str {
   bye                 | 221       | "Bye"
   ok                  | 250       | "OK"
   hello               | 250       | "mail-catcher"
+  inspecting          | 250       | "Inspecting"
   cannot_verify       | 252       | "Mail for any address is accepted"
   send_body           | 354       | "End the message with <CR><LF>.<CR><LF>"
   busy                | 421       | "Too busy, try again later"
@@ -22,6 +23,7 @@ pub table Reply       | code: Int | message: Str {
   need_sender         | 503       | "Send MAIL first"
   already_has_sender  | 503       | "A message has already begun"
   need_recipient      | 503       | "Send RCPT first"
+  already_greeted     | 503       | "INSPECT goes in place of a greeting, on a new connection"
   too_large           | 552       | "Message too large"
   ambiguous_dots      | 554       | "Two dots follow a bare LF. End each line with CR LF"
   unknown_parameter   | 555       | "Unknown parameter"

@@ -5,6 +5,7 @@ import server/listener { Connection }
 import ./body { Body }
 import ./commands { Command }
 import ./envelope { Envelope }
+import ./inspect
 import ./lines
 import ./mailroom { Kept, Mail }
 import ./replies { Reply }
@@ -29,6 +30,7 @@ pub fn handle_connection(edit connection: Connection, max_size: MessageSize) {
       command = commands.parse(line)
       reply = run_command(edit connection, edit client, command, max_size)
       connection.send(reply)
+      if command is :inspect { return inspect.handle_connection(edit connection) }
       if command is :quit { return }
     } catch Reply(refusal) {
       connection.send(refusal.line())
@@ -63,6 +65,11 @@ fn run_command(
     :reset => client.reset()
     :noop => {}
     :verify => return Reply.cannot_verify.line()
+    :inspect => {
+      // Otherwise a body that a careless client sends after a refused DATA could clear the mail.
+      if client.is_greeted { fail Reply.already_greeted }
+      return Reply.inspecting.line()
+    }
     :quit => return Reply.bye.line()
   }
 

@@ -1,0 +1,31 @@
+// Parses a line from a connection that's in inspection mode.
+
+pub type Request = list(address: Text?) | read(id: Int, view: View) | clear | quit
+
+// What to show of one message.
+pub type View = raw
+
+pub table Refusal | message: Str {
+  bad_request     | "That isn't a request"
+  no_message      | "No kept message has that id"
+}
+
+pub fn parse(line: [u8]) -> Request? {
+  (verb, arguments) = cut_word(try line.utf8())
+  match (verb.upper_ascii()[..], arguments.words().list()) {
+    ("LIST", []) => :list(none)
+    ("LIST", _) => :list(address_in(arguments))
+    ("RAW", [id]) => :read(try id.to_int(), :raw)
+    ("CLEAR", []) => :clear
+    ("QUIT", []) => :quit
+    else => none
+  }
+}
+
+fn cut_word(text: Str) -> (Str, Str) {
+  (word, rest) = text.trim().cut(' ')
+  (word, (rest else "").trim_start())
+}
+
+// An address takes the rest of its line, since a quoted one can have spaces. Brackets are optional.
+fn address_in(text: Str) -> Text { text.strip_prefix("<")?.strip_suffix(">") else text }
