@@ -23,12 +23,34 @@ fn run_request(edit connection: Connection, request: Request) {
   match request {
     :list(none) => send_list(edit connection, Kept.all())
     :list(some(address)) => send_list(edit connection, Kept.inbox(address))
+    :wait(seconds, count, address) => {
+      wait_for_mail(edit connection, Duration.from_seconds(seconds), count, address)
+      send_list(edit connection, Kept.inbox(address))
+    }
     :read(id, view) => {
       message = Kept.find(id) else fail Refusal.no_message
       send_answer(edit connection, views.show(message, view))
     }
     :clear => send_answer(edit connection, :json("{Kept.clear()}"))
     :quit => send_answer(edit connection, :json("null"))
+  }
+}
+
+// Returns once the inbox has `count` messages. It waits a second at a time, to notice a shutdown.
+fn wait_for_mail(edit connection: Connection, timeout: Duration, count: Size, address: Str) {
+  deadline = Clock.monotonic() + timeout
+  connection.flush()
+  while Kept.inbox_size(address) < count {
+    time_left = deadline - Clock.monotonic()
+    if time_left <= 0s { fail Refusal.timed_out }
+    if listener.is_draining() { fail listener.EndReason.draining }
+
+    // A client that has closed its sending side may still be waiting for the answer.
+    _ = connection.wait_for(
+      mailroom.mail_arrived,
+      min(time_left, 1s),
+      () => Kept.inbox_size(address) >= count,
+    )
   }
 }
 

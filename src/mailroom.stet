@@ -2,12 +2,15 @@
 // end the server.
 must only panic explicitly
 
+import tasks
 import ./envelope { Envelope }
 
 // What a message is charged for its own records, and again for each recipient's.
 const overhead = 1024
 
-pub shared port Kept = Mailroom { deliver, find, inbox, all, clear }
+pub const mail_arrived = tasks.Notify.new()
+
+pub shared port Kept = Mailroom { deliver, find, inbox, inbox_size, all, clear }
 
 // A message's content is exactly what the application wrote.
 pub data Mail { envelope: Envelope, received: Moment, content: List<u8> }
@@ -44,6 +47,7 @@ pub fn Mailroom.deliver(edit self, take mail: Frozen<Mail>) -> Int fails Full {
   }
 
   @messages.push(message)
+  mail_arrived.wake_all()
   message.id
 }
 
@@ -55,6 +59,10 @@ pub fn Mailroom.find(self, id: Int) -> Message? {
 
 pub fn Mailroom.inbox(self, address: Str) -> List<Message> {
   @inboxes.get(mailbox_of(address)) else []
+}
+
+pub fn Mailroom.inbox_size(self, address: Str) -> Size {
+  @inboxes.get(mailbox_of(address))?.size else 0
 }
 
 pub fn Mailroom.all(self) -> List<Message> { @messages }

@@ -63,6 +63,7 @@ test "inboxes agree with a plain list of what was sent" (steps: List<Step>) {
 
   for reader in Person.all {
     theirs = sent.filter(((_, people)) => people.any(person => person.owner == reader.owner))
+    expect mailroom.inbox_size(reader.address) == theirs.size
     expect mailroom.ids_for(reader.address) == theirs.map(((id, _)) => id)
   }
 }

@@ -293,3 +293,54 @@ test "applications that send at once don't get their messages mixed up" {
     }
   })
 }
+
+// ## Waiting for mail
+
+test "WAIT answers as soon as its recipient has enough mail" {
+  with_clients(() => {
+    send_mail("app", ["ann@x"], "")
+    expect ids("WAIT 0 1 ann@x") == [1]
+    expect ask("LIST bob@x\r\nWAIT 600 2 Ann@x") == "OK []\r\n"
+
+    send_mail("app", ["bob@x"], "To: ann@x\r\n")
+    begin_body("app", ["ann@x"])
+    expect receive("test") == ""
+    _ = write_bytes("app", ".\r\n", 1s)
+    answer = write_bytes("test", "", 1ms).bytes().utf8_lossy()
+    expect listed_in(answer).map(listed => listed.id) == [1, 3]
+  })
+}
+
+test "WAIT gives up on time, and the connection can be used again" {
+  with_clients(() => {
+    expect ask("WAIT 400 1 ann@x") == ""
+    wait(397s)
+    expect receive("test") == ""
+    wait(1s)
+    expect receive("test").starts_with("ERR timed_out ")
+    expect ask("WAIT {each("601 1 a@x", "-1 1 a@x", "1 -1 a@x", "1 1")}")
+      .starts_with("ERR bad_request ")
+  })
+}
+
+test "tests that start to wait as a message arrives all get it" {
+  with_clients(() => {
+    for name in ["a", "b"] { begin_inspecting(name) }
+    begin_body("app", [`"a  b"@x`])
+    answers = simulate(only: [], () => tasks.map(["a", "app", "b"], name => {
+      send(name, if name == "app" { ".\r\n" } else { "WAIT 9 1 \"a  b\"@x\r\n" })
+    }))
+
+    expect listed_in(answers[0]).size == 1 and answers[0] == answers[2]
+  })
+}
+
+test "a shutdown ends a wait" {
+  with_clients(() => {
+    expect ask("WAIT 600 1 ann@x") == ""
+    since = checkpoint()
+    send_sigterm()
+    expect since.exit_codes() == [0] and checkpoint().at - since.at < 2000
+    expect receive("test") == "421 Shutting down\r\n"
+  })
+}

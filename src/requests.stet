@@ -1,6 +1,14 @@
 // Parses a line from a connection that's in inspection mode.
 
-pub type Request = list(address: Text?) | read(id: Int, view: View) | clear | quit
+// A client that leaves during a wait keeps its connection's slot until the wait ends.
+pub type Seconds = Int where 0 <= it <= 600
+
+pub type Request =
+  | list(address: Text?)
+  | wait(seconds: Seconds, count: Size, address: Text)
+  | read(id: Int, view: View)
+  | clear
+  | quit
 
 // What to show of one message.
 pub type View = raw
@@ -8,6 +16,7 @@ pub type View = raw
 pub table Refusal | message: Str {
   bad_request     | "That isn't a request"
   no_message      | "No kept message has that id"
+  timed_out       | "That many messages didn't arrive in time"
 }
 
 pub fn parse(line: [u8]) -> Request? {
@@ -15,6 +24,11 @@ pub fn parse(line: [u8]) -> Request? {
   match (verb.upper_ascii()[..], arguments.words().list()) {
     ("LIST", []) => :list(none)
     ("LIST", _) => :list(address_in(arguments))
+    ("WAIT", [seconds, count, _, ..]) => :wait(
+      try Seconds.of(try seconds.to_int()),
+      try Size.of(try count.to_int()),
+      address_in(cut_word(cut_word(arguments).1).1),
+    )
     ("RAW", [id]) => :read(try id.to_int(), :raw)
     ("CLEAR", []) => :clear
     ("QUIT", []) => :quit
