@@ -1,4 +1,5 @@
 // Handles a connection that's in inspection mode. README.md lists the requests and their answers.
+import cores
 import json
 import server/listener { Connection }
 import ./lines
@@ -29,7 +30,12 @@ fn run_request(edit connection: Connection, request: Request) {
     }
     :read(id, view) => {
       message = Kept.find(id) else fail Refusal.no_message
-      send_answer(edit connection, views.show(message, view))
+      connection.reserve_memory(4 * message.mail.content.size)
+
+      // Taking a large message apart mustn't hold up the other clients.
+      answer = cores.compute(() => Frozen.of(views.show(message, view)))
+        else fail listener.EndReason.aborted
+      send_answer(edit connection, answer.value)
     }
     :clear => send_answer(edit connection, :json("{Kept.clear()}"))
     :quit => send_answer(edit connection, :json("null"))

@@ -13,7 +13,7 @@ pub const mail_arrived = tasks.Notify.new()
 pub shared port Kept = Mailroom { deliver, find, inbox, inbox_size, all, clear }
 
 // A message's content is exactly what the application wrote.
-pub data Mail { envelope: Envelope, received: Moment, content: List<u8> }
+pub data Mail { envelope: Envelope, received: Moment, subject: Text?, content: List<u8> }
 pub data Message { id: Int, mail: Frozen<Mail> }
 pub data Full {}
 
@@ -32,7 +32,9 @@ pub fn Mailroom.new(capacity: Size) -> Mailroom { Mailroom { room: capacity, cap
 // Addresses that differ only in case share an inbox.
 fn mailbox_of(address: Str) -> Text { address.lower_ascii() }
 
-fn Mail.cost(self) -> Int { @content.size + overhead * (1 + @envelope.recipients.size) }
+fn Mail.cost(self) -> Int {
+  @content.size + (@subject?.size else 0) + overhead * (1 + @envelope.recipients.size)
+}
 
 // Returns the message's id. Older mail is never dropped to make room.
 pub fn Mailroom.deliver(edit self, take mail: Frozen<Mail>) -> Int fails Full {

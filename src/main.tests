@@ -344,3 +344,27 @@ test "a shutdown ends a wait" {
     expect receive("test") == "421 Shutting down\r\n"
   })
 }
+
+// ## Reading mail
+
+test "SHOW has a message's envelope, headers and parts" {
+  with_clients(() => {
+    send_mail(
+      "app",
+      ["ann@x"],
+      "Subject: Hello\r\n there\r\nContent-Transfer-Encoding: base64\r\n\r\nSGk=\r\n",
+    )
+    expect ask("LIST").contains(`"subject":"Hello there"`)
+
+    answer = ask("SHOW 1")
+    expect answer.starts_with(
+      `OK {"id":1,"sender":"app@x","recipients":["ann@x"],"subject":"Hello there",`
+    )
+    expect answer.contains(`"headers":[{"name":"Subject","value":"Hello there"},`)
+    expect answer.contains(
+      `"parts":[{"number":1,"depth":0,"content_type":"text/plain","name":null}],"problems":[]}`
+    )
+    expect ask("PART 1 1") == "BYTES 2\r\nHi"
+    expect ask("PART 1 2").starts_with("ERR no_part ")
+  })
+}

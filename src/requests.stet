@@ -11,11 +11,14 @@ pub type Request =
   | quit
 
 // What to show of one message.
-pub type View = raw
+pub type View = raw | details | part(number: Int)
 
 pub table Refusal | message: Str {
   bad_request     | "That isn't a request"
   no_message      | "No kept message has that id"
+  no_part         | "The message has nothing with that number"
+  damaged         | "That part is cut off or badly encoded, so its bytes aren't known"
+  too_complex     | "The message has too many parts or headers, or nests too deeply"
   timed_out       | "That many messages didn't arrive in time"
 }
 
@@ -30,6 +33,8 @@ pub fn parse(line: [u8]) -> Request? {
       address_in(cut_word(cut_word(arguments).1).1),
     )
     ("RAW", [id]) => :read(try id.to_int(), :raw)
+    ("SHOW", [id]) => :read(try id.to_int(), :details)
+    ("PART", [id, number]) => :read(try id.to_int(), :part(try number.to_int()))
     ("CLEAR", []) => :clear
     ("QUIT", []) => :quit
     else => none

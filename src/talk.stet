@@ -6,6 +6,7 @@ import ./body { Body }
 import ./commands { Command }
 import ./envelope { Envelope }
 import ./inspect
+import ./letter
 import ./lines
 import ./mailroom { Kept, Mail }
 import ./replies { Reply }
@@ -85,9 +86,14 @@ fn receive_mail(
   connection.send(Reply.send_body.line())
   content = read_body(edit connection, max_size)
   if not config.has_memory_for_growth(content.size) { fail Reply.mailroom_full }
-  Kept.deliver(Frozen.of(Mail { envelope: addressed, received: Clock.now(), content })) catch _ {
-    fail Reply.mailroom_full
+  mail = Mail {
+    envelope: addressed,
+    received: Clock.now(),
+    subject: letter.subject_of(content),
+    content,
   }
+
+  Kept.deliver(Frozen.of(mail)) catch _ { fail Reply.mailroom_full }
 }
 
 // Even a message that's refused is read to its closing dot, so that none of it is run as commands.

@@ -1,6 +1,8 @@
 // What a test is shown of a message.
+import format
 import json { Json }
 import ./envelope { Address }
+import ./letter
 import ./mailroom { Message }
 import ./requests { View }
 
@@ -11,24 +13,46 @@ pub data Summary {
   id: Int,
   sender: Address?,
   recipients: List<Address>,
+  subject: Text?,
   received: Moment,
   size: Size,
 }
 
 pub Summary is Json { writes_null = true }
 
+data Details is Json {
+  summary: format.Flat<Summary>,
+  headers: List<letter.Header>,
+  parts: List<letter.PartOutline>,
+  problems: List<Text>,
+}
+
 pub fn summarize(message: Message) -> Summary {
   Summary {
     id: message.id,
     sender: message.mail.envelope.sender,
     recipients: message.mail.envelope.recipients,
+    subject: message.mail.subject,
     received: message.mail.received,
     size: message.mail.content.size,
   }
 }
 
 pub fn show(message: Message, view: View) -> Answer {
+  content = message.mail.content
   match view {
-    :raw => :bytes(message.mail.content)
+    :raw => :bytes(content)
+    :details => :json(json.encode(details_of(message)))
+    :part(number) => :bytes(letter.open(content).part_bytes(number))
+  }
+}
+
+fn details_of(message: Message) -> Details {
+  opened = letter.open(message.mail.content)
+  Details {
+    summary: format.Flat { value: summarize(message) },
+    headers: opened.headers(),
+    parts: opened.outline(),
+    problems: opened.problem_names(),
   }
 }

@@ -1,0 +1,78 @@
+// Takes a message apart. It's done when a test asks, so no mail is ever lost for being malformed.
+import json { Json }
+import extra/mime
+import ./requests { Refusal }
+
+const limits = mime.Limits { max_depth: 100, max_header_bytes: 1 << 20, max_parts: 10_000 }
+
+pub type Letter { root: mime.Part, problems: List<mime.RecoverableError> }
+
+pub data Header { name: Text, value: Text }
+
+// Parts are numbered from 1, which is the message itself. Each is followed by the parts inside it.
+pub data PartOutline { number: Size, depth: Size, content_type: Text, name: Text? }
+
+pub Header is Json
+pub PartOutline is Json { writes_null = true }
+
+pub fn open(content: [u8]) -> Letter {
+  (root, problems) = mime.parse(content, limits)
+  Letter { root, problems }
+}
+
+// This reads only the header, so it's quick enough to call for every message that arrives.
+pub fn subject_of(content: [u8]) -> Text? {
+  mime.Headers.parse(content.first_items(limits.max_header_bytes)).get_text("subject")
+}
+
+// The message's own headers, in order, unfolded and decoded.
+pub fn Letter.headers(self) -> List<Header> {
+  @root.headers.fields().map(field => Header {
+    name: field.name,
+    value: mime.decode_header_text(field.unfolded_value()),
+  })
+}
+
+pub fn Letter.problem_names(self) -> List<Text> { @problems.map(problem => "{problem.name}") }
+
+pub fn Letter.outline(self) -> List<PartOutline> {
+  var outline = List<PartOutline>()
+  visit_parts(@root, 0, (part, depth) => outline.push(PartOutline {
+    number: outline.size + 1,
+    depth,
+    content_type: part.headers.content_type(),
+    name: part.headers.file_name(),
+  }))
+
+  outline
+}
+
+pub fn Letter.part_bytes(self, number: Int) -> List<u8> fails Refusal {
+  @check_fully_read()
+  var count = 0, found: List<u8>? = none
+  visit_parts(@root, 0, (part, _) => {
+    count += 1
+    if count == number { found = @exact_bytes(part) }
+  })
+
+  found else fail Refusal.no_part
+}
+
+fn visit_parts<E>(part: mime.Part, depth: Size, visit: fn(mime.Part, Size) fails E) fails E {
+  visit(part, depth)
+  for inner in part.parts { visit_parts(inner, depth + 1, visit) }
+}
+
+// An answer from only some of a message would pass for the whole, so there's none.
+fn Letter.check_fully_read(self) fails Refusal {
+  if @problems.any(problem => problem is (:too_deep | :too_many_parts | :header_too_long)) {
+    fail Refusal.too_complex
+  }
+}
+
+// Fails where a mail program would guess at the bytes.
+fn Letter.exact_bytes(self, part: mime.Part) -> List<u8> fails Refusal {
+  may_be_cut_off = @problems.has(:missing_final_boundary) and part.end == @root.end
+  if may_be_cut_off { fail Refusal.damaged }
+  part.decoded_body_strict() catch _ { fail Refusal.damaged }
+}
