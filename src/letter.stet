@@ -12,7 +12,11 @@ pub data Header { name: Text, value: Text }
 // Parts are numbered from 1, which is the message itself. Each is followed by the parts inside it.
 pub data PartOutline { number: Size, depth: Size, content_type: Text, name: Text? }
 
+// Files are numbered from 1. A damaged one has no size. HTML shows one by its `content_id`.
+pub data File { number: Size, name: Text?, content_type: Text, content_id: Text?, size: Size? }
+
 pub Header is Json
+pub File is Json { writes_null = true }
 pub PartOutline is Json { writes_null = true }
 
 pub fn open(content: [u8]) -> Letter {
@@ -52,7 +56,7 @@ pub fn Letter.part_bytes(self, number: Int) -> List<u8> fails Refusal {
   var count = 0, found: List<u8>? = none
   visit_parts(@root, 0, (part, _) => {
     count += 1
-    if count == number { found = @exact_bytes(part) }
+    if count == number { found = @exact_bytes(part) else fail Refusal.damaged }
   })
 
   found else fail Refusal.no_part
@@ -63,6 +67,30 @@ fn visit_parts<E>(part: mime.Part, depth: Size, visit: fn(mime.Part, Size) fails
   for inner in part.parts { visit_parts(inner, depth + 1, visit) }
 }
 
+// The attachments, inline images and forwarded messages, in order.
+pub fn Letter.files(self) -> List<File> fails Refusal {
+  @check_fully_read()
+  var files = List<File>()
+  for at, part in @root.attachments() {
+    files.push(File {
+      number: at + 1,
+      name: part.headers.file_name(),
+      content_type: part.headers.content_type(),
+      content_id: mime.parse_message_ids(part.headers.get("content-id") else []).first(),
+      size: @exact_bytes(part)?.size,
+    })
+  }
+
+  files
+}
+
+pub fn Letter.file_bytes(self, number: Int) -> List<u8> fails Refusal {
+  @check_fully_read()
+  attachments = @root.attachments()
+  if not (1 <= number <= attachments.size) { fail Refusal.no_part }
+  @exact_bytes(attachments[number - 1]) else fail Refusal.damaged
+}
+
 // An answer from only some of a message would pass for the whole, so there's none.
 fn Letter.check_fully_read(self) fails Refusal {
   if @problems.any(problem => problem is (:too_deep | :too_many_parts | :header_too_long)) {
@@ -70,9 +98,9 @@ fn Letter.check_fully_read(self) fails Refusal {
   }
 }
 
-// Fails where a mail program would guess at the bytes.
-fn Letter.exact_bytes(self, part: mime.Part) -> List<u8> fails Refusal {
+// Returns none where a mail program would guess at the bytes.
+fn Letter.exact_bytes(self, part: mime.Part) -> List<u8>? {
   may_be_cut_off = @problems.has(:missing_final_boundary) and part.end == @root.end
-  if may_be_cut_off { fail Refusal.damaged }
-  part.decoded_body_strict() catch _ { fail Refusal.damaged }
+  if may_be_cut_off { return none }
+  part.decoded_body_strict() catch _ { return none }
 }

@@ -1,3 +1,4 @@
+import codec
 import ./samples { attachment, leaf, multipart, page, plain }
 
 // ## Headers and parts
@@ -45,6 +46,8 @@ test "a part that can't be decoded exactly is refused" {
     each(("base64", "AP8*AP8="), ("base64", "AAAAA"), ("quoted-printable", "a=ZZ"), ("rot13", "a"))
   content = attachment("a.bin", encoding, body)
   expect open(content).part_bytes(1) fails :damaged
+  expect open(content).file_bytes(1) fails :damaged
+  expect open(content).files() is [file] and file.size is none
 }
 
 test "with no closing boundary, the last part is refused and the others aren't" {
@@ -53,6 +56,7 @@ test "with no closing boundary, the last part is refused and the others aren't" 
   expect letter.problem_names() == ["missing_final_boundary"]
   expect letter.part_bytes(2) == "Hi"
   expect letter.part_bytes(3) fails :damaged
+  expect letter.file_bytes(1) fails :damaged
 }
 
 fn nested(depth: Int) -> Text {
@@ -63,4 +67,85 @@ test "a message that's nested too deeply to read in full says so" {
   expect open(nested(100)).part_bytes(101) == "Hi"
   expect open(nested(101)).problem_names() == ["too_deep"]
   expect open(nested(101)).part_bytes(1) fails :too_complex
+  expect open(nested(101)).files() fails :too_complex
+}
+
+// ## Files
+
+test "files are listed in order, with inline images and without the message's own text" {
+  logo = leaf("Content-Type: image/png\nContent-ID: <logo@app>", "PNG")
+  report = leaf(
+    "Content-Type: text/csv; charset=iso-8859-1\nContent-Transfer-Encoding: quoted-printable\n"
+      + "Content-Disposition: attachment;\n filename*0*=utf-8''r%C3%A9;\n filename*1=sume.csv",
+    "caf=E9",
+  )
+  body = multipart("alternative", [plain("Hi"), multipart("related", [page("Hi"), logo])])
+  content = multipart("mixed", [body, report, attachment("../../empty", "base64", "")])
+  letter = open(content)
+  expect letter.files() == [
+    File { number: 1, name: none, content_type: "image/png", content_id: "logo@app", size: 3 },
+    File { number: 2, name: "résume.csv", content_type: "text/csv", content_id: none, size: 4 },
+    File {
+      number: 3,
+      name: "empty",
+      content_type: "application/octet-stream",
+      content_id: none,
+      size: 0,
+    },
+  ]
+
+  // A text file stays in its own charset.
+  expect letter.file_bytes(2) == ['c', 'a', 'f', 0xe9]
+  expect letter.file_bytes(each(0, 4)) fails :no_part
+}
+
+test "an unencoded file keeps its line endings, and lines that look like something else" {
+  original = each(
+    "",
+    "a",
+    "a\r\n",
+    "\r\n\r\n",
+    "a\nb\n",
+    "a\r",
+    " a \t",
+    "--mixe\r\n-- \r\n",
+    "a--mixed\r\n",
+    "=41",
+    "begin 644 a\r\n#86)C\r\n`\r\nend\r\n",
+  )
+  file = leaf("Content-Type: text/plain\nContent-Disposition: attachment; filename=a.txt", original)
+  content = multipart("mixed", [plain("Hi"), file])
+  expect open(content).files().size == 1
+  expect open(content).file_bytes(1) == original
+}
+
+fn in_base64(bytes: [u8], line_size: Int) -> Text {
+  codec.base64(bytes).bytes.chunks(line_size).map(line => line.utf8_lossy()).join("\r\n")
+}
+
+fn in_quoted_printable(bytes: [u8], line_size: Int) -> Text {
+  escape_lines = bytes.chunks(line_size).map(line => line.map(byte => escaped(byte)).join(""))
+  escape_lines.join("=\r\n")
+}
+
+fn escaped(byte: u8) -> Text {
+  if byte is ('.' | 'a'..='z') { "{Char(byte)}" } else { "={codec.hex([byte]).upper_ascii()}" }
+}
+
+type LineSize = Int where 1 <= it <= 76
+
+test "any files come back byte for byte" (originals: List<List<u8>>, line_size: LineSize) {
+  encoded = originals.map(original => attachment("a", "base64", in_base64(original, line_size)))
+  quoted = originals.map(
+    original => attachment("b", "quoted-printable", in_quoted_printable(original, line_size))
+  )
+  content =
+    multipart("mixed", [plain("Hi")] + encoded + [multipart("parallel", [plain("Hi")] + quoted)])
+  letter = open(content)
+  files = letter.files()
+  expect files.size == 2 * originals.size
+  for at, original in originals + originals {
+    expect letter.file_bytes(at + 1) == original
+    expect files[at].size is some(size) and size == original.size
+  }
 }

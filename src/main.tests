@@ -2,6 +2,7 @@
 import json
 import tasks
 import server/scenarios { checkpoint, close, send_sigterm, wait, write_bytes }
+import ./samples
 
 with scenarios
 
@@ -366,5 +367,16 @@ test "SHOW has a message's envelope, headers and parts" {
     )
     expect ask("PART 1 1") == "BYTES 2\r\nHi"
     expect ask("PART 1 2").starts_with("ERR no_part ")
+  })
+}
+
+test "a file comes back as it was before it was encoded and its dots were doubled" {
+  with_clients(() => {
+    file = samples.attachment("a.bin", "quoted-printable", "=00=\r\n..=FF")
+    send_mail("app", ["ann@x"], samples.multipart("mixed", [samples.plain("Hi"), file]))
+    expect ask("FILES 1")
+      == `OK [{"number":1,"name":"a.bin","content_type":"application/octet-stream","content_id":null,"size":3}]`
+        + "\r\n"
+    expect write_bytes("test", "FILE 1 1\r\n", 1s).bytes() == concat(["BYTES 3\r\n", [0, '.', 255]])
   })
 }

@@ -44,13 +44,15 @@ pub fn show(message: Message, view: View) -> Answer {
     :raw => :bytes(content)
     :details => :json(json.encode(details_of(message)))
     :part(number) => :bytes(letter.open(content).part_bytes(number))
+    :files => :json(json.encode(letter.open(content).files()))
+    :file(number) => :bytes(letter.open(content).file_bytes(number))
   }
 }
 
 fn details_of(message: Message) -> Details {
   opened = letter.open(message.mail.content)
   Details {
-    summary: format.Flat { value: summarize(message) },
+    summary: format.Flat(summarize(message)),
     headers: opened.headers(),
     parts: opened.outline(),
     problems: opened.problem_names(),
