@@ -1,6 +1,7 @@
 // Takes a message apart. It's done when a test asks, so no mail is ever lost for being malformed.
 import json { Json }
 import extra/mime
+import ./reading
 import ./requests { Refusal }
 
 const limits = mime.Limits { max_depth: 100, max_header_bytes: 1 << 20, max_parts: 10_000 }
@@ -65,6 +66,35 @@ pub fn Letter.part_bytes(self, number: Int) -> List<u8> fails Refusal {
 fn visit_parts<E>(part: mime.Part, depth: Size, visit: fn(mime.Part, Size) fails E) fails E {
   visit(part, depth)
   for inner in part.parts { visit_parts(inner, depth + 1, visit) }
+}
+
+// What a reader who prefers plain text would see. Where there's only HTML, it's that HTML's words.
+pub fn Letter.text(self) -> Text fails Refusal {
+  @check_fully_read()
+  @root.body_parts("text/plain")
+    .map(part => if is_html(part) { reading.text_of_html(text_of(part)) } else { text_of(part) })
+    .join("\n")
+}
+
+pub fn Letter.html(self) -> Text? fails Refusal {
+  @check_fully_read()
+  pages = @root.body_parts("text/html")
+    .filter_map(part => if is_html(part) { text_of(part) } else { none })
+  if pages.is_empty() { none } else { pages.join("\n") }
+}
+
+fn is_html(part: mime.Part) -> Bool { part.headers.content_type() == "text/html" }
+
+// Decodes as much as it can, as a mail program does. Lines end with LF.
+fn text_of(part: mime.Part) -> Text {
+  text = part.text_lossy().replace("\r\n", "\n")
+  if is_html(part) or not has_type_parameter(part, "format", "flowed") { return text }
+  reading.unwrap_flowed(text, deletes_space: has_type_parameter(part, "delsp", "yes"))
+}
+
+fn has_type_parameter(part: mime.Part, name: Str, value: Str) -> Bool {
+  part.headers.param_lossy("content-type", name) is some(found)
+    and found.equals_no_case_ascii(value)
 }
 
 // The attachments, inline images and forwarded messages, in order.

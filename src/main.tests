@@ -380,3 +380,12 @@ test "a file comes back as it was before it was encoded and its dots were double
     expect write_bytes("test", "FILE 1 1\r\n", 1s).bytes() == concat(["BYTES 3\r\n", [0, '.', 255]])
   })
 }
+
+test "TEXT and HTML are JSON strings" {
+  with_clients(() => {
+    send_mail("app", ["ann@x"], samples.page("<p>\"Hi\"</p><p>Zoë</p>\r\n"))
+    send_mail("app", ["ann@x"], samples.plain("Hi\r\n"))
+    expect ask("TEXT 1\r\nHTML 1\r\nHTML 2").lines()
+      == [`OK "\"Hi\"\nZoë"`, `OK "<p>\"Hi\"</p><p>Zoë</p>\n"`, "OK null"]
+  })
+}

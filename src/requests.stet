@@ -11,7 +11,7 @@ pub type Request =
   | quit
 
 // What to show of one message.
-pub type View = raw | details | part(number: Int) | files | file(number: Int)
+pub type View = raw | details | part(number: Int) | text | html | files | file(number: Int)
 
 pub table Refusal | message: Str {
   bad_request     | "That isn't a request"
@@ -35,6 +35,8 @@ pub fn parse(line: [u8]) -> Request? {
     ("RAW", [id]) => :read(try id.to_int(), :raw)
     ("SHOW", [id]) => :read(try id.to_int(), :details)
     ("PART", [id, number]) => :read(try id.to_int(), :part(try number.to_int()))
+    ("TEXT", [id]) => :read(try id.to_int(), :text)
+    ("HTML", [id]) => :read(try id.to_int(), :html)
     ("FILES", [id]) => :read(try id.to_int(), :files)
     ("FILE", [id, number]) => :read(try id.to_int(), :file(try number.to_int()))
     ("CLEAR", []) => :clear

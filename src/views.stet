@@ -44,6 +44,8 @@ pub fn show(message: Message, view: View) -> Answer {
     :raw => :bytes(content)
     :details => :json(json.encode(details_of(message)))
     :part(number) => :bytes(letter.open(content).part_bytes(number))
+    :text => :json(json.encode(letter.open(content).text()))
+    :html => :json(json.encode(letter.open(content).html()))
     :files => :json(json.encode(letter.open(content).files()))
     :file(number) => :bytes(letter.open(content).file_bytes(number))
   }

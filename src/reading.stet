@@ -1,0 +1,88 @@
+// Turns a part's text into what a mail program would show.
+import html
+import html/appearance
+
+// Collects text as a browser lays it out: runs of whitespace become one space, and there are no
+// empty lines.
+type Layout { text: Text = "", gap: Gap = :closed }
+type Gap = closed | space | line_break
+
+fn Layout.add(edit self, text: Str) {
+  for character in text.chars {
+    if character.is_space() {
+      if @gap is :closed { @gap = :space }
+      continue
+    }
+
+    if @gap is not :closed and not @text.is_empty() {
+      @text.push(if @gap is :space { ' ' } else { '\n' })
+    }
+
+    @gap = :closed
+    @text.push_char(character)
+  }
+}
+
+fn Layout.add_token(edit self, token: html.Token) {
+  match token {
+    :text(text) => @add(text)
+    :start(tag) => {
+      @add_edge_of(tag.name)
+      if tag.name == "img" { @add(" {tag.get("alt") else ""} ") }
+    }
+    :end(name) => @add_edge_of(name)
+    :comment(_) => {}
+  }
+}
+
+fn Layout.add_edge_of(edit self, element: Str) {
+  if element is ("td" | "th" | "img") {
+    @add(" ")
+  } else if appearance.separates_words(element) {
+    @gap = :line_break
+  }
+}
+
+// Skips the elements whose contents are never shown. CSS isn't applied.
+fn visit_shown_tokens<E>(markup: Str, visit: fn(html.Token) fails E) fails E {
+  var unshown: Text? = none
+  for token in html.tokenizer(markup) {
+    if unshown is some(element) {
+      if token is :end(name) and name == element { unshown = none }
+    } else if token is :start(tag) and hides_contents(tag) {
+      unshown = tag.name
+    } else {
+      visit(token)
+    }
+  }
+}
+
+// Only in SVG does `<title/>` close itself.
+fn hides_contents(tag: html.Tag) -> Bool {
+  tag.name is ("script" | "style" | "title" | "template")
+    and not (tag.foreign and tag.is_self_closing)
+}
+
+// Returns a line for each paragraph, heading or row. An image is shown as its alt text.
+pub fn text_of_html(markup: Str) -> Text {
+  var layout = Layout {}
+  visit_shown_tokens(markup, token => layout.add_token(token))
+  layout.text
+}
+
+// Rejoins the lines that a sender wrapped under format=flowed (RFC 3676), which end with a space.
+// Quoted lines are left as they are. `text` has LF line endings.
+pub fn unwrap_flowed(text: Str, deletes_space: Bool) -> Text {
+  var unwrapped = "", line_ending: Str = ""
+  for stuffed in text.split('\n') {
+    is_quoted = stuffed.starts_with(">")
+    line = stuffed.strip_prefix(" ") else stuffed
+    unwrapped.add(if is_quoted and not unwrapped.is_empty() { "\n" } else { line_ending })
+
+    is_wrapped = line.ends_with(" ") and line != "-- " and not is_quoted
+    unwrapped.add(if is_wrapped and deletes_space { line[..line.size - 1] } else { line })
+    line_ending = if is_wrapped { "" } else { "\n" }
+  }
+
+  unwrapped
+}
