@@ -1,9 +1,10 @@
 // Takes a message apart. It's done when a test asks, so no mail is ever lost for being malformed.
 import json { Json }
 import extra/mime
-import ./reading
+import ./reading { Link }
 import ./requests { Refusal }
 
+const max_links = 100_000
 const limits = mime.Limits { max_depth: 100, max_header_bytes: 1 << 20, max_parts: 10_000 }
 
 pub type Letter { root: mime.Part, problems: List<mime.RecoverableError> }
@@ -81,6 +82,29 @@ pub fn Letter.html(self) -> Text? fails Refusal {
   pages = @root.body_parts("text/html")
     .filter_map(part => if is_html(part) { text_of(part) } else { none })
   if pages.is_empty() { none } else { pages.join("\n") }
+}
+
+// The links in both versions of the text. One that's in both is listed for each.
+pub fn Letter.links(self) -> List<Link> fails Refusal {
+  @check_fully_read()
+  plain_parts = @root.body_parts("text/plain")
+  seen = Set.of(plain_parts.map(part => part.start))
+  other_parts = @root.body_parts("text/html").filter(part => not seen.has(part.start))
+
+  var links = List<Link>()
+  for part in plain_parts + other_parts {
+    visit_links(part, link => {
+      if links.size >= max_links { fail Refusal.too_complex }
+      links.push(link)
+    })
+  }
+
+  links
+}
+
+fn visit_links<E>(part: mime.Part, visit: fn(take Link) fails E) fails E {
+  if is_html(part) { return reading.visit_html_links(text_of(part), visit) }
+  reading.visit_written_links(text_of(part), :plain, visit)
 }
 
 fn is_html(part: mime.Part) -> Bool { part.headers.content_type() == "text/html" }

@@ -68,6 +68,7 @@ test "a message that's nested too deeply to read in full says so" {
   expect open(nested(101)).problem_names() == ["too_deep"]
   expect open(nested(101)).part_bytes(1) fails :too_complex
   expect open(nested(101)).files() fails :too_complex
+  expect open(nested(101)).links() fails :too_complex
   expect open(nested(101)).text() fails :too_complex
 }
 
@@ -94,6 +95,21 @@ test "text is decoded from its transfer encoding, its charset and its wrapping" 
 expect open(page("<p>Your code is <b>1234</b></p>")).text() == "Your code is 1234"
 expect open("No headers\r\n").text() == "No headers\n"
 expect open("").text() == ""
+
+// ## Links
+
+test "links come from both versions and what they share, and not from files" {
+  wrapped =
+    leaf("Content-Transfer-Encoding: quoted-printable", "Go to https://x/?token=3Dab=\r\ncd.")
+  versions = multipart("alternative", [wrapped, page(`<a href="https://x/?token=abcd">Go</a>`)])
+  notes = leaf("Content-Disposition: attachment; filename=a.txt", "https://file")
+  content = multipart("mixed", [versions, notes, plain("https://footer")])
+  expect open(content).links() == [
+    Link { url: "https://x/?token=abcd", text: "https://x/?token=abcd", version: :plain },
+    Link { url: "https://footer", text: "https://footer", version: :plain },
+    Link { url: "https://x/?token=abcd", text: "Go", version: :html },
+  ]
+}
 
 // ## Files
 
@@ -172,5 +188,50 @@ test "any files come back byte for byte" (originals: List<List<u8>>, line_size: 
   for at, original in originals + originals {
     expect letter.file_bytes(at + 1) == original
     expect files[at].size is some(size) and size == original.size
+  }
+}
+
+// ## Malformed mail
+
+const fragments = [
+  "\r\n",
+  "\n",
+  "\r",
+  " ",
+  "--b",
+  "--b--",
+  "Content-Type: multipart/mixed; boundary=b\r\n",
+  "Content-Type: message/rfc822\r\n",
+  "Content-Type: text/html\r\n",
+  "Content-Type: text/plain; format=flowed; delsp=yes\r\n",
+  "Content-Transfer-Encoding: base64\r\n",
+  "Content-Disposition: attachment\r\n",
+  "Subject: =?utf-8?B?",
+  "?=",
+  "<a href=",
+  "</a>",
+  "<title>",
+  ">",
+  "http://",
+  "é",
+  ".",
+  ")",
+]
+
+type Piece = fragment(u8) | bytes(List<u8>)
+
+test "any message can be taken apart" (pieces: List<Piece>) {
+  content = pieces.flat_map(piece => match piece {
+    :fragment(at) => copy fragments[Int(at) % fragments.size].bytes
+    :bytes(bytes) => copy bytes
+  })
+
+  letter = open(content)
+  subjects = letter.headers().filter(header => header.name.equals_no_case_ascii("subject"))
+  expect (subject_of(content) is none) == subjects.is_empty()
+  expect letter.outline().size >= 1
+  _ = (letter.text(), letter.html(), letter.links())
+  for file in letter.files() {
+    if file.size is some(size) { expect letter.file_bytes(file.number).size == size }
   }
 }

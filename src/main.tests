@@ -389,3 +389,11 @@ test "TEXT and HTML are JSON strings" {
       == [`OK "\"Hi\"\nZoë"`, `OK "<p>\"Hi\"</p><p>Zoë</p>\n"`, "OK null"]
   })
 }
+
+test "LINKS says where each link goes and what it looks like" {
+  with_clients(() => {
+    send_mail("app", ["ann@x"], samples.page("<a href='https://x/?a&amp;b'>Reset</a>\r\n"))
+    expect ask("LINKS 1").lines()
+      == [`OK [{"url":"https://x/?a&b","text":"Reset","version":"html"}]`]
+  })
+}

@@ -1,6 +1,15 @@
 // Turns a part's text into what a mail program would show.
 import html
+import json { Json }
 import html/appearance
+import ./urls
+
+pub type Version = plain | html
+
+// `text` is what the reader would click, in the version of the message that has the link.
+pub data Link { url: Text, text: Text, version: Version }
+
+pub Link is Json
 
 // Collects text as a browser lays it out: runs of whitespace become one space, and there are no
 // empty lines.
@@ -68,6 +77,41 @@ pub fn text_of_html(markup: Str) -> Text {
   var layout = Layout {}
   visit_shown_tokens(markup, token => layout.add_token(token))
   layout.text
+}
+
+pub fn visit_written_links<E>(text: Str, version: Version, visit: fn(take Link) fails E) fails E {
+  urls.visit_urls(text, url => visit(Link { url, text: url, version }))
+}
+
+// Visits each `<a>` and `<area>` that has an href, and each URL that's written outside them.
+pub fn visit_html_links<E>(markup: Str, visit: fn(take Link) fails E) fails E {
+  var stretch = Stretch {}
+  visit_shown_tokens(markup, token => {
+    match token {
+      :start(tag) if tag.name == "a" =>
+        replace(edit stretch, Stretch { url: url_of(tag) }).visit_links(visit)
+      :end(name) if name == "a" => replace(edit stretch, Stretch {}).visit_links(visit)
+      :start(tag) if tag.name == "area" => if url_of(tag) is some(url) {
+        visit(Link { url, text: tag.get("alt") else "", version: :html })
+      }
+      else => stretch.layout.add_token(token)
+    }
+  })
+
+  stretch.visit_links(visit)
+}
+
+// The text of one anchor, or the text between two.
+type Stretch { url: Text? = none, layout: Layout = Layout {} }
+
+fn Stretch.visit_links<E>(self, visit: fn(take Link) fails E) fails E {
+  url = @url else return visit_written_links(@layout.text, :html, visit)
+  visit(Link { url, text: @layout.text, version: :html })
+}
+
+// A browser ignores the spaces around an href, and any tabs or line breaks inside it.
+fn url_of(tag: html.Tag) -> Text? {
+  (try tag.get("href")).trim().replace("\n", "").replace("\t", "")
 }
 
 // Rejoins the lines that a sender wrapped under format=flowed (RFC 3676), which end with a space.

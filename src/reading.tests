@@ -12,3 +12,24 @@ expect text_of_html(`<svg><title/></svg>Hi<img alt="Logo"><img>there`) == "Hi Lo
 expect unwrap_flowed("one \ntwo\n From \nme\n-- \nAnn\n", false) == "one two\nFrom me\n-- \nAnn\n"
 expect unwrap_flowed("https://x/a \nb and  \nmore", true) == "https://x/ab and more"
 expect unwrap_flowed("said \n> one \n> two\nyes", false) == "said \n> one \n> two\nyes"
+
+// ## Links
+
+fn links_in(markup: Str) -> List<Text> {
+  var found = List<Text>()
+  visit_html_links(markup, link => found.push("{link.text}: {link.url}"))
+  found
+}
+
+expect links_in("<A HREF=' https://x/?a=1&amp;b=2\n&copy=3 '>Reset <b>it</b></a>")
+  == ["Reset it: https://x/?a=1&b=2&copy=3"]
+
+expect links_in(`<a href="https://real">https://shown</a>`) == ["https://shown: https://real"]
+
+expect links_in(`<a href=/a><img src="https://i" alt=Logo><a name=top>Top<a href="mailto:b">Mail`)
+  == ["Logo: /a", "Mail: mailto:b"]
+
+expect links_in(`<p>Copy https://x/<wbr>a&amp;b</p>c<area href=/m alt=Map>`).sorted()
+  == ["Map: /m", "https://x/a&b: https://x/a&b"]
+
+expect links_in(`<!-- <a href=/a> --><style>a{background:url(https://x)}</style>`) == []

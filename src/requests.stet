@@ -11,14 +11,14 @@ pub type Request =
   | quit
 
 // What to show of one message.
-pub type View = raw | details | part(number: Int) | text | html | files | file(number: Int)
+pub type View = raw | details | part(number: Int) | text | html | links | files | file(number: Int)
 
 pub table Refusal | message: Str {
   bad_request     | "That isn't a request"
   no_message      | "No kept message has that id"
   no_part         | "The message has nothing with that number"
   damaged         | "That part is cut off or badly encoded, so its bytes aren't known"
-  too_complex     | "The message has too many parts or headers, or nests too deeply"
+  too_complex     | "The message has too many parts, headers or links, or nests too deeply"
   timed_out       | "That many messages didn't arrive in time"
 }
 
@@ -37,6 +37,7 @@ pub fn parse(line: [u8]) -> Request? {
     ("PART", [id, number]) => :read(try id.to_int(), :part(try number.to_int()))
     ("TEXT", [id]) => :read(try id.to_int(), :text)
     ("HTML", [id]) => :read(try id.to_int(), :html)
+    ("LINKS", [id]) => :read(try id.to_int(), :links)
     ("FILES", [id]) => :read(try id.to_int(), :files)
     ("FILE", [id, number]) => :read(try id.to_int(), :file(try number.to_int()))
     ("CLEAR", []) => :clear

@@ -46,6 +46,7 @@ pub fn show(message: Message, view: View) -> Answer {
     :part(number) => :bytes(letter.open(content).part_bytes(number))
     :text => :json(json.encode(letter.open(content).text()))
     :html => :json(json.encode(letter.open(content).html()))
+    :links => :json(json.encode(letter.open(content).links()))
     :files => :json(json.encode(letter.open(content).files()))
     :file(number) => :bytes(letter.open(content).file_bytes(number))
   }
