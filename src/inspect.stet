@@ -1,11 +1,16 @@
 // Handles a connection that's in inspection mode. README.md lists the requests and their answers.
 import cores
 import json
+import tasks
 import server/listener { Connection }
 import ./lines
 import ./mailroom { Kept, Message }
 import ./requests { Refusal, Request }
 import ./views { Answer }
+
+// The largest ordinary message needs far less. But a crafted one can take thousands of times its
+// size, as when each of a million uuencoded files is given a copy of a long header.
+const reading_limits = tasks.Limits { cpu: :total(30s), memory: 1 << 30 }
 
 pub fn handle_connection(edit connection: Connection) {
   loop {
@@ -31,15 +36,25 @@ fn run_request(edit connection: Connection, request: Request) {
     :read(id, view) => {
       message = Kept.find(id) else fail Refusal.no_message
       connection.reserve_memory(4 * message.mail.content.size)
-
-      // Taking a large message apart mustn't hold up the other clients.
-      answer = cores.compute(() => Frozen.of(views.show(message, view)))
-        else fail listener.EndReason.aborted
-      send_answer(edit connection, answer.value)
+      send_answer(edit connection, read_message(message, view).value)
     }
     :clear => send_answer(edit connection, :json("{Kept.clear()}"))
     :quit => send_answer(edit connection, :json("null"))
   }
+}
+
+// This works on another thread, so that a large message doesn't hold up the other clients.
+fn read_message(message: Message, view: requests.View) -> Frozen<Answer> {
+  answer = tasks.isolated(
+    limits: reading_limits,
+    () => cores.compute(() => Frozen.of(views.show(message, view))),
+  ) catch tasks.StopReport(stop) {
+    if stop.out_of_shared_memory { fail listener.EndReason.full }
+    if stop.reason is (:memory | :cpu) { fail Refusal.too_complex }
+    fail listener.EndReason.stopped(stop.reason)
+  }
+
+  answer else fail listener.EndReason.aborted
 }
 
 // Returns once the inbox has `count` messages. It waits a second at a time, to notice a shutdown.

@@ -18,7 +18,7 @@ pub table Refusal | message: Str {
   no_message      | "No kept message has that id"
   no_part         | "The message has nothing with that number"
   damaged         | "That part is cut off or badly encoded, so its bytes aren't known"
-  too_complex     | "The message has too many parts, headers or links, or nests too deeply"
+  too_complex     | "The message is too complex to take apart, but RAW has it"
   timed_out       | "That many messages didn't arrive in time"
 }
 

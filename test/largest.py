@@ -1,0 +1,101 @@
+#!/usr/bin/env python3
+"""Runs the largest messages and the most mail that the default limits allow."""
+import base64
+import concurrent.futures
+import random
+
+from support.catcher import connect, refusal, running
+
+LARGEST = 50 << 20
+
+
+def filled(head, unit):
+    """Repeats `unit` to make a message of nearly the largest size."""
+    return head + unit * ((LARGEST - len(head) - 2) // len(unit)) + b"\r\n"
+
+
+def send(content, recipients=("ann@x",)):
+    """Returns the reply to the closing dot. No size is declared, so the body is always sent."""
+    with connect() as app:
+        app.helo()
+        app.mail("app@x")
+        for recipient in recipients:
+            assert app.rcpt(recipient)[0] == 250
+        code, text = app.data(content)
+        return code, text.decode()
+
+
+def keep(content):
+    code, text = send(content)
+    assert code == 250, text
+    return text.split()[-1]
+
+
+def check_largest_file(inspector):
+    original = random.Random(1).randbytes(36 << 20)
+    head = b"Content-Type: application/pdf\r\nContent-Transfer-Encoding: base64\r\n\r\n"
+    id = keep(head + base64.encodebytes(original).replace(b"\n", b"\r\n"))
+    assert [file["size"] for file in inspector.ask(f"FILES {id}")] == [len(original)]
+    assert inspector.ask(f"FILE {id} 1") == original == inspector.ask(f"PART {id} 1")
+
+
+def check_longest_line(inspector):
+    # JSON needs six bytes for each of these, so this is also the largest answer.
+    content = filled(b"Content-Type: text/plain\r\n\r\n", b"\1")
+    assert send(b"x" + content)[0] == 552
+    id = keep(content)
+    assert inspector.ask(f"SHOW {id}")["size"] == LARGEST
+    assert inspector.ask(f"RAW {id}") == content
+    assert inspector.ask(f"TEXT {id}") == "\1" * content.count(1) + "\n"
+
+
+def check_most_links(inspector):
+    head, link = b"Content-Type: text/html\r\n\r\n", b"<a href=/a>" + b"x" * 500 + b"</a>\r\n"
+    id = keep(head + link * 100_000)
+    assert len(inspector.ask(f"LINKS {id}")) == 100_000
+    assert len(inspector.ask(f"HTML {id}")) == (len(link) - 1) * 100_000
+    assert refusal(inspector, f"LINKS {keep(head + link * 100_001)}") == "too_complex"
+
+
+def check_crafted_messages(inspector):
+    for content in [
+        filled(b"", b"a:\r\n"),
+        filled(b"Content-Type: multipart/mixed; boundary=b\r\n\r\n", b"--b\r\n\r\n"),
+        filled(b"a: " + b"x" * 900_000 + b"\r\n\r\n", b"begin 644 a\r\n#86)C\r\n`\r\nend\r\nx\r\n"),
+    ]:
+        id = keep(content)
+        assert refusal(inspector, f"FILES {id}") == "too_complex"
+        assert inspector.ask(f"RAW {id}") == content
+
+
+def check_full_of_large_messages(inspector):
+    content = filled(b"\r\n", b"x" * 998 + b"\r\n")
+    with concurrent.futures.ThreadPoolExecutor(6) as pool:
+        codes = sorted(code for code, _ in pool.map(send, [content] * 24))
+    assert codes == [250] * 20 + [452] * 4, codes
+    assert len(inspector.ask("LIST ann@x")) == 20
+
+
+def check_many_messages(inspector):
+    send(b"", [f"{number}@x".rjust(254, "a") for number in range(1000)])
+    assert len(inspector.ask("LIST " + "999@x".rjust(254, "a"))[0]["recipients"]) == 1000
+
+    with connect() as app:
+        app.helo()
+        for _ in range(200):
+            app.send(b"MAIL FROM:<>\r\nRCPT TO:<ann@x>\r\nDATA\r\nSubject: Hi\r\n.\r\n" * 500)
+            assert [app.getreply()[0] for _ in range(2000)] == [250, 250, 354, 250] * 500
+    assert len(inspector.ask("WAIT 0 100000 ann@x")) == 100_000
+
+
+with running() as inspector:
+    for check in [
+        check_largest_file,
+        check_longest_line,
+        check_most_links,
+        check_crafted_messages,
+        check_full_of_large_messages,
+        check_many_messages,
+    ]:
+        check(inspector)
+        inspector.ask("CLEAR")
