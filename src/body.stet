@@ -5,11 +5,27 @@ import ./replies { Reply }
 
 // After a refusal, the remaining lines are dropped.
 pub type Body { max_size: Size, content: List<u8> = [], refusal: Reply? = none }
+  claim @content.size <= @max_size
+
+// RFC 5321: "If the first character is a period and there are other characters on the line, the
+// first character is deleted."
+spec fn as_written(line: [u8]) -> [u8] {
+  if line.size > 1 and line[0] == '.' { line[1..] } else { line }
+}
 
 pub fn Body.new(max_size: Size) -> Body { Body { max_size } }
 
-// `line` is without its CR LF, and isn't the closing dot. The sender doubles a line's leading dot.
+// `line` is without its CR LF. The sender doubles a line's leading dot.
 pub fn Body.add_line(edit self, line: [u8]) {
+  proved require line != "."
+
+  // Either the whole line is added, or the whole message is refused for good.
+  claim if @refusal is none { @content == old @content + as_written(line) + ['\r', '\n'] }
+  claim (@refusal is none)
+    == (old @refusal is none
+      and old @content.size + as_written(line).size + 2 <= @max_size
+      and not line.contains("\n.."))
+
   if @refusal is not none { return }
   written = if line.first() == '.' { line[1..] } else { line }
   if @content.size + written.size + 2 > @max_size { return @refuse(:too_large) }
@@ -27,6 +43,9 @@ pub fn Body.refuse(edit self, refusal: Reply) {
 }
 
 pub fn Body.finish(take self) -> List<u8> fails Reply {
+  claim fails == (old @refusal is not none)
+  claim if succeeds { result == old @content }
+
   if @refusal is some(refusal) { fail refusal }
   @content
 }

@@ -26,8 +26,28 @@ pub type Mailroom {
   messages: List<Message> = [],
   inboxes: Map<Text, List<Message>> = Map(),
 }
+  // Ids have no gaps, so each one names one message.
+  claim @messages.size <= @last_id
+  claim every at in 0..@messages.size { @messages[at].id == @last_id - (@messages.size - 1 - at) }
 
-pub fn Mailroom.new(capacity: Size) -> Mailroom { Mailroom { room: capacity, capacity } }
+spec fn filed(inboxes: Map<Text, List<Message>>, mailbox: Str) -> [Message] {
+  if inboxes.get(mailbox) is some(messages) { messages } else { [] }
+}
+
+spec fn Mailroom.received_by(self, address: Str) -> [Message] {
+  filed(@inboxes, address.lower_ascii())
+}
+
+spec fn is_recipient(address: Str, mail: Mail) -> Bool {
+  any recipient in mail.envelope.recipients { recipient.lower_ascii() == address.lower_ascii() }
+}
+
+pub fn Mailroom.new(capacity: Size) -> Mailroom {
+  claim result.messages.is_empty()
+  claim every address: Text { result.received_by(address).is_empty() }
+
+  Mailroom { room: capacity, capacity }
+}
 
 // Addresses that differ only in case share an inbox.
 fn mailbox_of(address: Str) -> Text { address.lower_ascii() }
@@ -38,32 +58,82 @@ fn Mail.cost(self) -> Int {
 
 // Returns the message's id. Older mail is never dropped to make room.
 pub fn Mailroom.deliver(edit self, take mail: Frozen<Mail>) -> Int fails Full {
+  claim fails == (mail.cost() > old @room)
+  claim if fails { identical(self, old self) }
+
+  // Each of the envelope's recipients gets one copy, nobody else gets any, and no inbox loses any.
+  claim if succeeds {
+    every address: Text {
+      if is_recipient(address, mail.value) {
+        @received_by(address) == (old self).received_by(address) + [Message { id: result, mail }]
+      } else {
+        @received_by(address) == (old self).received_by(address)
+      }
+    }
+  }
+
+  // The message is kept as it came, under an id that has never been used.
+  claim if succeeds { @messages == old @messages + [Message { id: result, mail }] }
+  claim if succeeds { result == @last_id and result > old @last_id }
+
   cost = mail.cost()
   if cost > @room { fail Full {} }
   @room -= cost
 
   @last_id += 1
   message = Message { id: @last_id, mail }
-  for mailbox in Set.of(mail.envelope.recipients.map(address => mailbox_of(address))) {
-    @inboxes.get_or_insert(mailbox, []).push(message)
-  }
-
+  file_under(edit @inboxes, mailboxes_of(mail.envelope), message)
   @messages.push(message)
   mail_arrived.wake_all()
   message.id
 }
 
+fn mailboxes_of(addressed: Envelope) -> Set<Text> {
+  claim every mailbox: Text {
+    result.has(mailbox)
+      == any recipient in addressed.recipients { recipient.lower_ascii() == mailbox }
+  }
+
+  Set.of(addressed.recipients.map(address => mailbox_of(address)))
+}
+
+fn file_under(edit inboxes: Map<Text, List<Message>>, mailboxes: Set<Text>, message: Message) {
+  claim every name: Text {
+    filed(inboxes, name)
+      == filed(old inboxes, name) + if mailboxes.has(name) { [message] } else { [] }
+  }
+
+  for mailbox in mailboxes {
+    invariant every name: Text {
+      filed(inboxes, name)
+        == filed(old inboxes, name)
+          + if mailboxes.has(name) and not _rest.has(name) { [message] } else { [] }
+    }
+
+    inboxes.get_or_insert(mailbox, []).push(message)
+  }
+}
+
 pub fn Mailroom.find(self, id: Int) -> Message? {
+  claim if result is some(found) { found.id == id and @messages.has(found) }
+  claim if result is none {
+    every message in @messages { message.id != id }
+  }
+
   if not (1 <= id <= @last_id) { return none }
   newer_count = @last_id - id
   @messages.get(@messages.size - 1 - newer_count)
 }
 
 pub fn Mailroom.inbox(self, address: Str) -> List<Message> {
+  claim result == @received_by(address)
+
   @inboxes.get(mailbox_of(address)) else []
 }
 
 pub fn Mailroom.inbox_size(self, address: Str) -> Size {
+  claim result == @received_by(address).size
+
   @inboxes.get(mailbox_of(address))?.size else 0
 }
 
@@ -72,6 +142,9 @@ pub fn Mailroom.all(self) -> List<Message> { @messages }
 // Returns how many messages there were. Their ids aren't used again, so a test that still holds one
 // can't read someone else's mail by it.
 pub fn Mailroom.clear(edit self) -> Size {
+  claim @messages.is_empty() and @last_id == old @last_id
+  claim every address: Text { @received_by(address).is_empty() }
+
   count = @messages.size
   @messages = []
   @inboxes = Map()

@@ -5,6 +5,9 @@ import server/listener
 import ./mailroom { Kept, Mailroom }
 import ./talk
 
+// There's only one way for mail to be kept.
+claim never uses Kept.deliver except [talk.receive_mail]
+
 // Traps an application's outgoing mail, for tests to inspect.
 data Options is cli.Cli {
   host: net.Host = "127.0.0.1",  // where to listen. Anyone who can connect can read all the mail

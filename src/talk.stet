@@ -42,6 +42,10 @@ pub fn handle_connection(edit connection: Connection, max_size: MessageSize) {
   }
 }
 
+spec fn recipients_of(client: Session) -> [envelope.Address] {
+  if client.envelope is some(draft) { draft.recipients } else { [] }
+}
+
 // Returns the reply, or fails with a refusal.
 fn run_command(
   edit connection: Connection,
@@ -49,6 +53,16 @@ fn run_command(
   command: Command,
   max_size: MessageSize,
 ) -> Text {
+  // A reset leaves no recipients behind. Nor does a message, however its body ends.
+  claim if command is (:reset | :helo | :ehlo) { client.envelope is none }
+  claim if receive_mail called { client.envelope is none }
+
+  // A message goes to the envelope that the client built, and only RCPT adds to that.
+  claim before receive_mail(_, addressed, _) { old client.envelope == addressed }
+  claim every address in recipients_of(client) {
+    recipients_of(old client).has(address) or command is :recipient(named) and named == address
+  }
+
   match command {
     :helo => {
       client.greet()
@@ -83,6 +97,16 @@ fn receive_mail(
   take addressed: Envelope,
   max_size: MessageSize,
 ) -> Int {
+  // What's kept is a body that was read to its dot, under the envelope that DATA began with.
+  claim before Kept.deliver(delivered) {
+    delivered.envelope == old addressed
+      and last read_body returned whole
+      and delivered.content == whole
+  }
+
+  claim Kept.deliver.calls.size <= 1
+  claim if succeeds { Kept.deliver returned result }
+
   connection.send(Reply.send_body.line())
   content = read_body(edit connection, max_size)
   if not config.has_memory_for_growth(content.size) { fail Reply.mailroom_full }
@@ -98,6 +122,8 @@ fn receive_mail(
 
 // Even a message that's refused is read to its closing dot, so that none of it is run as commands.
 fn read_body(edit connection: Connection, max_size: MessageSize) -> List<u8> {
+  claim if succeeds { last Connection.read_line returned line and line == "." }
+
   var collected = Body.new(max_size)
   loop {
     line = connection.read_line(max_size) catch :too_long {
