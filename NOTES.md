@@ -12,3 +12,23 @@
 4. The envelope decides who received a message, whatever the headers say.
 5. A file that I pull out matches the original byte for byte. If it can't, I'm told so.
 6. Once the server has accepted a message, each of its recipients has it exactly once, until I clear it.
+
+## Other rules
+Sending:
+- The extensions are SIZE, 8BITMIME, SMTPUTF8 and PIPELINING. AUTH, STARTTLS and BDAT get a 502.
+- Any address of up to 254 bytes is accepted, even one with no domain. Only ASCII letters match in either case, and `ann+tag@x` isn't `ann@x`.
+- A message can have 1,000 recipients. One who's named twice gets one copy, and is listed twice in the envelope.
+- A command may end with a bare LF, and can have 2,048 bytes. In a body only CR LF ends a line, and a bare CR or LF is kept as it is.
+- A body with two dots after a bare LF gets a 554. Some senders double a dot there and some don't, so the original bytes can't be known.
+- Before a greeting, a line that isn't a command closes the connection. After one, `INSPECT` is refused.
+- No header is added or removed. So a Bcc header that an application leaks is there for a test to find.
+- Toward `--max-total-size`, a message counts its bytes, its subject, 1 KiB, and 1 KiB for each recipient.
+- Ids count up from 1, and don't start again after `CLEAR`.
+
+Inspecting:
+- Malformed mail is kept, and read as a mail program would read it. But a file or part is `damaged` if its encoding is broken or unknown, or if it runs to the end of a message that lacks a closing boundary. `FILES` gives it a null size.
+- A message is `too_complex` past 100 levels, 10,000 parts or 1 MiB of headers in one part, and `SHOW` then gives what was read and names the problem. So is a request that would list over 100,000 links, or take over 1 GiB or 30 seconds of work. `RAW` still has the message.
+- `TEXT` and `HTML` end lines with LF, and show bytes that are invalid in their charset as U+FFFD. Files keep their own line endings and charset.
+- A file's name has its folders removed. A uuencoded block in the plain text counts as a file.
+- CSS isn't applied, so text and links that it would hide are included. Images are read as their alt text.
+- A link is the href of an `<a>` or `<area>`, or an http or https URL that's written in the text, less any punctuation after it. One that's in both versions is listed twice. Files and forwarded messages aren't searched.

@@ -1,3 +1,82 @@
 # Test Mail Catcher
 
-An SMTP server that traps an application's outgoing mail, for tests to look at.
+An SMTP server that traps an application's outgoing mail, takes each message apart, and lets tests ask what every recipient would have seen. It never passes mail on.
+
+    stet build
+    tmp/main --port 1025
+
+Point your application at 127.0.0.1:1025, with no TLS and no sign-in. Mail stays in memory until a test clears it or the server stops.
+
+| Option | Default | Meaning |
+|-|-|-|
+| `--host` | 127.0.0.1 | Where to listen. Anyone who can connect can read and clear all the mail. |
+| `--port` | 1025 | With 0 it picks a free port. Either way it prints `listening on port N` once it's ready. |
+| `--max-message-size` | 52428800 (50 MiB) | You can lower this. A larger message gets a 552. |
+| `--max-total-size` | 1073741824 (1 GiB) | Past this, new mail gets a 452. Old mail is never dropped. |
+
+## A test
+
+This uses [client/inspector.py](client/inspector.py). Run it from the project's top while the server is running.
+
+```python
+import smtplib
+from email.message import EmailMessage
+from client.inspector import Inspector
+
+mail = Inspector(port=1025)
+mail.ask("CLEAR")
+
+# Your application does this part.
+message = EmailMessage()
+message["From"], message["To"], message["Subject"] = "app@example.com", "ann@example.com", "Welcome"
+message.set_content("Confirm at https://example.com/confirm?token=abc.")
+message.add_attachment(b"%PDF\x00\xff", "application", "pdf", filename="terms.pdf")
+with smtplib.SMTP("127.0.0.1", 1025) as server:
+    server.send_message(message)
+
+[found] = mail.ask("WAIT 5 1 ann@example.com")
+assert found["subject"] == "Welcome"
+assert mail.ask(f"LINKS {found['id']}")[0]["url"] == "https://example.com/confirm?token=abc"
+assert mail.ask(f"FILE {found['id']} 1") == b"%PDF\x00\xff"
+```
+
+## Inspection mode
+
+Connect to the SMTP port, read the `220` line, send `INSPECT` in place of a greeting, and read the `250` line. Then send a request on each line. Its answer is one of these:
+
+- `OK`, and a JSON value on the same line.
+- `BYTES n` on a line, and then exactly n bytes.
+- `ERR`, a word and an explanation. The word is `bad_request`, `no_message`, `no_part`, `damaged`, `too_complex` or `timed_out`.
+
+If the server has to close the connection, as after five idle minutes, it sends a `421` line.
+
+| Request | Answer |
+|-|-|
+| `LIST address` | That recipient's messages, oldest first: `[{id, sender, recipients, subject, received, size}]`. The sender and recipients are the envelope's. With no address, it lists all the mail. |
+| `WAIT seconds count address` | The same, once that recipient has at least `count` messages. It can wait up to 600 seconds. |
+| `SHOW id` | The fields that `LIST` gives, with `headers: [{name, value}]` unfolded and decoded, `parts: [{number, depth, content_type, name}]`, and `problems`, which names any faults in the MIME structure. |
+| `TEXT id` | The plain text. For a message that has only HTML, it's that HTML's words. |
+| `HTML id` | The HTML, or null. |
+| `LINKS id` | `[{url, text, version}]`, where `version` is `plain` or `html`. |
+| `FILES id` | Attachments, inline images and forwarded messages: `[{number, name, content_type, content_id, size}]`. |
+| `FILE id number` | That file's decoded bytes. |
+| `PART id number` | The decoded bytes of any part that `SHOW` lists, even one inside a forwarded message. |
+| `RAW id` | The whole message's bytes, as the application wrote them. |
+| `CLEAR` | Removes everyone's mail, and says how many messages there were. Tests that share a server should use different addresses instead. |
+| `QUIT` | `null`, and the connection closes. |
+
+## How sure it is
+
+**No mail can leave.** The compiler checks that the program only listens, and never connects out, writes a file or runs another program.
+
+**Proved:**
+- Only a body that was read up to a line holding a lone dot is kept. Splitting the input into lines is only tested.
+- A reset, a new greeting and a message all leave no recipients behind, and only RCPT adds one. A message is kept under the envelope that its commands built. Parsing those commands is only tested.
+- Keeping a message adds one copy to the inbox of each of its envelope's recipients, changes no other inbox and removes nothing. One that there's no room for changes nothing.
+- Each line that's added to a body goes in whole, less its leading dot, or else the message is refused. That every line gets added is only tested.
+
+**Only tested:** everything in inspection mode, including that files come back byte for byte, and the decoding of headers, parts, text and links. The tests use generated files, mail written by Python's own libraries, clients that act at once, and messages of the largest size.
+
+## The code
+
+In src/, **talk** handles an SMTP connection, using **commands**, **envelope**, **session** and **body**, and hands each message to the **mailroom**. **inspect** handles inspection mode, using **requests** and **views**. **letter** takes a message apart with Stet's MIME library, and **reading** and **urls** find its words and links.
