@@ -27,7 +27,7 @@ Sending:
 
 Inspecting:
 - Malformed mail is kept, and read as a mail program would read it. But a file or part is `damaged` if its encoding is broken or unknown, or if it runs to the end of a message that lacks a closing boundary. `FILES` gives it a null size.
-- A message is `too_complex` past 100 levels, 10,000 parts or 1 MiB of headers in one part, and `SHOW` then gives what was read and names the problem. So is a request that would list over 100,000 links, or take over 1 GiB or 30 seconds of work. `RAW` still has the message.
+- A message is `too_complex` past 100 levels, 10,000 parts, 1 MiB of headers in one part or 998 bytes in a boundary, and `SHOW` then gives what was read and names the problem. So is a request that would list over 100,000 links, or take over 1 GiB or 30 seconds of work. `RAW` still has the message.
 - `TEXT` and `HTML` end lines with LF, and show bytes that are invalid in their charset as U+FFFD. Files keep their own line endings and charset.
 - A file's name has its folders removed. A uuencoded block in the plain text counts as a file.
 - CSS isn't applied, so text and links that it would hide are included. Images are read as their alt text.

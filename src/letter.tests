@@ -218,6 +218,21 @@ const fragments = [
   ")",
 ]
 
+// Whether some boundary couldn't be written on one line, so that its parts can't be found.
+fn has_impossible_boundary(part: mime.Part) -> Bool {
+  boundary = part.headers.param_lossy("content-type", "boundary") else ""
+  boundary.size > 998
+    or boundary.has('\n')
+    or part.parts.any(inner => has_impossible_boundary(inner))
+}
+
+test "a boundary that's longer than a line can be is refused" {
+  start = "Content-Type: multipart/mixed; boundary=b\r\n"
+  content = "{start}{"\0".repeat(964)}Content-Transfer-Encoding: base64\r\n{start}"
+  expect has_impossible_boundary(open(content).root)
+  expect open(content).text() fails :too_complex
+}
+
 type Piece = fragment(u8) | bytes(List<u8>)
 
 test "any message can be taken apart" (pieces: List<Piece>) {
@@ -230,6 +245,12 @@ test "any message can be taken apart" (pieces: List<Piece>) {
   subjects = letter.headers().filter(header => header.name.equals_no_case_ascii("subject"))
   expect (subject_of(content) is none) == subjects.is_empty()
   expect letter.outline().size >= 1
+  if letter.problem_names().has("header_too_long") {
+    expect has_impossible_boundary(letter.root)
+    expect letter.text() fails :too_complex
+    return
+  }
+
   _ = (letter.text(), letter.html(), letter.links())
   for file in letter.files() {
     if file.size is some(size) { expect letter.file_bytes(file.number).size == size }
