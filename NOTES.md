@@ -18,7 +18,7 @@ Sending:
 - The extensions are SIZE, 8BITMIME, SMTPUTF8 and PIPELINING. AUTH, STARTTLS and BDAT get a 502.
 - Any address of up to 254 bytes is accepted, even one with no domain. Only ASCII letters match in either case, and `ann+tag@x` isn't `ann@x`.
 - A message can have 1,000 recipients. One who's named twice gets one copy, and is listed twice in the envelope.
-- A command may end with a bare LF, and can have 2,048 bytes. In a body only CR LF ends a line, and a bare CR or LF is kept as it is.
+- A command may end with a bare LF, and can have 2,048 bytes before its line ending. In a body only CR LF ends a line, and a bare CR or LF is kept as it is.
 - A body with two dots after a bare LF gets a 554. Some senders double a dot there and some don't, so the original bytes can't be known.
 - Before a greeting, a line that isn't a command closes the connection. After one, `INSPECT` is refused.
 - No header is added or removed. So a Bcc header that an application leaks is there for a test to find.

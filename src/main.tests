@@ -89,6 +89,32 @@ test "after a greeting, a bad line gets one reply and the client can carry on" {
   })
 }
 
+test "a command can have 2,048 bytes, however its line ends" {
+  with_clients(() => {
+    ending = each("\r\n", "\n")
+    (size, code, answer) = each(
+      (2047, "250", "OK []\r\n"),
+      (2048, "250", "OK []\r\n"),
+      (2049, "500", "ERR bad_request That isn't a request\r\n"),
+      (2050, "500", "ERR bad_request That isn't a request\r\n"),
+    )
+    expect codes("app", "{"NOOP ".pad_end(size, 'x')}{ending}NOOP\r\n") == "{code} 250"
+
+    // This time the LF arrives by itself.
+    expect send("test", "{"LIST ".pad_end(size, 'x')}{ending.trim_suffix("\n")}") == ""
+    expect send("test", "\n") == answer
+  })
+}
+
+test "the end of a line that's too long isn't run as a command" {
+  with_clients(() => {
+    send_mail("app", ["ann@x"], "")
+    padding = " ".repeat(each(2044, 2048, 2049, 2050, 4096, 4098))
+    expect ask("{padding}CLEAR") == "ERR bad_request That isn't a request\r\n"
+    expect ids("LIST") == [1]
+  })
+}
+
 test "before a greeting, a line that isn't SMTP closes the connection" {
   with_server(() => {
     expect codes("stranger", "") == "220"
