@@ -233,12 +233,26 @@ test "a boundary that's longer than a line can be is refused" {
   expect open(content).text() fails :too_complex
 }
 
-type Piece = fragment(u8) | bytes(List<u8>)
+fn multipart_header(boundary_size: Size) -> Text {
+  "Content-Type: multipart/mixed; boundary={"b".repeat(boundary_size)}\r\n\r\n"
+}
+
+test "a boundary can have 998 bytes" {
+  boundary = "b".repeat(998)
+  expect open("{multipart_header(998)}--{boundary}\r\n\r\nHi\r\n--{boundary}--\r\n").text() == "Hi"
+  expect open("{multipart_header(999)}--{boundary}b\r\n\r\nHi\r\n--{boundary}b--\r\n")
+    .text() fails :too_complex
+}
+
+// Random bytes almost never add up to a boundary that's near its limit, so that's a piece too.
+type Piece = fragment(u8) | bytes(List<u8>) | long_boundary(BoundarySize)
+type BoundarySize = Int where 997 <= it <= 1000
 
 test "any message can be taken apart" (pieces: List<Piece>) {
   content = pieces.flat_map(piece => match piece {
     :fragment(at) => copy fragments[Int(at) % fragments.size].bytes
     :bytes(bytes) => copy bytes
+    :long_boundary(size) => multipart_header(size).into_bytes()
   })
 
   letter = open(content)
