@@ -30,6 +30,16 @@ pub type Mailroom {
   claim @messages.size <= @last_id
   claim every at in 0..@messages.size { @messages[at].id == @last_id - (@messages.size - 1 - at) }
 
+  // The room that's left is exactly what the kept messages don't take up.
+  claim @room + @messages.sum(message => charge_for(message.mail.value)) == @capacity
+  claim every method { @capacity == old @capacity }
+
+// A message counts its bytes, its subject, 1 KiB, and 1 KiB for each recipient.
+spec fn charge_for(mail: Mail) -> Int {
+  subject_size = if mail.subject is some(subject) { subject.size } else { 0 }
+  mail.content.size + subject_size + 1024 + 1024 * mail.envelope.recipients.size
+}
+
 spec fn filed(inboxes: Map<Text, List<Message>>, mailbox: Str) -> [Message] {
   if inboxes.get(mailbox) is some(messages) { messages } else { [] }
 }
@@ -43,7 +53,7 @@ spec fn is_recipient(address: Str, mail: Mail) -> Bool {
 }
 
 pub fn Mailroom.new(capacity: Size) -> Mailroom {
-  claim result.messages.is_empty()
+  claim result.messages.is_empty() and result.room == capacity and result.last_id == 0
   claim every address: Text { result.received_by(address).is_empty() }
 
   Mailroom { room: capacity, capacity }
@@ -58,7 +68,8 @@ fn Mail.cost(self) -> Int {
 
 // Returns the message's id. Older mail is never dropped to make room.
 pub fn Mailroom.deliver(edit self, take mail: Frozen<Mail>) -> Int fails Full {
-  claim fails == (mail.cost() > old @room)
+  claim fails == (charge_for(mail.value) > old @room)
+  claim if succeeds { @room == old @room - charge_for(mail.value) }
   claim if fails { identical(self, old self) }
 
   // Each of the envelope's recipients gets one copy, nobody else gets any, and no inbox loses any.
@@ -74,7 +85,7 @@ pub fn Mailroom.deliver(edit self, take mail: Frozen<Mail>) -> Int fails Full {
 
   // The message is kept as it came, under an id that has never been used.
   claim if succeeds { @messages == old @messages + [Message { id: result, mail }] }
-  claim if succeeds { result == @last_id and result > old @last_id }
+  claim if succeeds { result == @last_id and result == old @last_id + 1 }
 
   cost = mail.cost()
   if cost > @room { fail Full {} }
@@ -142,7 +153,8 @@ pub fn Mailroom.all(self) -> List<Message> { @messages }
 // Returns how many messages there were. Their ids aren't used again, so a test that still holds one
 // can't read someone else's mail by it.
 pub fn Mailroom.clear(edit self) -> Size {
-  claim @messages.is_empty() and @last_id == old @last_id
+  claim result == old @messages.size
+  claim @messages.is_empty() and @last_id == old @last_id and @room == @capacity
   claim every address: Text { @received_by(address).is_empty() }
 
   count = @messages.size
