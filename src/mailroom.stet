@@ -30,6 +30,14 @@ pub type Mailroom {
   claim @messages.size <= @last_id
   claim every at in 0..@messages.size { @messages[at].id == @last_id - (@messages.size - 1 - at) }
 
+  // An inbox has each kept message whose envelope names it, once and in order, and no others.
+  claim every mailbox: Text {
+    filed(@inboxes, mailbox) == @messages.filter(message => goes_to(mailbox, message.mail.value))
+  }
+
+  // Nothing but clearing removes or changes a message.
+  claim every method except [clear] { (old @messages).is_prefix_of(@messages) }
+
   // The room that's left is exactly what the kept messages don't take up.
   claim @room + @messages.sum(message => charge_for(message.mail.value)) == @capacity
   claim every method { @capacity == old @capacity }
@@ -48,9 +56,11 @@ spec fn Mailroom.received_by(self, address: Str) -> [Message] {
   filed(@inboxes, address.lower_ascii())
 }
 
-spec fn is_recipient(address: Str, mail: Mail) -> Bool {
-  any recipient in mail.envelope.recipients { recipient.lower_ascii() == address.lower_ascii() }
+spec fn goes_to(mailbox: Str, mail: Mail) -> Bool {
+  any recipient in mail.envelope.recipients { recipient.lower_ascii() == mailbox }
 }
+
+spec fn is_recipient(address: Str, mail: Mail) -> Bool { goes_to(address.lower_ascii(), mail) }
 
 pub fn Mailroom.new(capacity: Size) -> Mailroom {
   claim result.messages.is_empty() and result.room == capacity and result.last_id == 0
@@ -138,6 +148,7 @@ pub fn Mailroom.find(self, id: Int) -> Message? {
 
 pub fn Mailroom.inbox(self, address: Str) -> List<Message> {
   claim result == @received_by(address)
+  claim result == @messages.filter(message => is_recipient(address, message.mail.value))
 
   @inboxes.get(mailbox_of(address)) else []
 }
@@ -148,7 +159,11 @@ pub fn Mailroom.inbox_size(self, address: Str) -> Size {
   @inboxes.get(mailbox_of(address))?.size else 0
 }
 
-pub fn Mailroom.all(self) -> List<Message> { @messages }
+pub fn Mailroom.all(self) -> List<Message> {
+  claim result == @messages
+
+  @messages
+}
 
 // Returns how many messages there were. Their ids aren't used again, so a test that still holds one
 // can't read someone else's mail by it.
