@@ -13,6 +13,11 @@ import ./views { Answer }
 const reading_limits = tasks.Limits { cpu: :total(30s), memory: 1 << 30 }
 
 pub fn handle_connection(edit connection: Connection) {
+  // Mail is only removed when the line that was just read says CLEAR, and nothing else.
+  claim before Kept.clear {
+    last lines.read_command returned some(line) and requests.says_clear(line)
+  }
+
   loop {
     {
       line = lines.read_command(edit connection) else fail Refusal.bad_request

@@ -2,11 +2,15 @@ import cli
 import net
 import tasks
 import server/listener
+import ./inspect
 import ./mailroom { Kept, Mailroom }
 import ./talk
 
 // There's only one way for mail to be kept.
 claim never uses Kept.deliver except [talk.receive_mail]
+
+// And only one way for it to be removed.
+claim never uses Kept.clear except [inspect.handle_connection]
 
 // Traps an application's outgoing mail, for tests to inspect.
 data Options is cli.Cli {

@@ -22,7 +22,13 @@ pub table Refusal | message: Str {
   timed_out       | "That many messages didn't arrive in time"
 }
 
+pub spec fn says_clear(line: [u8]) -> Bool {
+  line.utf8() is some(text) and text.trim().upper_ascii() == "CLEAR"
+}
+
 pub fn parse(line: [u8]) -> Request? {
+  claim if result is some(:clear) { says_clear(line) }
+
   (verb, arguments) = cut_word(try line.utf8())
   match (verb.upper_ascii()[..], arguments.words().list()) {
     ("LIST", []) => :list(none)
