@@ -18,6 +18,11 @@ pub fn handle_connection(edit connection: Connection) {
     last lines.read_command returned some(line) and requests.says_clear(line)
   }
 
+  // The request that's run is the one that was just read.
+  claim before run_request(_, request) {
+    last lines.read_command returned some(line) and last requests.parse(line) returned some(request)
+  }
+
   loop {
     {
       line = lines.read_command(edit connection) else fail Refusal.bad_request
@@ -31,6 +36,39 @@ pub fn handle_connection(edit connection: Connection) {
 }
 
 fn run_request(edit connection: Connection, request: Request) {
+  // LIST and WAIT send one list, which is the mail that was asked for.
+  claim before send_list(_, messages) {
+    match request {
+      :list(none) => last Kept.all returned found and found == messages
+      :list(some(address)) | :wait(_, _, address) =>
+        last Kept.inbox(address) returned found and found == messages
+      else => false
+    }
+  }
+
+  claim if succeeds and request is (:list(_) | :wait(_, _, _)) {
+    send_list.calls.size == 1 and send_answer never called
+  }
+
+  // WAIT only answers once it has seen that many messages in that inbox.
+  claim before Kept.inbox(_) {
+    if request is :wait(_, count, address) {
+      last Kept.inbox_size(address) returned size and size >= count
+    }
+  }
+
+  // A request about a message is answered from the one with that id, in the view that was asked
+  // for.
+  claim before read_message(message, view) {
+    request is :read(id, asked) and view == asked and last Kept.find(id) returned some(message)
+  }
+
+  claim before send_answer(_, answer) {
+    if request is :read(_, _) { last read_message returned shown and shown.value == answer }
+  }
+
+  claim if succeeds and request is :clear { Kept.clear called }
+
   match request {
     :list(none) => send_list(edit connection, Kept.all())
     :list(some(address)) => send_list(edit connection, Kept.inbox(address))
@@ -92,6 +130,10 @@ fn send_answer(edit connection: Connection, answer: Answer) {
 
 // A list can be very long, so it's sent in pieces and is never all in memory as JSON.
 fn send_list(edit connection: Connection, messages: [Message]) {
+  // Each message is described once, in order.
+  claim before views.summarize(message) { messages.get(views.summarize.calls.size) == message }
+  claim if succeeds { views.summarize.calls.size == messages.size }
+
   var piece: Text = "OK ["
   for at, message in messages {
     if at > 0 { piece.push(',') }

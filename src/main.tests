@@ -283,6 +283,18 @@ test "when there's no room, new mail is refused until a test clears the old" {
   })
 }
 
+test "a list that's sent in several pieces has each message once" {
+  with_clients(() => {
+    // JSON needs two bytes for each quote, so the first piece ends with the seventh message.
+    count = each(6, 7, 8)
+    for _ in 0..count {
+      send_mail("app", ["ann@x"], "Subject: {"\"".repeat(4900)}\r\n")
+    }
+
+    expect ids("LIST ann@x") == List.filled_by(count, at => at + 1)
+  })
+}
+
 test "a bad request is refused, and the connection stays open until QUIT" {
   with_clients(() => {
     send_mail("app", ["ann@x"], "")

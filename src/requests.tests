@@ -1,0 +1,49 @@
+import ./commands
+
+// The characters that mean something in a path or a request, and some that don't.
+table Symbol | text: Str {
+  letter     | "a"
+  capital    | "B"
+  accented   | "é"
+  digit      | "1"
+  at         | "@"
+  colon      | ":"
+  space      | " "
+  backslash  | "\\"
+  opening    | "<"
+  closing    | ">"
+}
+
+type Chunk = bare(Symbol) | quoted(List<Symbol>)
+
+test "any recipient that's accepted can be asked about" (chunks: List<Chunk>) {
+  path = chunks
+    .map(chunk => match chunk {
+      :bare(symbol) => "{symbol.text}"
+      :quoted(symbols) => "\"{symbols.map(symbol => symbol.text).join("")}\""
+    })
+    .join("")
+  command = commands.parse("RCPT TO:<{path}>") catch _ { return }
+  :recipient(address) = command else panic("RCPT names a recipient")
+
+  // After a source route there can be a space or a bracket at the start, which needs brackets.
+  spellings: List<Text> = if address == path { ["<{address}>", path] } else { ["<{address}>"] }
+  for spelling in spellings {
+    expect parse("LIST {spelling}") is some(:list(some(listed))) and listed == address
+    expect parse("wait  5  2  {spelling} ") is some(:wait(5, 2, awaited)) and awaited == address
+  }
+}
+
+test "each request about a message names its id and its view" {
+  expect parse("RAW 7") == :read(7, :raw)
+  expect parse("SHOW 7") == :read(7, :details)
+  expect parse("PART 7 2") == :read(7, :part(2))
+  expect parse("TEXT 7") == :read(7, :text)
+  expect parse("HTML 7") == :read(7, :html)
+  expect parse("LINKS 7") == :read(7, :links)
+  expect parse("FILES 7") == :read(7, :files)
+  expect parse("FILE 7 2") == :read(7, :file(2))
+}
+
+// An empty address mustn't be taken for everyone's.
+expect parse("LIST <>") == :list("")
