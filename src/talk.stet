@@ -46,6 +46,17 @@ spec fn recipients_of(client: Session) -> [envelope.Address] {
   if client.envelope is some(draft) { draft.recipients } else { [] }
 }
 
+spec fn is_allowed(command: Command, client: Session, max_size: Int) -> Bool {
+  match command {
+    :mail(_, declared_size) =>
+      client.is_greeted and client.envelope is none and (declared_size else 0) <= max_size
+    :recipient(_) => client.envelope is not none and recipients_of(client).size < 1000
+    :begin_body => not recipients_of(client).is_empty()
+    :inspect => not client.is_greeted
+    :helo | :ehlo | :reset | :noop | :verify | :quit => true
+  }
+}
+
 // Returns the reply, or fails with a refusal.
 fn run_command(
   edit connection: Connection,
@@ -62,6 +73,28 @@ fn run_command(
   claim every address in recipients_of(client) {
     recipients_of(old client).has(address) or command is :recipient(named) and named == address
   }
+
+  // An accepted MAIL begins an envelope, and an accepted RCPT adds its own address to the end.
+  claim if succeeds and command is :mail(sender, _) {
+    client.envelope is some(begun) and begun.sender == sender and begun.recipients.is_empty()
+  }
+
+  claim if succeeds and command is :recipient(named) {
+    old client.envelope is some(before)
+      and client.envelope is some(after)
+      and after.sender == before.sender
+      and after.recipients == before.recipients + [named]
+  }
+
+  // Nothing else changes the session, and nor does a command that's refused.
+  claim if command is (:noop | :verify | :inspect | :quit) { client == old client }
+  claim if fails and receive_mail never called { client == old client }
+
+  // A command is only refused for being out of order or over a limit.
+  claim (succeeds or receive_mail called) == is_allowed(command, old client, max_size)
+  claim (receive_mail called)
+    == (command is :begin_body and is_allowed(command, old client, max_size))
+  claim client.is_greeted == (old client.is_greeted or command is (:helo | :ehlo))
 
   match command {
     :helo => {
