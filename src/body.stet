@@ -6,6 +6,7 @@ import ./replies { Reply }
 // After a refusal, the remaining lines are dropped.
 pub type Body { max_size: Size, content: List<u8> = [], refusal: Reply? = none }
   claim @content.size <= @max_size
+  claim if @refusal is some(refusal) { refusal.code >= 400 }
 
 // RFC 5321: "If the first character is a period and there are other characters on the line, the
 // first character is deleted."
@@ -38,6 +39,9 @@ pub fn Body.add_line(edit self, line: [u8]) {
 }
 
 pub fn Body.refuse(edit self, refusal: Reply) {
+  proved require refusal.code >= 400
+  claim @refusal is not none
+
   @refusal = @refusal else refusal
   @content = []
 }
@@ -45,6 +49,7 @@ pub fn Body.refuse(edit self, refusal: Reply) {
 pub fn Body.finish(take self) -> List<u8> fails Reply {
   claim fails == (old @refusal is not none)
   claim if succeeds { result == old @content }
+  claim if fails Reply(refusal) { refusal.code >= 400 }
 
   if @refusal is some(refusal) { fail refusal }
   @content

@@ -29,7 +29,12 @@ pub table Reply       | code: Int | message: Str {
   unknown_parameter   | 555       | "Unknown parameter"
 }
 
-pub fn Reply.line(self) -> Text { "{@code} {@message}\r\n" }
+pub fn Reply.line(self) -> Text {
+  // A refusal can't be taken for an acceptance.
+  claim if @code >= 400 { result.get(0) is some('4' | '5') }
+
+  "{@code} {@message}\r\n"
+}
 
 // Whether this refuses a line that may not be SMTP at all.
 pub fn Reply.is_unrecognized(self) -> Bool { @code == 500 }

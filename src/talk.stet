@@ -22,23 +22,72 @@ pub const options: listener.Options = listener.Options {
   files_per_connection: 0,
 }
 
+// What a connection does after a command.
+type Next = another_command | inspection | close
+
 pub fn handle_connection(edit connection: Connection, max_size: MessageSize) {
+  // A client that has greeted can never inspect, so nothing in its mail can clear anyone's.
+  claim before inspect.handle_connection(_) { Session.greet never called }
+
   connection.send(Reply.ready.line())
   var client = Session.new()
   loop {
-    {
-      line = lines.read_command(edit connection) else fail Reply.line_too_long
-      command = commands.parse(line)
-      reply = run_command(edit connection, edit client, command, max_size)
-      connection.send(reply)
-      if command is :inspect { return inspect.handle_connection(edit connection) }
-      if command is :quit { return }
-    } catch Reply(refusal) {
-      connection.send(refusal.line())
+    invariant client.is_greeted or Session.greet never called
 
-      // A client that hasn't greeted may be speaking some other protocol, as a browser would.
-      if not client.is_greeted and refusal.is_unrecognized() { return }
+    match answer_command(edit connection, edit client, max_size) {
+      :another_command => {}
+      :inspection => return inspect.handle_connection(edit connection)
+      :close => return
     }
+  }
+}
+
+// Reads one command, runs it and sends the reply.
+fn answer_command(
+  edit connection: Connection,
+  edit client: Session,
+  max_size: MessageSize,
+) -> Next {
+  // The reply to a body is a 250 if the message was kept, and a 4xx or a 5xx if it wasn't.
+  claim before Connection.send(_, reply) {
+    if read_body called {
+      if Kept.deliver returned _ {
+        reply.starts_with("250 ")
+      } else {
+        reply.get(0) is some('4' | '5')
+      }
+    }
+  }
+
+  // The command that's run is the one that was read, and a line that isn't one changes nothing.
+  claim before run_command(_, given, command, _) {
+    given == old client
+      and last lines.read_command returned some(line)
+      and last commands.parse(line) returned command
+  }
+
+  claim if run_command never called { client == old client }
+  claim every run_command(_, left) returned _ { client == left }
+  claim every run_command(_, left) failed _ { client == left }
+
+  claim client.is_greeted == (old client.is_greeted or Session.greet called)
+  claim if succeeds and result is :inspection { not client.is_greeted }
+
+  {
+    line = lines.read_command(edit connection) else fail Reply.line_too_long
+    command = commands.parse(line)
+    reply = run_command(edit connection, edit client, command, max_size)
+    connection.send(reply)
+    match command {
+      :inspect => :inspection
+      :quit => :close
+      else => :another_command
+    }
+  } catch Reply(refusal) {
+    connection.send(refusal.line())
+
+    // A client that hasn't greeted may be speaking some other protocol, as a browser would.
+    if not client.is_greeted and refusal.is_unrecognized() { :close } else { :another_command }
   }
 }
 
