@@ -4,14 +4,23 @@ must not panic
 import ./replies { Reply }
 
 // After a refusal, the remaining lines are dropped.
-pub type Body { max_size: Size, content: List<u8> = [], refusal: Reply? = none }
+pub type Body {
+  pub readonly max_size: Size,
+  pub readonly content: List<u8> = [],
+  pub readonly refusal: Reply? = none,
+}
   claim @content.size <= @max_size
   claim if @refusal is some(refusal) { refusal.code >= 400 }
 
 // RFC 5321: "If the first character is a period and there are other characters on the line, the
 // first character is deleted."
-spec fn as_written(line: [u8]) -> [u8] {
+pub spec fn as_written(line: [u8]) -> [u8] {
   if line.size > 1 and line[0] == '.' { line[1..] } else { line }
+}
+
+// What the application wrote, given the lines that it sent before the closing dot.
+pub spec fn content_in(lines: [List<u8>]) -> [u8] {
+  lines.flat_map(line => as_written(line) + ['\r', '\n'])
 }
 
 pub fn Body.new(max_size: Size) -> Body { Body { max_size } }

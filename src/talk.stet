@@ -186,6 +186,13 @@ fn receive_mail(
       and delivered.content == whole
   }
 
+  // No input is dropped before the body, or after one that's whole.
+  claim before read_body(reader, limit) {
+    reader.consumed == old connection.consumed and limit == max_size and read_body never called
+  }
+
+  claim every read_body(reader) returned _ { connection.consumed == reader.consumed }
+
   claim Kept.deliver.calls.size <= 1
   claim if succeeds { Kept.deliver returned result }
 
@@ -202,12 +209,56 @@ fn receive_mail(
   Kept.deliver(Frozen.of(mail)) catch _ { fail Reply.mailroom_full }
 }
 
+// What each call of read_line has returned so far, in order.
+spec fn lines_read() -> [List<u8>] { Connection.read_line.calls.map(call => call.result else []) }
+
+spec fn are_lines_crlf() -> Bool {
+  every Connection.read_line(reader) returned _ { reader.had_crlf }
+}
+
+spec fn is_unfit(body_lines: [List<u8>], max_size: Int) -> Bool {
+  Connection.read_line failed :too_long
+    or body.content_in(body_lines).size > max_size
+    or any line in body_lines { line.contains("\n..") }
+}
+
 // Even a message that's refused is read to its closing dot, so that none of it is run as commands.
 fn read_body(edit connection: Connection, max_size: MessageSize) -> List<u8> {
-  claim if succeeds { last Connection.read_line returned line and line == "." }
+  claim if succeeds or fails Reply(_) { last Connection.read_line returned line and line == "." }
+  claim before Connection.read_line {
+    every Connection.read_line returned line { line != "." }
+  }
+
+  // The content is every line before the dot, in order.
+  claim if succeeds {
+    Connection.read_line never failed
+      and result == body.content_in(lines_read()[..lines_read().size - 1])
+  }
+
+  // Those lines are all of the input that it took. It's the listener that ends them only at CR LF.
+  claim if succeeds and are_lines_crlf() {
+    connection.consumed
+      == old connection.consumed + lines_read().flat_map(line => line + ['\r', '\n'])
+  }
+
+  // A body is only refused if it's too large or its dots are ambiguous.
+  claim before Connection.read_line(_, limit) { limit >= max_size }
+  claim if fails Reply(_) { is_unfit(lines_read()[..lines_read().size - 1], max_size) }
 
   var collected = Body.new(max_size)
   loop {
+    invariant every Connection.read_line returned earlier { earlier != "." }
+    invariant if collected.refusal is none {
+      Connection.read_line never failed and collected.content == body.content_in(lines_read())
+    }
+
+    invariant collected.max_size == max_size
+    invariant collected.refusal is none or is_unfit(lines_read(), max_size)
+    invariant if collected.refusal is none and are_lines_crlf() {
+      connection.consumed
+        == old connection.consumed + lines_read().flat_map(sent => sent + ['\r', '\n'])
+    }
+
     line = connection.read_line(max_size) catch :too_long {
       collected.refuse(:too_large)
       connection.skip_line()
