@@ -58,10 +58,31 @@ pub fn Letter.part_bytes(self, number: Int) -> List<u8> fails Refusal {
   var count = 0, found: List<u8>? = none
   visit_parts(@root, 0, (part, _) => {
     count += 1
-    if count == number { found = @exact_bytes(part) else fail Refusal.damaged }
+    if count != number { return }
+    if @ends_unclosed_forward(part) { fail Refusal.damaged }
+    found = @exact_bytes(part) else fail Refusal.damaged
   })
 
   found else fail Refusal.no_part
+}
+
+// Whether `part` runs to the end of a forwarded message that lacks a closing boundary, as the copy
+// in a bounce often does. The letter's own problems leave that out.
+fn Letter.ends_unclosed_forward(self, part: mime.Part) -> Bool {
+  var is_unclosed: Bool? = none
+  visit_parts(@root, 0, (outer, _) => {
+    is_forward = not outer.is_multipart and not outer.parts.is_empty()
+
+    // The outermost one answers for any others that end with it.
+    if is_unclosed is none
+        and is_forward
+        and outer.body_start <= part.start
+        and outer.end == part.end {
+      is_unclosed = open(outer.body).problems.has(:missing_final_boundary)
+    }
+  })
+
+  is_unclosed else false
 }
 
 fn visit_parts<E>(part: mime.Part, depth: Size, visit: fn(mime.Part, Size) fails E) fails E {

@@ -59,6 +59,23 @@ test "with no closing boundary, the last part is refused and the others aren't" 
   expect letter.file_bytes(1) fails :damaged
 }
 
+test "a file that's cut off in a forwarded message is refused, and that message isn't" {
+  whole = multipart("related", [plain("Hi"), attachment("a.bin", "base64", "AAAA\r\nBBBB")])
+  cut = whole.trim_suffix("BBBB\r\n--related--\r\n")
+  bounce = multipart("report", [leaf("Content-Type: message/rfc822", cut)])
+  letter = open(bounce)
+  expect letter.file_bytes(1) == cut and letter.part_bytes(2) == cut
+  expect letter.part_bytes(4) == "Hi"
+  expect letter.part_bytes(5) fails :damaged
+}
+
+test "an outer boundary closes an inner multipart" {
+  unclosed =
+    multipart("related", [attachment("a.bin", "base64", "AP8=")]).replace("--related--", "")
+  content = multipart("mixed", [unclosed])
+  expect open(content).file_bytes(1) == [0, 255]
+}
+
 fn nested(depth: Int) -> Text {
   if depth == 0 { plain("Hi") } else { multipart("level{depth}x", [nested(depth - 1)]) }
 }
@@ -188,6 +205,41 @@ test "any files come back byte for byte" (originals: List<List<u8>>, line_size: 
   for at, original in originals + originals {
     expect letter.file_bytes(at + 1) == original
     expect files[at].size is some(size) and size == original.size
+  }
+}
+
+// The message is read again for each of its lines, so its files are kept small.
+type SmallFile = List<u8> where it.size <= 12
+
+test "wherever a message is cut, a file comes back whole or not at all" (
+  first: SmallFile,
+  second: SmallFile,
+) {
+  whole = multipart("related", [
+    attachment("first", "base64", in_base64(first, 4)),
+    multipart("parallel", [
+      attachment("second", "quoted-printable", in_quoted_printable(second, 4)),
+    ]),
+  ])
+  forwards = each(0, 1, 2)
+  var sent = ""
+  for line in whole.lines() {
+    sent.add("{line}\r\n")
+    var content = copy sent
+    for level in 0..forwards {
+      content = multipart("level{level}x", [leaf("Content-Type: message/rfc822", content)])
+    }
+
+    letter = open(content)
+    for part in letter.outline() {
+      name = part.name else continue
+      bytes = letter.part_bytes(part.number) catch refusal {
+        expect refusal is :damaged and sent != whole
+        continue
+      }
+
+      expect bytes == if name == "first" { first } else { second }
+    }
   }
 }
 
