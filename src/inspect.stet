@@ -88,6 +88,12 @@ fn run_request(edit connection: Connection, request: Request) {
 
 // This works on another thread, so that a large message doesn't hold up the other clients.
 fn read_message(message: Message, view: requests.View) -> Frozen<Answer> {
+  claim if succeeds {
+    any views.show(shown, asked) returned answer {
+      shown == message and asked == view and answer == result.value
+    }
+  }
+
   answer = tasks.isolated(
     limits: reading_limits,
     () => cores.compute(() => Frozen.of(views.show(message, view))),
@@ -119,6 +125,15 @@ fn wait_for_mail(edit connection: Connection, timeout: Duration, count: Size, ad
 }
 
 fn send_answer(edit connection: Connection, answer: Answer) {
+  // Bytes are sent as they are, after a line that counts them.
+  claim before Connection.send(_, sent) {
+    if answer is :bytes(bytes) {
+      if Connection.send called { sent == bytes } else { sent == "BYTES {bytes.size}\r\n" }
+    }
+  }
+
+  claim if succeeds and answer is :bytes(_) { Connection.send.calls.size == 2 }
+
   match answer {
     :json(text) => connection.send("OK {text}\r\n")
     :bytes(bytes) => {

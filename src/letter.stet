@@ -160,6 +160,15 @@ pub fn Letter.files(self) -> List<File> fails Refusal {
 }
 
 pub fn Letter.file_bytes(self, number: Int) -> List<u8> fails Refusal {
+  // The bytes are never a guess. They're what the strict decoder made of that file.
+  claim if succeeds {
+    1 <= number
+      and last mime.Part.attachments(@root) returned files
+      and files.get(number - 1) is some(file)
+      and last mime.Part.decoded_body_strict(file) returned result
+      and not (@problems.has(:missing_final_boundary) and file.end == @root.end)
+  }
+
   @check_fully_read()
   attachments = @root.attachments()
   if not (1 <= number <= attachments.size) { fail Refusal.no_part }

@@ -39,6 +39,15 @@ pub fn summarize(message: Message) -> Summary {
 }
 
 pub fn show(message: Message, view: View) -> Answer {
+  // Nothing is added to a message's bytes or a file's, or taken from them.
+  claim if view is :raw { succeeds and result == :bytes(message.mail.content) }
+  claim if succeeds and view is :file(number) {
+    last letter.open(message.mail.content) returned opened
+      and last letter.Letter.file_bytes(source, number) returned bytes
+      and identical(source, opened)
+      and result == :bytes(bytes)
+  }
+
   content = message.mail.content
   match view {
     :raw => :bytes(content)
