@@ -269,6 +269,46 @@ test "RAW returns what the application wrote, without the dots that SMTP added" 
   })
 }
 
+// The bytes that matter to the end of a line or of a body, and two that don't.
+type BodyByte = u8 where it is ('\r' | '\n' | '.' | 'a' | 0xff)
+type ShortBody = List<BodyByte> where it.size <= 24
+type PacketSize = Int where 1 <= it <= 8
+
+test "any body comes back as it was written or is refused, however it's split" (
+  start: ShortBody,
+  packet_size: PacketSize,
+) {
+  original = concat([start.map(byte => u8(byte)), "\r\n"])
+
+  // Some senders double a dot after any LF, and some only after CR LF.
+  line_ending = each("\r\n", "\n")
+  stuffed = concat(["\r\n", original]).replace("{line_ending}.", "{line_ending}..")[2..]
+  is_ambiguous = stuffed.replace("\r\n", "--").contains("\n..")
+  with_clients(() => {
+    begin_body("app", ["ann@x"])
+    for packet in concat([stuffed, ".\r"]).chunks(packet_size) { expect send("app", packet) == "" }
+    if is_ambiguous {
+      expect codes("app", "\n") == "554" and ids("LIST") == []
+    } else {
+      expect codes("app", "\n") == "250"
+      expect write_bytes("test", "RAW 1\r\n", 1s).bytes()
+        == concat(["BYTES {original.size}\r\n", original])
+    }
+  })
+}
+
+test "a line that's too long still ends at its CR LF, however that's split" {
+  with_clients(() => {
+    begin_body("app", ["ann@x"])
+    expect send("app", "x".repeat(each(4999, 5000, 5001, 5002, 20_000))) == ""
+    for packet in "\n.\r\nNOOP\r\n.\r".bytes.chunks(each(1, 2, 3)) {
+      expect send("app", packet) == ""
+    }
+
+    expect codes("app", "\nNOOP\r\n") == "552 250" and ids("LIST") == []
+  })
+}
+
 test "when there's no room, new mail is refused until a test clears the old" {
   with_clients(() => {
     for _ in 0..14 { send_mail("app", ["ann@x"], "{"x".repeat(4998)}\r\n") }
