@@ -414,6 +414,34 @@ test "tests that start to wait as a message arrives all get it" {
   })
 }
 
+test "mail that arrives as a test clears is either counted or kept, and a wait never gets too little" {
+  with_clients(() => {
+    begin_inspecting("waiter")
+    greet("other")
+    for name in ["app", "other"] { begin_body(name, ["ann@x", "bob@x"]) }
+    answers = simulate(only: [], () => tasks.map(["app", "other", "test", "waiter"], name => {
+      send(name, match name {
+        "test" => "CLEAR\r\n"
+        "waiter" => "WAIT 9 1 ann@x\r\n"
+        else => ".\r\n"
+      })
+    }))
+
+    expect answers[..2].sorted() == ["250 Kept as 1\r\n", "250 Kept as 2\r\n"]
+    left = ids("LIST")
+    expect answers[2] == "OK {2 - left.size}\r\n" and left == [1, 2].last_items(left.size)
+    expect ids("LIST ann@x") == left and ids("LIST bob@x") == left
+
+    wait(10s)
+    awaited = answers[3] + receive("waiter")
+    if awaited.starts_with("ERR timed_out ") {
+      expect left == []
+    } else {
+      expect not listed_in(awaited).is_empty()
+    }
+  })
+}
+
 test "a shutdown ends a wait" {
   with_clients(() => {
     expect ask("WAIT 600 1 ann@x") == ""
@@ -473,5 +501,142 @@ test "LINKS says where each link goes and what it looks like" {
     send_mail("app", ["ann@x"], samples.page("<a href='https://x/?a&amp;b'>Reset</a>\r\n"))
     expect ask("LINKS 1").lines()
       == [`OK [{"url":"https://x/?a&b","text":"Reset","version":"html"}]`]
+  })
+}
+
+// ## The whole server against a plain model
+
+type App = first | second
+
+table Person | address: Str | inbox: Str {
+  ann        | "ann@x"      | "ann@x"
+  loud_ann   | "ANN@X"      | "ann@x"
+  bob        | "bob@x"      | "bob@x"
+}
+
+// In a body, each of these but the dot is only text.
+type Line = hello | mail | recipient(Person) | begin | dot | reset | noop | verify | clear | header
+
+fn Line.written(self) -> Text {
+  match self {
+    :hello => "HELO app"
+    :mail => "MAIL FROM:<app@x>"
+    :recipient(person) => "RCPT TO:<{person.address}>"
+    :begin => "DATA"
+    :dot => "."
+    :reset => "RSET"
+    :noop => "NOOP"
+    :verify => "VRFY bob@x"
+    :clear => "CLEAR"
+    :header => "To: bob@x"
+  }
+}
+
+// Lines that are chosen one at a time seldom make a whole message, so some actions send several.
+type Action =
+  | say(App, Line)
+  | address(App, Person)
+  | begin(App, Person)
+  | finish(App)
+  | reconnect(App)
+  | clear
+
+type Actions = List<Action> where it.size <= 24
+
+type ModelClient { recipients: List<Person>? = none, body: Text? = none }
+data ModelMail { id: Int, recipients: List<Person>, content: Text }
+type Model { clients: List<ModelClient>, kept: List<ModelMail> = [], last_id: Int = 0 }
+
+// Returns the code that the server should reply with, or "" if it should stay silent.
+fn Model.hear(edit self, app: App, line: Line) -> Str {
+  edit client = @clients[Int(app)]
+  if edit client.body is some(content) {
+    if line is not :dot {
+      content.add("{line.written()}\r\n")
+      return ""
+    }
+
+    @last_id += 1
+    @kept.push(ModelMail { id: @last_id, recipients: client.recipients else [], content })
+    client = ModelClient {}
+    return "250"
+  }
+
+  match line {
+    :hello | :reset => client = ModelClient {}
+    :mail => {
+      if client.recipients is not none { return "503" }
+      client.recipients = []
+    }
+    :recipient(person) => {
+      edit named = client.recipients else return "503"
+      named.push(person)
+    }
+    :begin => {
+      if (client.recipients?.size else 0) == 0 { return "503" }
+      client.body = ""
+      return "354"
+    }
+    :noop => {}
+    :verify => return "252"
+    :dot | :clear | :header => return "500"
+  }
+
+  "250"
+}
+
+// Sends each line to both the server and the model.
+fn Model.say(edit self, app: App, lines: [Line]) {
+  for line in lines {
+    expect codes(app.name, "{line.written()}\r\n") == @hear(app, line)
+  }
+}
+
+fn Model.check_inboxes(self) {
+  expect listed_in(ask("LIST")) == @kept.map(mail => Listed {
+    id: mail.id,
+    sender: "app@x",
+    recipients: mail.recipients.map(person => "{person.address}"),
+  })
+
+  for reader in Person.all {
+    theirs = @kept.filter(mail => mail.recipients.any(person => person.inbox == reader.inbox))
+    expect ids("LIST {reader.address}") == theirs.map(mail => mail.id)
+    expect ids("WAIT 0 {theirs.size} {reader.address}") == theirs.map(mail => mail.id)
+    expect ask("WAIT 0 {theirs.size + 1} {reader.address}").starts_with("ERR timed_out ")
+  }
+
+  for id in 1..=@last_id {
+    expect ask("RAW {id}") == match @kept.first_where(mail => mail.id == id) {
+      some(mail) => "BYTES {mail.content.size}\r\n{mail.content}"
+      none => "ERR no_message No kept message has that id\r\n"
+    }
+  }
+}
+
+test "two applications and a test see what a plain list of mail says" (actions: Actions) {
+  with_server(() => {
+    begin_inspecting("test")
+    for app in App.all { greet(app.name) }
+    var model = Model { clients: [ModelClient {}, ModelClient {}] }
+    for action in actions {
+      match action {
+        :say(app, line) => model.say(app, [line])
+        :address(app, person) => model.say(app, [:mail, :recipient(person)])
+        :begin(app, person) => model.say(app, [:mail, :recipient(person), :begin, :header])
+        :finish(app) => model.say(app, [:begin, :dot])
+        :reconnect(app) => {
+          close(app.name)
+          greet(app.name)
+          model.clients[Int(app)] = ModelClient {}
+        }
+        :clear => {
+          expect ask("CLEAR") == "OK {model.kept.size}\r\n"
+          model.kept.clear()
+        }
+      }
+
+      model.check_inboxes()
+    }
   })
 }
