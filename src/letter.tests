@@ -89,6 +89,12 @@ test "a message that's nested too deeply to read in full says so" {
   expect open(nested(101)).text() fails :too_complex
 }
 
+test "a message can have 10,000 parts, counting itself" {
+  part = "\r\nHi"
+  expect open(multipart("mixed", List.filled(9999, part))).part_bytes(10_000) == "Hi"
+  expect open(multipart("mixed", List.filled(10_000, part))).part_bytes(2) fails :too_complex
+}
+
 // ## Text
 
 test "each version of the text is found, without the attachments" {
@@ -112,6 +118,7 @@ test "text is decoded from its transfer encoding, its charset and its wrapping" 
 expect open(page("<p>Your code is <b>1234</b></p>")).text() == "Your code is 1234"
 expect open("No headers\r\n").text() == "No headers\n"
 expect open("").text() == ""
+expect open(concat([plain("a"), [0xff], "b"])).text() == "a\u{FFFD}b"
 
 // ## Links
 
@@ -128,7 +135,18 @@ test "links come from both versions and what they share, and not from files" {
   ]
 }
 
+test "a forwarded message isn't searched for links" {
+  forwarded = leaf("Content-Type: message/rfc822", plain("https://forwarded"))
+  expect open(multipart("mixed", [plain("Hi"), forwarded])).links() == []
+}
+
 // ## Files
+
+test "a uuencoded block in the text is a file, which is refused if it has no end" {
+  start = plain("Hi\r\nbegin 644 a.txt\r\n#86)C\r\n")
+  expect open("{start}`\r\nend\r\n").file_bytes(1) == "abc"
+  expect open(start).file_bytes(1) fails :damaged
+}
 
 test "files are listed in order, with inline images and without the message's own text" {
   logo = leaf("Content-Type: image/png\nContent-ID: <logo@app>", "PNG")
