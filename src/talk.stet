@@ -196,6 +196,11 @@ fn receive_mail(
   claim Kept.deliver.calls.size <= 1
   claim if succeeds { Kept.deliver returned result }
 
+  // A whole body is only refused for lack of room.
+  claim if fails Reply(_) {
+    read_body failed _ or config.has_memory_for_growth returned false or Kept.deliver failed _
+  }
+
   connection.send(Reply.send_body.line())
   content = read_body(edit connection, max_size)
   if not config.has_memory_for_growth(content.size) { fail Reply.mailroom_full }
