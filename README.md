@@ -69,13 +69,27 @@ If the server has to close the connection, as after five idle minutes, it sends 
 
 **No mail can leave.** The compiler checks that the program only listens, and never connects out, writes a file or runs another program.
 
-**Proved:**
-- Only a body that was read up to a line holding a lone dot is kept. Splitting the input into lines is only tested.
-- A reset, a new greeting and a message all leave no recipients behind, and only RCPT adds one. A message is kept under the envelope that its commands built. Parsing those commands is only tested.
-- Keeping a message adds one copy to the inbox of each of its envelope's recipients, changes no other inbox and removes nothing. One that there's no room for changes nothing.
-- Each line that's added to a body goes in whole, less its leading dot, or else the message is refused. That every line gets added is only tested.
+**Proved,** each with the place where its proof stops.
 
-**Only tested:** everything in inspection mode, including that files come back byte for byte, and the decoding of headers, parts, text and links. The tests use generated files, mail written by Python's own libraries, clients that act at once, and messages of the largest size.
+*Sending*
+- A reset, a new greeting and a message all leave no recipients behind. An accepted MAIL begins an empty envelope, and an accepted RCPT adds its own address. NOOP, VRFY and a command that's refused leave the envelope as it was, and a well-formed command is only refused if it's out of order or over a limit. Parsing a line into a command and its address is only tested.
+- A command is never the end of a line that was too long. That one of 2,048 bytes is accepted is only tested.
+- A kept message is every line between DATA and the first lone dot, in order, each less its leading dot, under the envelope that its commands built. Stet's listener splits the input into lines. That it ends them only at CR LF is only tested, and given that, no byte of a kept message is skipped.
+- A body is only refused after its dot, and only if it's too large, has two dots after a bare LF or there's no room. Finding and skipping a single line that's over the size limit is only tested.
+- The reply to a body is a 250 if the message was kept, and a 4xx or a 5xx if it wasn't. If the connection ends just then, the message may be kept with no reply. The id in the reply is only tested.
+
+*Keeping*
+- An inbox always has each kept message whose envelope names it, once and in order of arrival, and no others. A message that there's no room for changes nothing.
+- The room that's left is always the total size less what the kept messages count for, as NOTES.md gives it. Clearing removes all the mail and frees all the room, and no id is used twice.
+- Mail is only removed by a line that says `CLEAR`, from a client that hasn't greeted.
+
+*Inspecting*
+- `LIST` and `WAIT` go through each message of the inbox that was asked for, once and in order, and `WAIT` only does so after seeing enough messages there. Parsing the request and writing the JSON are only tested, and so is what happens when a `CLEAR` comes at the same moment.
+- A request about a message is answered from the one with that id. `RAW` sends exactly the kept bytes. `FILE` sends exactly what the strict decoder of Stet's MIME library made of that file, and never a guess. That the library finds the right files and decodes them to the original bytes is only tested.
+
+**Checked as it runs:** taking a message apart is stopped at 1 GiB or 30 seconds, and new mail is refused when the process is short of memory.
+
+**Only tested:** that files match their originals byte for byte, and that a cut-off one is refused; `SHOW`, `PART`, `FILES`, `TEXT`, `HTML` and `LINKS`; timeouts and shutdown. The tests use generated files, generated bodies in small packets, messages cut at every line, a plain model of the whole server, mail written by Python's own libraries, clients that act at once, and messages of the largest size.
 
 ## The code
 
