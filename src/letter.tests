@@ -69,11 +69,13 @@ test "a file that's cut off in a forwarded message is refused, and that message 
   expect letter.part_bytes(5) fails :damaged
 }
 
-test "an outer boundary closes an inner multipart" {
-  unclosed =
-    multipart("related", [attachment("a.bin", "base64", "AP8=")]).replace("--related--", "")
-  content = multipart("mixed", [unclosed])
-  expect open(content).file_bytes(1) == [0, 255]
+test "a file that's cut off in an inner multipart is refused, though the outer one is closed" {
+  whole = multipart("related", [plain("Hi"), attachment("a.bin", "base64", "AAAA\r\nBBBB")])
+  cut = whole.trim_suffix("BBBB\r\n--related--\r\n")
+  letter = open(multipart("mixed", [cut, attachment("b.bin", "base64", "AP8=")]))
+  expect letter.file_bytes(1) fails :damaged
+  expect letter.files()[0].size is none
+  expect letter.part_bytes(3) == "Hi" and letter.file_bytes(2) == [0, 255]
 }
 
 fn nested(depth: Int) -> Text {
