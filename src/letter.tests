@@ -231,9 +231,56 @@ test "any files come back byte for byte" (originals: List<List<u8>>, line_size: 
 // The message is read again for each of its lines, so its files are kept small.
 type SmallFile = List<u8> where it.size <= 12
 
-test "wherever a message is cut, a file comes back whole or not at all" (
+// What may be put around a message after it has been cut.
+type Wrapper = forward | multipart | multipart_with_footer
+type Wrappers = List<Wrapper> where it.size <= 3
+
+fn wrapped(message: Str, wrappers: [Wrapper]) -> Text {
+  var content: Text = message
+  for level, wrapper in wrappers {
+    content = match wrapper {
+      :forward => leaf("Content-Type: message/rfc822", content)
+      :multipart => multipart("level{level}x", [content])
+      :multipart_with_footer => multipart("level{level}x", [content, plain("Footer")])
+    }
+  }
+
+  content
+}
+
+// Each part that has a name must come back as its original, or else be refused. So must each file.
+// Returns how many of those parts came back.
+fn count_exact(content: Str, original_of: fn(Str) -> List<u8>) -> Int {
+  letter = open(content)
+  for file in letter.files() {
+    name = file.name else continue
+    bytes = letter.file_bytes(file.number) catch refusal {
+      expect refusal is :damaged and file.size is none
+      continue
+    }
+
+    expect bytes == original_of(name)
+  }
+
+  var count = 0
+  for part in letter.outline() {
+    name = part.name else continue
+    bytes = letter.part_bytes(part.number) catch refusal {
+      expect refusal is :damaged
+      continue
+    }
+
+    expect bytes == original_of(name)
+    count += 1
+  }
+
+  count
+}
+
+test "wherever a message is cut, and whatever is around it, a file comes back whole or not at all" (
   first: SmallFile,
   second: SmallFile,
+  wrappers: Wrappers,
 ) {
   whole = multipart("related", [
     attachment("first", "base64", in_base64(first, 4)),
@@ -241,25 +288,16 @@ test "wherever a message is cut, a file comes back whole or not at all" (
       attachment("second", "quoted-printable", in_quoted_printable(second, 4)),
     ]),
   ])
-  forwards = each(0, 1, 2)
+  forwards = List.filled(each(0, 1, 2), [Wrapper.forward, :multipart]).flat_map(pair => pair)
   var sent = ""
   for line in whole.lines() {
     sent.add("{line}\r\n")
-    var content = copy sent
-    for level in 0..forwards {
-      content = multipart("level{level}x", [leaf("Content-Type: message/rfc822", content)])
-    }
+    content = wrapped(sent, wrappers + forwards)
+    count = count_exact(content, name => if name == "first" { first } else { second })
 
-    letter = open(content)
-    for part in letter.outline() {
-      name = part.name else continue
-      bytes = letter.part_bytes(part.number) catch refusal {
-        expect refusal is :damaged and sent != whole
-        continue
-      }
-
-      expect bytes == if name == "first" { first } else { second }
-    }
+    // A file is only refused until the boundary after it has been sent.
+    expect count
+      == [sent.count("--related\r\n") == 2, sent.contains("--parallel--")].count(it => it)
   }
 }
 
