@@ -1,13 +1,14 @@
 // Takes a message apart. It's done when a test asks, so no mail is ever lost for being malformed.
 import json { Json }
 import extra/mime
+import ./framing { Framing }
 import ./reading { Link }
 import ./requests { Refusal }
 
 const max_links = 100_000
 const limits = mime.Limits { max_depth: 100, max_header_bytes: 1 << 20, max_parts: 10_000 }
 
-pub type Letter { root: mime.Part, problems: List<mime.RecoverableError> }
+pub type Letter { root: mime.Part, problems: List<mime.RecoverableError>, framing: Framing }
 
 pub data Header { name: Text, value: Text }
 
@@ -23,7 +24,7 @@ pub PartOutline is Json { writes_null = true }
 
 pub fn open(content: [u8]) -> Letter {
   (root, problems) = mime.parse(content, limits)
-  Letter { root, problems }
+  Letter { framing: Framing.of(root), root, problems }
 }
 
 // This reads only the header, so it's quick enough to call for every message that arrives.
@@ -59,30 +60,10 @@ pub fn Letter.part_bytes(self, number: Int) -> List<u8> fails Refusal {
   visit_parts(@root, 0, (part, _) => {
     count += 1
     if count != number { return }
-    if @ends_unclosed_forward(part) { fail Refusal.damaged }
     found = @exact_bytes(part) else fail Refusal.damaged
   })
 
   found else fail Refusal.no_part
-}
-
-// Whether `part` runs to the end of a forwarded message that lacks a closing boundary, as the copy
-// in a bounce often does. The letter's own problems leave that out.
-fn Letter.ends_unclosed_forward(self, part: mime.Part) -> Bool {
-  var is_unclosed: Bool? = none
-  visit_parts(@root, 0, (outer, _) => {
-    is_forward = not outer.is_multipart and not outer.parts.is_empty()
-
-    // The outermost one answers for any others that end with it.
-    if is_unclosed is none
-        and is_forward
-        and outer.body_start <= part.start
-        and outer.end == part.end {
-      is_unclosed = open(outer.body).problems.has(:missing_final_boundary)
-    }
-  })
-
-  is_unclosed else false
 }
 
 fn visit_parts<E>(part: mime.Part, depth: Size, visit: fn(mime.Part, Size) fails E) fails E {
@@ -160,13 +141,13 @@ pub fn Letter.files(self) -> List<File> fails Refusal {
 }
 
 pub fn Letter.file_bytes(self, number: Int) -> List<u8> fails Refusal {
-  // The bytes are never a guess. They're what the strict decoder made of that file.
+  // The bytes are what the strict decoder made of that file, after its edges were checked.
   claim if succeeds {
     1 <= number
       and last mime.Part.attachments(@root) returned files
       and files.get(number - 1) is some(file)
       and last mime.Part.decoded_body_strict(file) returned result
-      and not (@problems.has(:missing_final_boundary) and file.end == @root.end)
+      and last Framing.is_certain(@framing, file) returned true
   }
 
   @check_fully_read()
@@ -184,7 +165,6 @@ fn Letter.check_fully_read(self) fails Refusal {
 
 // Returns none where a mail program would guess at the bytes.
 fn Letter.exact_bytes(self, part: mime.Part) -> List<u8>? {
-  may_be_cut_off = @problems.has(:missing_final_boundary) and part.end == @root.end
-  if may_be_cut_off { return none }
+  if not @framing.is_certain(part) { return none }
   part.decoded_body_strict() catch _ { return none }
 }
