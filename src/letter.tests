@@ -78,6 +78,16 @@ test "a file that's cut off in an inner multipart is refused, though the outer o
   expect letter.part_bytes(3) == "Hi" and letter.file_bytes(2) == [0, 255]
 }
 
+test "a forwarded message that has the same boundary as the one around it is refused" {
+  earlier = multipart("mixed", [plain("Your invoice"), attachment("a.bin", "base64", "AP8=")])
+  forward = leaf("Content-Type: message/rfc822", earlier)
+  letter = open(multipart("mixed", [plain("Hi"), forward, plain("Footer")]))
+  expect letter.file_bytes(1) fails :damaged
+
+  // Base64 has no hyphens, so no boundary can have cut this file short.
+  expect letter.file_bytes(2) == [0, 255]
+}
+
 fn nested(depth: Int) -> Text {
   if depth == 0 { plain("Hi") } else { multipart("level{depth}x", [nested(depth - 1)]) }
 }
