@@ -311,6 +311,32 @@ test "wherever a message is cut, and whatever is around it, a file comes back wh
   }
 }
 
+type QuotedLine = text | blank | header | opening | closing
+type QuotedLines = List<QuotedLine> where it.size <= 6
+
+test "a file that quotes a multipart comes back whole or not at all, whatever its boundary" (
+  start: QuotedLines,
+  end: List<Bool>,
+  is_last: Bool,
+  wrappers: Wrappers,
+) {
+  boundary = each("related", "mixed", "other")
+  lines = (start + [:closing]).map(line => match line {
+    :text => "text"
+    :blank => ""
+    :header => "Content-Type: text/plain"
+    :opening => "--{boundary}"
+    :closing => "--{boundary}--"
+  })
+
+  original =
+    lines.join("\r\n") + end.map(is_text => if is_text { "\r\nend" } else { "\r\n" }).join("")
+  parts = [plain("Hi"), attachment("log", "7bit", original), plain("Bye")]
+  message = multipart("mixed", [multipart("related", parts[..if is_last { 2 } else { 3 }])])
+  count = count_exact(wrapped(message, wrappers), _ => copy original.bytes)
+  expect count == if boundary == "other" { 1 } else { 0 }
+}
+
 // ## Malformed mail
 
 const fragments = [
