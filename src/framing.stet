@@ -1,6 +1,8 @@
-// Finds the parts whose bytes aren't known, because a line that should mark their edge is missing.
-// A mail program shows such a part as if it were whole.
+// Finds the parts whose bytes aren't known, because a line that marks their edge is missing or
+// misplaced. A mail program shows such a part as if it were whole.
 import extra/mime
+
+type Fault = missing_final_boundary | early_final_boundary
 
 // `doubtful_ends` has each offset where a part may have been cut short. It gives the start of the
 // outermost such part, since a message that forwards a cut-off one is itself whole.
@@ -17,11 +19,37 @@ pub fn Framing.is_certain(self, part: mime.Part) -> Bool {
 }
 
 fn Framing.check(edit self, part: mime.Part) {
-  if part.is_multipart and part.parts.last() is some(last) and last.end == part.end {
-    @doubt(part)  // It has no closing boundary.
+  match fault_of(part) {
+    some(:missing_final_boundary) => @doubt(part)
+
+    // The boundary may be in some part's own content, and then any use of it may be.
+    some(:early_final_boundary) => for inner in part.parts {
+      if can_contain_boundary(inner) { @doubt(inner) }
+    }
+    none => {}
   }
 
   for inner in part.parts { @check(inner) }
+}
+
+// The library reports these too, but not in every multipart, and it doesn't say which has them.
+fn fault_of(part: mime.Part) -> Fault? {
+  if not part.is_multipart { return none }
+  last = try part.parts.last()
+  if last.end == part.end { return :missing_final_boundary }
+
+  (closing_line, epilogue) = part.body[last.end - part.body_start..].trim_start().cut('\n')
+  closing = closing_line.trim_end()
+  opening = try closing.strip_suffix("--")
+  is_used_again = (try epilogue).split('\n')
+    .any(line => { line.trim_end() == opening or line.trim_end() == closing })
+
+  if is_used_again { :early_final_boundary } else { none }
+}
+
+// Base64 has no hyphens.
+fn can_contain_boundary(part: mime.Part) -> Bool {
+  part.is_multipart or part.headers.transfer_encoding() is not :base64
 }
 
 // Outer parts come first, so an earlier start is kept.
