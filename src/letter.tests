@@ -88,6 +88,13 @@ test "a forwarded message that has the same boundary as the one around it is ref
   expect letter.file_bytes(2) == [0, 255]
 }
 
+test "a file with no blank line before it is refused" {
+  header = "Content-Disposition: attachment; filename=totals.txt\r\n"
+  letter = open(multipart("mixed", [plain("Hi"), "{header}Totals\r\nMay: 12\r\n\r\nThanks"]))
+  expect letter.file_bytes(1) fails :damaged
+  expect letter.text() == "Hi"
+}
+
 fn nested(depth: Int) -> Text {
   if depth == 0 { plain("Hi") } else { multipart("level{depth}x", [nested(depth - 1)]) }
 }
