@@ -344,6 +344,37 @@ test "a file that quotes a multipart comes back whole or not at all, whatever it
   expect count == if boundary == "other" { 1 } else { 0 }
 }
 
+type TextLine = words | blank | like_a_header
+type TextLines = List<TextLine> where it.size <= 6
+
+test "whichever line of its header is broken, a file comes back whole or not at all" (
+  rest: TextLines,
+  wrappers: Wrappers,
+) {
+  // If it began like a header, then without the blank line it would be another well-formed part.
+  lines = ([TextLine.words] + rest).map(line => match line {
+    :words => "Some words"
+    :blank => ""
+    :like_a_header => "Total: 12"
+  })
+
+  original = lines.join("\r\n")
+  header =
+    "Content-Type: text/csv; name=a;\r\n header=absent\r\nX-A: b\r\n c\r\nX-D: e\r\n f\r\n\r\n"
+  (written, mistake) = each(
+    ("\r\n\r\n", "\r\n\r\n"),
+    ("\r\n\r\n", "\r\n"),
+    ("\r\n\r\n", "\r\r\n"),
+    (" header", "header"),
+    ("\n c", "\nc"),
+    ("\n f", "\nf"),
+    ("X-D:", "X-D"),
+  )
+  file = "{header.replace(written, mistake)}{original}"
+  count = count_exact(wrapped(file, wrappers), _ => copy original.bytes)
+  expect count == if written == mistake { 1 } else { 0 }
+}
+
 // ## Malformed mail
 
 const fragments = [
