@@ -4,7 +4,7 @@
 - **Should mail outlive the server?** The spec says "kept" and nothing about restarts. Mail is held in memory, so each run starts empty.
 - **What is the "inspection mode"?** Here it's a mode of a connection: a test connects to the SMTP port and sends `INSPECT` in place of a greeting. So anyone who can send mail can read and clear all of it, and the server listens only on this machine unless it's told otherwise.
 - **Are `Ann@example.com` and `ann@example.com` one recipient?** SMTP leaves that to the receiving server. Here they are, as at nearly every provider.
-- **Should a file be refused when it's only in doubt?** Here it is, by rule 5. So a whole file is `damaged` if its sender left out the closing boundary after it, or wrote that twice, though a mail program would show it. The alternative is to return it, and leave tests to check `problems`.
+- **Should a file be refused when it's only in doubt?** Here it is, by rule 5. So a whole file is `damaged` if its sender left out the closing boundary after it, wrote that twice, or wrapped one of its headers without an indent, though a mail program would show it. The alternative is to return it, and leave tests to check `problems`.
 
 ## Rules that must always hold
 1. No mail that my application sends reaches a real person.
@@ -27,7 +27,11 @@ Sending:
 - Ids count up from 1, and don't start again after `CLEAR`.
 
 Inspecting:
-- Malformed mail is kept, and read as a mail program would read it. But a file or part is `damaged` if its encoding is broken or unknown, or if it runs to the end of a multipart, at any depth, that lacks its closing boundary. If a multipart's boundary appears again after it has closed, all of its parts are `damaged` but those in Base64. `FILES` gives it a null size.
+- Malformed mail is kept, and read as a mail program would read it. But a file or part is `damaged`, and `FILES` gives it a null size, if:
+  - its encoding is broken or unknown,
+  - its own header has a line that isn't a field, or no blank line before its content,
+  - it runs to the end of a multipart, at any depth, that lacks its closing boundary, or
+  - its multipart's boundary appears again after that has closed, and it isn't in Base64.
 - A message is `too_complex` past 100 levels, 10,000 parts, 1 MiB of headers in one part or 998 bytes in a boundary, and `SHOW` then gives what was read and names the problem. So is a request that would list over 100,000 links, or take over 1 GiB or 30 seconds of work. `RAW` still has the message.
 - `TEXT` and `HTML` end lines with LF, and show bytes that are invalid in their charset as U+FFFD. Files keep their own line endings and charset.
 - A file's name has its folders removed. A uuencoded block in the plain text counts as a file.

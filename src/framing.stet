@@ -15,7 +15,17 @@ pub fn Framing.of(root: mime.Part) -> Framing {
 }
 
 pub fn Framing.is_certain(self, part: mime.Part) -> Bool {
-  not (@doubtful_ends.get(part.end) is some(start) and start <= part.start)
+  may_be_cut_off = @doubtful_ends.get(part.end) is some(start) and start <= part.start
+  has_certain_start(part) and not may_be_cut_off
+}
+
+// After a line that isn't a field, the library has to guess where the header ends.
+fn has_certain_start(part: mime.Part) -> Bool {
+  header = part.headers.raw
+  if header.trim().is_empty() { return true }
+  has_blank_line = header.ends_with("\n\r\n") or header.ends_with("\n\n")
+  (_, problems) = mime.parse(header, mime.Limits {})
+  (has_blank_line or part.body.is_empty()) and not problems.has(:stray_line)
 }
 
 fn Framing.check(edit self, part: mime.Part) {
