@@ -95,6 +95,12 @@ test "a file with no blank line before it is refused" {
   expect letter.text() == "Hi"
 }
 
+test "a bounce names the boundary that its copy of the message lacks" {
+  cut = multipart("mixed", [plain("Hi")]).trim_suffix("--mixed--\r\n")
+  bounce = multipart("report", [leaf("Content-Type: message/rfc822", cut)])
+  expect open(bounce).problem_names() == ["missing_final_boundary"]
+}
+
 fn nested(depth: Int) -> Text {
   if depth == 0 { plain("Hi") } else { multipart("level{depth}x", [nested(depth - 1)]) }
 }
