@@ -118,6 +118,7 @@ test "a message can have 10,000 parts, counting itself" {
   part = "\r\nHi"
   expect open(multipart("mixed", List.filled(9999, part))).part_bytes(10_000) == "Hi"
   expect open(multipart("mixed", List.filled(10_000, part))).part_bytes(2) fails :too_complex
+  expect open(multipart("mixed", List.filled(10_002, part))).problem_names() == ["too_many_parts"]
 }
 
 // ## Text
@@ -243,6 +244,7 @@ test "any files come back byte for byte" (originals: List<List<u8>>, line_size: 
   content =
     multipart("mixed", [plain("Hi")] + encoded + [multipart("parallel", [plain("Hi")] + quoted)])
   letter = open(content)
+  expect letter.problem_names() == []
   files = letter.files()
   expect files.size == 2 * originals.size
   for at, original in originals + originals {
@@ -272,7 +274,7 @@ fn wrapped(message: Str, wrappers: [Wrapper]) -> Text {
 }
 
 // Each part that has a name must come back as its original, or else be refused. So must each file.
-// Returns how many of those parts came back.
+// A refusal must have a problem to explain it. Returns how many of those parts came back.
 fn count_exact(content: Str, original_of: fn(Str) -> List<u8>) -> Int {
   letter = open(content)
   for file in letter.files() {
@@ -289,7 +291,7 @@ fn count_exact(content: Str, original_of: fn(Str) -> List<u8>) -> Int {
   for part in letter.outline() {
     name = part.name else continue
     bytes = letter.part_bytes(part.number) catch refusal {
-      expect refusal is :damaged
+      expect refusal is :damaged and not letter.problem_names().is_empty()
       continue
     }
 
@@ -348,6 +350,7 @@ test "a file that quotes a multipart comes back whole or not at all, whatever it
   message = multipart("mixed", [multipart("related", parts[..if is_last { 2 } else { 3 }])])
   count = count_exact(wrapped(message, wrappers), _ => copy original.bytes)
   expect count == if boundary == "other" { 1 } else { 0 }
+  expect open(message).problem_names().is_empty() == (boundary == "other")
 }
 
 type TextLine = words | blank | like_a_header
