@@ -2,11 +2,11 @@
 // misplaced. A mail program shows such a part as if it were whole.
 import extra/mime
 
-type Fault = missing_final_boundary | early_final_boundary
+pub type Fault = missing_final_boundary | early_final_boundary
 
 // `doubtful_ends` has each offset where a part may have been cut short. It gives the start of the
 // outermost such part, since a message that forwards a cut-off one is itself whole.
-pub type Framing { doubtful_ends: Map<Size, Size> = Map() }
+pub type Framing { pub readonly faults: List<Fault> = [], doubtful_ends: Map<Size, Size> = Map() }
 
 pub fn Framing.of(root: mime.Part) -> Framing {
   var framing = Framing {}
@@ -29,7 +29,9 @@ fn has_certain_start(part: mime.Part) -> Bool {
 }
 
 fn Framing.check(edit self, part: mime.Part) {
-  match fault_of(part) {
+  fault = fault_of(part)
+  if fault is some(found) { _ = @faults.push_unique(found) }
+  match fault {
     some(:missing_final_boundary) => @doubt(part)
 
     // The boundary may be in some part's own content, and then any use of it may be.

@@ -40,7 +40,14 @@ pub fn Letter.headers(self) -> List<Header> {
   })
 }
 
-pub fn Letter.problem_names(self) -> List<Text> { @problems.map(problem => "{problem.name}") }
+pub fn Letter.problem_names(self) -> List<Text> {
+  var names = @problems.map(problem => "{problem.name}")
+
+  // With some parts left out, a multipart may only seem to be faulty.
+  if @problems.has(:too_many_parts) { return names }
+  for fault in @framing.faults { _ = names.push_unique("{fault.name}") }
+  names
+}
 
 pub fn Letter.outline(self) -> List<PartOutline> {
   var outline = List<PartOutline>()
