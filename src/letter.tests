@@ -16,6 +16,13 @@ test "headers are unfolded and decoded, and a repeated one keeps its place" {
   ]
 }
 
+test "an unencoded subject is read in the charset of the message's text" {
+  text = leaf("Content-Type: text/plain; charset=koi8-r", "")
+  content = concat(["Subject: ", [0xe4, 0xc1], "\r\n", multipart("mixed", [text])])
+  expect subject_of(content) == "Да"
+  expect open(content).headers()[0].value == "Да"
+}
+
 expect subject_of("To: ann@x\r\n\r\nSubject: in the body\r\n") is none
 
 test "every nested part can be reached, even inside a forwarded message" {
