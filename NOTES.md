@@ -33,6 +33,7 @@ Inspecting:
   - it runs to the end of a multipart, at any depth, that lacks its closing boundary, or
   - its multipart's boundary appears again after that has closed, and it isn't in Base64.
 - A message is `too_complex` past 100 levels, 10,000 parts, 1 MiB of headers in one part or 998 bytes in a boundary, and `SHOW` then gives what was read and names the problem. So is a request that would list over 100,000 links, or take over 1 GiB or 30 seconds of work. `RAW` still has the message.
+- A header that's neither encoded nor UTF-8 is read in the first charset that the message names. For the `subject` that `LIST` gives, that has to be in its first MiB.
 - `TEXT` and `HTML` end lines with LF, and show bytes that are invalid in their charset as U+FFFD. Files keep their own line endings and charset.
 - A file's name has its folders removed. A uuencoded block in the plain text counts as a file.
 - CSS isn't applied, so text and links that it would hide are included. Images are read as their alt text.
