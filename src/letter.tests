@@ -248,6 +248,19 @@ test "files are listed in order, with inline images and without the message's ow
   expect letter.file_bytes(each(0, 4)) fails :no_part
 }
 
+test "a file's content id is what its page's cid: URL would say" {
+  (written, id): (Str, Text?) = each(
+    ("<logo@app>", "logo@app"),
+    ("\n <logo@app> (our logo)", "logo@app"),
+    ("logo", "logo"),
+    ("<our logo.png>", "our logo.png"),
+    ("", none),
+    ("<>", none),
+  )
+  logo = leaf("Content-Type: image/png\nContent-ID: {written}", "PNG")
+  expect open(multipart("related", [page("Hi"), logo])).files()[0].content_id == id
+}
+
 test "an unencoded file keeps its line endings, and lines that look like something else" {
   original = each(
     "",
