@@ -162,12 +162,20 @@ pub fn Letter.files(self) -> List<File> fails Refusal {
       number: at + 1,
       name: part.headers.file_name(),
       content_type: part.headers.content_type(),
-      content_id: mime.parse_message_ids(part.headers.get("content-id") else []).first(),
+      content_id: content_id_of(part),
       size: @exact_bytes(part)?.size,
     })
   }
 
   files
+}
+
+// Applications often leave out the brackets, or put a file's name in them, so it isn't parsed as a
+// message id.
+fn content_id_of(part: mime.Part) -> Text? {
+  value = (try part.headers.get("content-id")).utf8_lossy()
+  id = if value.cut('<').1 is some(inside) { inside.cut('>').0.trim() } else { value[..] }
+  if id.is_empty() { none } else { id }
 }
 
 pub fn Letter.file_bytes(self, number: Int) -> List<u8> fails Refusal {
