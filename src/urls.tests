@@ -16,6 +16,10 @@ expect urls_in("<https://x/token.> 'http://[::1]:80/é'\n“https://y”")
 expect urls_in("https://x/?next=https://y") == ["https://x/?next=https://y"]
 expect urls_in("ftp://x :// é:// https:// http://... www.example.com") == []
 
+expect urls_in(
+  "请点击https://x/a！谢谢 https://x/b（24時間有効） https://x/c… \u{2068}https://x/d\u{2069}."
+) == ["https://x/a", "https://x/b", "https://x/c", "https://x/d"]
+
 test "a URL is found whatever text surrounds it" (before: Text, after: Text) {
   expect urls_in("{before} https://x/a?b=c {after}").has("https://x/a?b=c")
 }
