@@ -1,3 +1,5 @@
+import unicode
+
 fn urls_in(text: Str) -> List<Text> {
   var found = List<Text>()
   visit_urls(text, url => found.push(url))
@@ -23,3 +25,36 @@ expect urls_in(
 test "a URL is found whatever text surrounds it" (before: Text, after: Text) {
   expect urls_in("{before} https://x/a?b=c {after}").has("https://x/a?b=c")
 }
+
+test "in every script, a URL keeps its last letter or digit and loses the punctuation after it" {
+  for code in 0x80..0x20000 {
+    character = Char.of(u32(code)) else continue
+    label = unicode.category(character).label
+    if label.starts_with("P") or label.starts_with("Z") or label == "Cf" {
+      expect urls_in("https://x/a{character} https://x/b.{character}.")
+        == ["https://x/a", "https://x/b"]
+    } else if label.starts_with("L") or label.starts_with("N") {
+      expect urls_in("https://x/a{character}.") == ["https://x/a{character}"]
+    }
+  }
+}
+
+test "a URL loses a bracket or a quote that was opened before it" {
+  (opening, closing) =
+    each(("(", ")"), ("[", "]"), ("\{", "}"), ("<", ">"), ("\"", "\""), ("'", "'"))
+  expect urls_in("{opening}https://x/a{closing}") == ["https://x/a"]
+}
+
+test "a URL keeps what joins the words in a title" {
+  url = each(
+    "https://x/Bose–Einstein",
+    "https://x/ボース・アインシュタイン",
+    "https://x/col·legi",
+    "https://x/می\u{200c}خواهم",
+    "https://x/\{id}",
+  )
+  expect urls_in("See {url}.") == [url]
+}
+
+expect urls_in("<https://x/けいおん！> <https://x/a。b c>")
+  == ["https://x/けいおん！", "https://x/a"]
