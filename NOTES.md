@@ -37,4 +37,4 @@ Inspecting:
 - `TEXT` and `HTML` end lines with LF, and show bytes that are invalid in their charset as U+FFFD. Files keep their own line endings and charset.
 - A file's name has its folders removed. A uuencoded block in the plain text counts as a file.
 - CSS isn't applied, so text and links that it would hide are included. Images are read as their alt text.
-- A link is the href of an `<a>` or `<area>`, or an http or https URL that's written in the text, less any punctuation after it. One that's in both versions is listed twice. Files and forwarded messages aren't searched.
+- A link is the href of an `<a>` or `<area>`, or an http or https URL that's written in the text, less any punctuation after it. A last `/`, `-`, `_`, `=` or the like is kept. Most punctuation from outside ASCII ends a written URL even with no space after it, unless the URL is in angle brackets. A link that's in both versions is listed twice. Files and forwarded messages aren't searched.
