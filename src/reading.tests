@@ -11,7 +11,9 @@ expect text_of_html(`<svg><title/></svg>Hi<img alt="Logo"><img>there`) == "Hi Lo
 
 expect unwrap_flowed("one \ntwo\n From \nme\n-- \nAnn\n", false) == "one two\nFrom me\n-- \nAnn\n"
 expect unwrap_flowed("https://x/a \nb and  \nmore", true) == "https://x/ab and more"
-expect unwrap_flowed("said \n> one \n> two\nyes", false) == "said \n> one \n> two\nyes"
+expect unwrap_flowed("said \n> one \n> two\nyes", false) == "said \n> one two\nyes"
+expect unwrap_flowed("> https://x/ab \n> cd\n", true) == "> https://x/abcd\n"
+expect unwrap_flowed("Thanks \n-- \nAnn", false) == "Thanks \n-- \nAnn"
 
 // ## Links
 
