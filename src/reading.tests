@@ -15,6 +15,53 @@ expect unwrap_flowed("said \n> one \n> two\nyes", false) == "said \n> one two\ny
 expect unwrap_flowed("> https://x/ab \n> cd\n", true) == "> https://x/abcd\n"
 expect unwrap_flowed("Thanks \n-- \nAnn", false) == "Thanks \n-- \nAnn"
 
+type QuoteDepth = Int where 0 <= it <= 2
+type Paragraph = words(QuoteDepth, List<Word>) | signature(QuoteDepth)
+data Word { text: WordText, is_wrapped_before: Bool }
+
+table WordText | written: Str {
+  plain        | "a"
+  link         | "https://x/é"
+  arrow        | ">"
+  from         | "From"
+}
+
+test "flowed text comes back as it was before it was wrapped" (
+  paragraphs: List<Paragraph>,
+  deletes_space: Bool,
+) {
+  var original = "", sent = ""
+  for paragraph in paragraphs {
+    (depth, words) = match paragraph {
+      :words(depth, words) => (depth, copy words)
+      :signature(depth) => (depth, List<Word>())
+    }
+
+    // Every line is stuffed with a space, which only a quoted one shows.
+    quotes = ">".repeat(depth)
+    original.add(if depth > 0 { "{quotes} " } else { "" })
+    sent.add("{quotes} ")
+    for at, word in words {
+      if at > 0 {
+        original.add(" ")
+        sent.add(" ")
+        if word.is_wrapped_before {
+          sent.add("{if deletes_space { " " } else { "" }}\n{quotes} ")
+        }
+      }
+
+      original.add(word.text.written)
+      sent.add(word.text.written)
+    }
+
+    ending: Str = if paragraph is :signature(_) { "-- \n" } else { "\n" }
+    original.add(ending)
+    sent.add(ending)
+  }
+
+  expect unwrap_flowed(sent, deletes_space) == original
+}
+
 // ## Links
 
 fn links_in(markup: Str) -> List<Text> {
