@@ -115,17 +115,22 @@ fn url_of(tag: html.Tag) -> Text? {
 }
 
 // Rejoins the lines that a sender wrapped under format=flowed (RFC 3676), which end with a space.
-// Quoted lines are left as they are. `text` has LF line endings.
+// A quoted paragraph keeps the marks of its first line. `text` has LF line endings.
 pub fn unwrap_flowed(text: Str, deletes_space: Bool) -> Text {
-  var unwrapped = "", line_ending: Str = ""
-  for stuffed in text.split('\n') {
-    is_quoted = stuffed.starts_with(">")
-    line = stuffed.strip_prefix(" ") else stuffed
-    unwrapped.add(if is_quoted and not unwrapped.is_empty() { "\n" } else { line_ending })
+  var unwrapped = "", line_ending: Str = "", wrapped_depth: Int? = none
+  for sent in text.split('\n') {
+    depth = sent.bytes.skip(0, ">")
+    line = sent[depth..].trim_prefix(" ")
+    is_signature = line == "-- "
+    if wrapped_depth != depth or is_signature {
+      unwrapped.add(line_ending)
+      if depth > 0 { unwrapped.add(sent[..sent.size - line.size]) }
+    }
 
-    is_wrapped = line.ends_with(" ") and line != "-- " and not is_quoted
+    is_wrapped = line.ends_with(" ") and not is_signature
     unwrapped.add(if is_wrapped and deletes_space { line[..line.size - 1] } else { line })
-    line_ending = if is_wrapped { "" } else { "\n" }
+    wrapped_depth = if is_wrapped { depth } else { none }
+    line_ending = "\n"
   }
 
   unwrapped
