@@ -82,3 +82,12 @@ expect links_in(`<p>Copy https://x/<wbr>a&amp;b</p>c<area href=/m alt=Map>`).sor
   == ["Map: /m", "https://x/a&b: https://x/a&b"]
 
 expect links_in(`<!-- <a href=/a> --><style>a{background:url(https://x)}</style>`) == []
+
+test "what a browser never shows has no words and no links" {
+  unshown = each(
+    "<template><template></template><a href=/a>Old</a></template>",
+    "<iframe src=/a><p>No frames: https://x/a</p></iframe>",
+  )
+  expect text_of_html("Hi {unshown}Ann") == "Hi Ann"
+  expect links_in(unshown) == []
+}
