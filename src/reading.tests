@@ -91,3 +91,31 @@ test "what a browser never shows has no words and no links" {
   expect text_of_html("Hi {unshown}Ann") == "Hi Ann"
   expect links_in(unshown) == []
 }
+
+// The elements that the HTML standard's parser and rendering rules leave with nothing to show.
+type RawElement = script | style | title | iframe | noembed | noframes
+type Markup = link | raw(RawElement) | open_template | close_template
+
+test "a link is shown exactly when nothing around it hides it" (pieces: List<Markup>) {
+  var markup = "", open_templates = 0, shown = List<Text>()
+  for at, piece in pieces {
+    match piece {
+      :link => {
+        markup.add("<a href=/{at}>{at}</a> ")
+        if open_templates == 0 { shown.push("{at}") }
+      }
+      :raw(element) => markup.add("<{element.name}><a href=/no>https://no</a></{element.name}>")
+      :open_template => {
+        markup.add("<template>")
+        open_templates += 1
+      }
+      :close_template => if open_templates > 0 {
+        markup.add("</template>")
+        open_templates -= 1
+      }
+    }
+  }
+
+  expect text_of_html(markup) == shown.join(" ")
+  expect links_in(markup) == shown.map(number => "{number}: /{number}")
+}
