@@ -54,12 +54,13 @@ fn Layout.add_edge_of(edit self, element: Str) {
 
 // Skips the elements whose contents are never shown. CSS isn't applied.
 fn visit_shown_tokens<E>(markup: Str, visit: fn(html.Token) fails E) fails E {
-  var unshown: Text? = none
+  var unshown: Text = "", depth = 0  // A template can be inside another.
   for token in html.tokenizer(markup) {
-    if unshown is some(element) {
-      if token is :end(name) and name == element { unshown = none }
-    } else if token is :start(tag) and hides_contents(tag) {
+    if token is :start(tag) and hides_contents(tag) and (depth == 0 or tag.name == unshown) {
       unshown = tag.name
+      depth += 1
+    } else if depth > 0 {
+      if token is :end(name) and name == unshown { depth -= 1 }
     } else {
       visit(token)
     }
@@ -68,7 +69,7 @@ fn visit_shown_tokens<E>(markup: Str, visit: fn(html.Token) fails E) fails E {
 
 // Only in SVG does `<title/>` close itself.
 fn hides_contents(tag: html.Tag) -> Bool {
-  tag.name is ("script" | "style" | "title" | "template")
+  tag.name is ("script" | "style" | "title" | "template" | "iframe" | "noembed" | "noframes")
     and not (tag.foreign and tag.is_self_closing)
 }
 
