@@ -73,6 +73,11 @@ fn links_in(markup: Str) -> List<Text> {
 expect links_in("<A HREF=' https://x/?a=1&amp;b=2\n&copy=3 '>Reset <b>it</b></a>")
   == ["Reset it: https://x/?a=1&b=2&copy=3"]
 
+test "an href is without the whitespace that a browser ignores, however that's written" {
+  gap = each("\t", "\n", "\r", "&#9;", "&#10;", "&#13;", "&#13;&#10;")
+  expect links_in("<a href='{gap}https://x/a{gap}b{gap}'>Go</a>") == ["Go: https://x/ab"]
+}
+
 expect links_in(`<a href="https://real">https://shown</a>`) == ["https://shown: https://real"]
 
 expect links_in(`<a href=/a><img src="https://i" alt=Logo><a name=top>Top<a href="mailto:b">Mail`)
