@@ -112,7 +112,7 @@ fn Stretch.visit_links<E>(self, visit: fn(take Link) fails E) fails E {
 
 // A browser ignores the spaces around an href, and any tabs or line breaks inside it.
 fn url_of(tag: html.Tag) -> Text? {
-  (try tag.get("href")).trim().replace("\n", "").replace("\t", "")
+  (try tag.get("href")).trim().replace("\r", "").replace("\n", "").replace("\t", "")
 }
 
 // Rejoins the lines that a sender wrapped under format=flowed (RFC 3676), which end with a space.
