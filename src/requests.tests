@@ -47,3 +47,5 @@ test "each request about a message names its id and its view" {
 
 // An empty address mustn't be taken for everyone's.
 expect parse("LIST <>") == :list("")
+
+expect parse("WAIT 5 1\tann@x") == :wait(5, 1, "ann@x")
