@@ -49,3 +49,17 @@ test "each request about a message names its id and its view" {
 expect parse("LIST <>") == :list("")
 
 expect parse("WAIT 5 1\tann@x") == :wait(5, 1, "ann@x")
+
+type Blank = u8 where it is (' ' | '\t')
+type Gap = List<Blank> where 1 <= it.size <= 3
+
+test "a request means the same whatever blanks are between its words" (gaps: [Gap; 4]) {
+  words: List<Text> =
+    each(["WAIT", "5", "1", `"a b"@x`], ["LIST", "<ann@x>"], ["FILE", "7", "2"], ["CLEAR"])
+  var line = List<u8>()
+  for at, word in words {
+    line.extend(concat([word, gaps[at].map(blank => u8(blank))]))
+  }
+
+  expect parse(line) is some(request) and parse(words.join(" ")) == request
+}
