@@ -52,9 +52,11 @@ pub fn parse(line: [u8]) -> Request? {
   }
 }
 
+// Words end where `words` would end them, at any whitespace.
 fn cut_word(text: Str) -> (Str, Str) {
-  (word, rest) = text.trim().cut(' ')
-  (word, (rest else "").trim_start())
+  trimmed = text.trim()
+  end = trimmed.bytes.find_where(byte => byte.is_space()) else return (trimmed, "")
+  (trimmed[..end], trimmed[end..].trim_start())
 }
 
 // An address takes the rest of its line, since a quoted one can have spaces. Brackets are optional.
