@@ -73,6 +73,7 @@ If the server has to close the connection, as after five idle minutes, it sends 
 
 *Sending*
 - A reset, a new greeting and a message all leave no recipients behind. An accepted MAIL begins an empty envelope, and an accepted RCPT adds its own address. NOOP, VRFY and a command that's refused leave the envelope as it was, and a well-formed command is only refused if it's out of order or over a limit. Parsing a line into a command and its address is only tested.
+- A well-formed command gets its reply unless the connection ends first, and a refusal is a 4xx or a 5xx. That an accepted command's code is the right one is only tested.
 - A command is never the end of a line that was too long. That one of 2,048 bytes is accepted is only tested.
 - A kept message is every line between DATA and the first lone dot, in order, each less its leading dot, under the envelope that its commands built. Stet's listener splits the input into lines. That it ends them only at CR LF is only tested, and given that, no byte of a kept message is skipped.
 - A body is only refused after its dot, and only if it's too large, has two dots after a bare LF or there's no room. Finding and skipping a single line that's over the size limit is only tested.
@@ -85,7 +86,7 @@ If the server has to close the connection, as after five idle minutes, it sends 
 
 *Inspecting*
 - `LIST` and `WAIT` go through each message of the inbox that was asked for, once and in order, and `WAIT` only does so after seeing enough messages there. Parsing the request and writing the JSON are only tested, and so is what happens when a `CLEAR` comes at the same moment.
-- A request about a message is answered from the one with that id. `RAW` sends exactly the kept bytes. `FILE` sends exactly what the strict decoder of Stet's MIME library made of that file, and never a guess. That the library finds the right files and decodes them to the original bytes is only tested.
+- A request about a message is answered from the one with that id, and is only refused if there's no such message or taking it apart fails. `RAW` sends exactly the kept bytes. `FILE` sends exactly what the strict decoder of Stet's MIME library made of that file, and never a guess. That the library finds the right files and decodes them to the original bytes is only tested.
 
 **Checked as it runs:** taking a message apart is stopped at 1 GiB or 30 seconds, and new mail is refused when the process is short of memory.
 

@@ -67,6 +67,12 @@ fn run_request(edit connection: Connection, request: Request) {
     if request is :read(_, _) { last read_message returned shown and shown.value == answer }
   }
 
+  // It's only refused if there's no such message, or that view of it is refused.
+  claim if succeeds and request is :read(_, _) { send_answer.calls.size == 1 }
+  claim if fails Refusal(_) and request is :read(id, _) {
+    last Kept.find(id) returned none or read_message failed _
+  }
+
   claim if succeeds and request is :clear { Kept.clear called }
 
   match request {

@@ -29,6 +29,8 @@ pub fn handle_connection(edit connection: Connection, max_size: MessageSize) {
   // A client that has greeted can never inspect, so nothing in its mail can clear anyone's.
   claim before inspect.handle_connection(_) { Session.greet never called }
 
+  claim before answer_command(_, _, limit) { limit == max_size }
+
   connection.send(Reply.ready.line())
   var client = Session.new()
   loop {
@@ -59,9 +61,17 @@ fn answer_command(
     }
   }
 
+  // A command that's accepted gets its reply, and one that's refused gets a 4xx or a 5xx.
+  claim after run_command returned reply { Connection.send(_, reply) called }
+  claim after run_command failed Reply(_) { Connection.send called }
+  claim before Connection.send(_, reply) {
+    if run_command failed _ { reply.get(0) is some('4' | '5') }
+  }
+
   // The command that's run is the one that was read, and a line that isn't one changes nothing.
-  claim before run_command(_, given, command, _) {
+  claim before run_command(_, given, command, limit) {
     given == old client
+      and limit == max_size
       and last lines.read_command returned some(line)
       and last commands.parse(line) returned command
   }
@@ -119,6 +129,7 @@ fn run_command(
 
   // A message goes to the envelope that the client built, and only RCPT adds to that.
   claim before receive_mail(_, addressed, _) { old client.envelope == addressed }
+  claim before receive_mail(_, _, limit) { limit == max_size }
   claim every address in recipients_of(client) {
     recipients_of(old client).has(address) or command is :recipient(named) and named == address
   }
