@@ -3,7 +3,9 @@
 ## Open questions
 - **Should mail outlive the server?** The spec says "kept" and nothing about restarts. Mail is held in memory, so each run starts empty.
 - **What is the "inspection mode"?** Here it's a mode of a connection: a test connects to the SMTP port and sends `INSPECT` in place of a greeting. So anyone who can send mail can read and clear all of it, and the server listens only on this machine unless it's told otherwise.
-- **Are `Ann@example.com` and `ann@example.com` one recipient?** SMTP leaves that to the receiving server. Here they are, as at nearly every provider.
+- **Are `Ann@example.com` and `ann@example.com` one recipient?** SMTP leaves that to the receiving server. Here they are, as at nearly every provider. But `"ann"@example.com` is another, though RFC 5321 treats those quotes as optional, and so is a domain's `xn--` spelling. Should those share an inbox too?
+- **Should a body with two dots after a bare LF be refused?** Here it is, by rule 5. Python's `sendmail(…, message.as_bytes())` sends one for any line that begins with a dot, as a CSS rule does. The alternative is to remove one dot, which would change the bytes from other senders.
+- **Should a sign-in be accepted?** The spec doesn't mention one, so an application that always signs in can't send here. The alternative is to accept any password.
 - **Should a file be refused when it's only in doubt?** Here it is, by rule 5. So a whole file is `damaged` if its sender left out the closing boundary after it, wrote that twice, or wrapped one of its headers without an indent, though a mail program would show it. The alternative is to return it, and leave tests to check `problems`.
 
 ## Rules that must always hold
