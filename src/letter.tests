@@ -221,6 +221,13 @@ test "a uuencoded block in the text is a file, which is refused if it has no end
   expect open(start).file_bytes(1) fails :damaged
 }
 
+test "a uuencoded file with a line that's too short is refused" {
+  block = "begin 644 a.txt\r\n#86)\r\n`\r\nend\r\n"
+  letter = open(each(plain(block), attachment("a.txt", "x-uuencode", block)))
+  expect letter.file_bytes(1) fails :damaged
+  expect letter.files() is [file] and file.size is none
+}
+
 test "files are listed in order, with inline images and without the message's own text" {
   logo = leaf("Content-Type: image/png\nContent-ID: <logo@app>", "PNG")
   report = leaf(
