@@ -323,6 +323,45 @@ test "any files come back byte for byte" (originals: List<List<u8>>, line_size: 
 // The message is read again for each of its lines, so its files are kept small.
 type SmallFile = List<u8> where it.size <= 12
 
+// Old encoders write a zero as a space, and some leave out the padding of the last three bytes.
+data UuStyle { has_spaces: Bool, is_padded: Bool, has_bare_lf: Bool }
+type UuLine = List<u8> where 1 <= it.size <= 45
+type UuLines = List<UuLine> where 1 <= it.size <= 3
+
+// After its length, a line is Base64 in another alphabet.
+fn uuencoded(bytes: [u8], style: UuStyle) -> Text {
+  alphabet = "ABCDEFGHIJKLMNOPQRSTUVWXYZabcdefghijklmnopqrstuvwxyz0123456789+/"
+  digits = codec.base64(bytes).replace("=", if style.is_padded { "A" } else { "" })
+  values = [bytes.size] + digits.bytes.filter_map(digit => alphabet.bytes.find(digit))
+  line = values.map(value => u8(value + 32)).utf8_lossy()
+  if style.has_spaces { line } else { line.replace(" ", "`") }
+}
+
+test "wherever a uuencoded line is cut, its file comes back whole or not at all" (
+  original: UuLines,
+  style: UuStyle,
+) {
+  lines = original.map(bytes => uuencoded(bytes, style))
+  ending: Str = if style.has_bare_lf { "\n" } else { "\r\n" }
+  (is_in_text, filler) = (each(true, false), each("", "\t"))
+  for at, line in lines {
+    for size in 1..=line.size {
+      cut = lines[..at] + ["{line[..size]}{filler}"] + lines[at + 1..]
+      block = ["begin here", "Hi", "begin 644 a", cut.join(ending), "`", "end", "Bye"].join(ending)
+      letter = open(if is_in_text { plain(block) } else { attachment("a", "x-uuencode", block) })
+
+      // Each character after the length has six of the bytes' bits.
+      if 6 * (size - 1) >= 8 * original[at].size {
+        expect letter.file_bytes(1) == original.flat_map(bytes => copy bytes)
+      } else {
+        expect letter.file_bytes(1) fails :damaged
+        expect letter.files()[0].size is none
+        if not is_in_text { expect letter.part_bytes(1) fails :damaged }
+      }
+    }
+  }
+}
+
 // What may be put around a message after it has been cut.
 type Wrapper = forward | multipart | multipart_with_footer
 type Wrappers = List<Wrapper> where it.size <= 3
