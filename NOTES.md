@@ -35,6 +35,7 @@ Inspecting:
 - Inspection is on the SMTP port, so anyone who can send mail can read and clear all of it.
 - Malformed mail is kept, and read as a mail program would read it. But a file or part that's in doubt is `damaged`, even if it may be whole, and `FILES` gives it a null size. It's in doubt if:
   - its encoding is broken or unknown,
+  - a uuencoded line has too few characters for the bytes that it announces, even if only trailing spaces were lost. The padding after a line's last byte isn't needed,
   - a dot was removed after a bare LF in its header or its content,
   - its own header has a line that isn't a field, or no blank line before its content,
   - it runs to the end of a multipart, at any depth, that lacks its closing boundary, or

@@ -92,8 +92,8 @@ If the server has to close the connection, as after five idle minutes, it sends 
 
 **Only tested:** that files match their originals byte for byte, and that one with a faulty boundary or header is refused; `SHOW`, `PART`, `FILES`, `TEXT`, `HTML` and `LINKS`; timeouts and shutdown. The tests use generated files, generated bodies in small packets, messages cut at every line, broken headers and reused boundaries, a plain model of the whole server, mail written by Python's own libraries, clients that act at once, and messages of the largest size.
 
-**Can't be noticed:** damage that leaves a well-formed message. A file comes back short, with no warning, if a line of it is the boundary that opens the next part, or if it's all of a forwarded message that was cut off between two lines.
+**Can't be noticed:** damage that leaves a well-formed message. A file comes back short, with no warning, if a line of it is the boundary that opens the next part, if it's all of a forwarded message that was cut off between two lines, or if it has lost the whole of an encoded line.
 
 ## The code
 
-In src/, **talk** handles an SMTP connection, using **commands**, **envelope**, **session** and **body**, and hands each message to the **mailroom**. **inspect** handles inspection mode, using **requests** and **views**. **letter** takes a message apart with Stet's MIME library, **framing** finds the parts whose edges are in doubt, and **reading** and **urls** find its words and links.
+In src/, **talk** handles an SMTP connection, using **commands**, **envelope**, **session** and **body**, and hands each message to the **mailroom**. **inspect** handles inspection mode, using **requests** and **views**. **letter** takes a message apart with Stet's MIME library, **framing** finds the parts whose edges are in doubt, **uuencode** finds lines that were cut short, and **reading** and **urls** find its words and links.

@@ -4,6 +4,7 @@ import extra/mime
 import ./framing { Framing }
 import ./reading { Link }
 import ./requests { Refusal }
+import ./uuencode
 
 const max_links = 100_000
 const limits = mime.Limits { max_depth: 100, max_header_bytes: 1 << 20, max_parts: 10_000 }
@@ -204,5 +205,9 @@ fn Letter.check_fully_read(self) fails Refusal {
 // Returns none where a mail program would guess at the bytes.
 fn Letter.exact_bytes(self, part: mime.Part) -> List<u8>? {
   if not @framing.is_certain(part) { return none }
+  if part.headers.transfer_encoding() is :uuencode and uuencode.has_short_line(part.body) {
+    return none
+  }
+
   part.decoded_body_strict() catch _ { return none }
 }

@@ -343,7 +343,7 @@ test "wherever a uuencoded line is cut, its file comes back whole or not at all"
 ) {
   lines = original.map(bytes => uuencoded(bytes, style))
   ending: Str = if style.has_bare_lf { "\n" } else { "\r\n" }
-  (is_in_text, filler) = (each(true, false), each("", "\t"))
+  (is_in_text, filler) = (each(true, false), each("", "\t "))
   for at, line in lines {
     for size in 1..=line.size {
       cut = lines[..at] + ["{line[..size]}{filler}"] + lines[at + 1..]
