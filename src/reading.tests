@@ -88,6 +88,15 @@ expect links_in(`<p>Copy https://x/<wbr>a&amp;b</p>c<area href=/m alt=Map>`).sor
 
 expect links_in(`<!-- <a href=/a> --><style>a{background:url(https://x)}</style>`) == []
 
+test "an unclosed link ends with its table cell" {
+  start = `<table><tr><td><a href="https://x.test/pay">Pay now`
+  expect links_in("{start}{each("", "</td>")}<td>See https://x.test/help</table>")
+    == ["Pay now: https://x.test/pay", "https://x.test/help: https://x.test/help"]
+}
+
+expect links_in(`<a href="https://x.test/pay"><table><tr><td>Pay</td><td>now</td></tr></table></a>`)
+  == ["Pay now: https://x.test/pay"]
+
 test "what a browser never shows has no words and no links" {
   unshown = each(
     "<template><template></template><a href=/a>Old</a></template>",
