@@ -133,3 +133,69 @@ test "a link is shown exactly when nothing around it hides it" (pieces: List<Mar
   expect text_of_html(markup) == shown.join(" ")
   expect links_in(markup) == shown.map(number => "{number}: /{number}")
 }
+
+// ## Links in tables
+
+// What a cell is the first of. A caption can only begin a table.
+type Opening = cell | row | section | caption
+
+// `inner` is a table inside the cell, or inside its link if it has one. Every tag that HTML lets a
+// writer leave out is only written if `is_spelled_out`, and a link is never closed.
+data Cell { opens: Opening, is_heading: Bool, is_spelled_out: Bool, has_link: Bool, inner: Cells }
+type Cells = List<Cell> where it.size <= 4
+
+// The markup so far, and the links that a reader would find in it.
+type Page { markup: Text = "", links: List<Text> = [], word_count: Int = 0 }
+
+// Writes a URL that's unlike any other, and returns it.
+fn Page.add_word(edit self, is_in_link: Bool) -> Text {
+  @word_count += 1
+  word = "https://x/{@word_count}"
+  @markup.add(" {word} ")
+  if not is_in_link { @links.push("{word}: {word}") }
+  word
+}
+
+// Returns the table's words.
+fn Page.add_table(edit self, cells: [Cell], is_in_link: Bool) -> List<Text> {
+  var words = List<Text>(), was_caption = false
+  if cells.is_empty() { return words }
+  @markup.add("<table>")
+  for at, cell in cells {
+    is_caption = at == 0 and cell.opens is :caption
+    if at > 0 and not was_caption and cell.is_spelled_out {
+      if cell.opens is :row { @markup.add("</tr>") }
+      if cell.opens is :section { @markup.add("</tr></tbody>") }
+    }
+
+    if cell.opens is :section { @markup.add("<tbody>") }
+    if cell.opens is :row { @markup.add("<tr>") }
+    name: Str = if is_caption { "caption" } else if cell.is_heading { "th" } else { "td" }
+    @markup.add("<{name}>")
+    words += @add_contents(cell, is_in_link)
+    if cell.is_spelled_out { @markup.add("</{name}>") }
+    was_caption = is_caption
+  }
+
+  @markup.add("</table>")
+  words
+}
+
+fn Page.add_contents(edit self, cell: Cell, is_in_link: Bool) -> List<Text> {
+  begins_link = cell.has_link and not is_in_link
+  is_linked = is_in_link or begins_link
+  if begins_link { @markup.add("<a href=/a>") }
+  var words: List<Text> = [@add_word(is_linked)]
+  words += @add_table(cell.inner, is_linked)
+  words.push(@add_word(is_linked))
+  if begins_link { @links.push("{words.join(" ")}: /a") }
+  words
+}
+
+test "in any nesting of tables, a link has all the text to the end of its cell and no more" (
+  body: Cell,
+) {
+  var page = Page {}
+  _ = page.add_contents(body, is_in_link: false)
+  expect links_in(page.markup).map(link => link.replace("\n", " ")) == page.links
+}
