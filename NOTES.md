@@ -46,3 +46,4 @@ Inspecting:
 - A file's name has its folders removed. A uuencoded block in the plain text counts as a file.
 - CSS isn't applied, so text and links that it would hide are included. Images are read as their alt text.
 - A link is the href of an `<a>` or `<area>`, or an http or https URL that's written in the text, less any punctuation after it. A last `/`, `-`, `_`, `=` or the like is kept. Most punctuation from outside ASCII ends a written URL even with no space after it, unless the URL is in angle brackets. A link that's in both versions is listed twice. Files and forwarded messages aren't searched.
+- A link's text ends at its `</a>` or the next `<a>`. One that begins in a table's cell or caption ends with that at the latest, whether or not its end tag is written. One around a whole table isn't ended by the table's cells.

@@ -96,4 +96,4 @@ If the server has to close the connection, as after five idle minutes, it sends 
 
 ## The code
 
-In src/, **talk** handles an SMTP connection, using **commands**, **envelope**, **session** and **body**, and hands each message to the **mailroom**. **inspect** handles inspection mode, using **requests** and **views**. **letter** takes a message apart with Stet's MIME library, **framing** finds the parts whose edges are in doubt, **uuencode** finds lines that were cut short, and **reading** and **urls** find its words and links.
+In src/, **talk** handles an SMTP connection, using **commands**, **envelope**, **session** and **body**, and hands each message to the **mailroom**. **inspect** handles inspection mode, using **requests** and **views**. **letter** takes a message apart with Stet's MIME library, **framing** finds the parts whose edges are in doubt, **uuencode** finds lines that were cut short, and **reading**, **tables** and **urls** find its words and links.

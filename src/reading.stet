@@ -2,6 +2,7 @@
 import html
 import json { Json }
 import html/appearance
+import ./tables { Tables }
 import ./urls
 
 pub type Version = plain | html
@@ -86,11 +87,17 @@ pub fn visit_written_links<E>(text: Str, version: Version, visit: fn(take Link) 
 
 // Visits each `<a>` and `<area>` that has an href, and each URL that's written outside them.
 pub fn visit_html_links<E>(markup: Str, visit: fn(take Link) fails E) fails E {
-  var stretch = Stretch {}
+  var stretch = Stretch {}, tables = Tables.new()
   visit_shown_tokens(markup, token => {
+    cell_depth = tables.cell_depth()
+    ends_cell = tables.follow(token)
+    if ends_cell and stretch.cell_depth == cell_depth {
+      replace(edit stretch, Stretch {}).visit_links(visit)
+    }
+
     match token {
       :start(tag) if tag.name == "a" =>
-        replace(edit stretch, Stretch { url: url_of(tag) }).visit_links(visit)
+        replace(edit stretch, Stretch { url: url_of(tag), cell_depth }).visit_links(visit)
       :end(name) if name == "a" => replace(edit stretch, Stretch {}).visit_links(visit)
       :start(tag) if tag.name == "area" => if url_of(tag) is some(url) {
         visit(Link { url, text: tag.get("alt") else "", version: :html })
@@ -102,8 +109,9 @@ pub fn visit_html_links<E>(markup: Str, visit: fn(take Link) fails E) fails E {
   stretch.visit_links(visit)
 }
 
-// The text of one anchor, or the text between two.
-type Stretch { url: Text? = none, layout: Layout = Layout {} }
+// The text of one anchor, or the text between two. An anchor ends with the innermost cell that it
+// began in, at the latest, and `cell_depth` is 0 if there's no such cell.
+type Stretch { url: Text? = none, cell_depth: Size = 0, layout: Layout = Layout {} }
 
 fn Stretch.visit_links<E>(self, visit: fn(take Link) fails E) fails E {
   url = @url else return visit_written_links(@layout.text, :html, visit)

@@ -136,6 +136,25 @@ test "a link is shown exactly when nothing around it hides it" (pieces: List<Mar
 
 // ## Links in tables
 
+test "a tag that a browser ignores doesn't end a link" {
+  (start, ignored) = each(
+    ("<td>", "</td><td>"),
+    ("<table><tr><td>", "</th>"),
+    ("<table><thead><tr><td>", "</tbody>"),
+    ("<table><tr><td>", "<template></td></template>"),
+  )
+  expect links_in("{start}<a href=/a>Pay {ignored}now</a>") == ["Pay now: /a"]
+}
+
+test "a link ends with its cell after a table that was never closed or a section that was" {
+  markup = each(
+    "<table><td><a href=/a>Pay<table><table></table><td>now",
+    "<table><thead><td><a href=/a>Pay</thead>now",
+    "<table><thead></thead><td><a href=/a>Pay</tbody>now",
+  )
+  expect links_in(markup) == ["Pay: /a"]
+}
+
 // What a cell is the first of. A caption can only begin a table.
 type Opening = cell | row | section | caption
 
