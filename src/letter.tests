@@ -106,6 +106,14 @@ test "with no closing boundary, the last part is refused and the others aren't" 
   expect letter.file_bytes(1) fails :damaged
 }
 
+test "a file that runs to the end of a cut-off message is refused, even if it's a forwarded one" {
+  file = leaf("Content-Type: text/csv\nContent-Disposition: attachment; filename=a.csv", "1,2\r\n")
+  cut = leaf("Content-Type: multipart/mixed; boundary=b", "--b\r\n{file}")
+  letter = open(each(cut, leaf("Content-Type: message/rfc822", cut)))
+  expect letter.file_bytes(1) fails :damaged
+  expect letter.files() is [listed] and listed.size is none
+}
+
 test "a file that's cut off in a forwarded message is refused, and that message isn't" {
   whole = multipart("related", [plain("Hi"), attachment("a.bin", "base64", "AAAA\r\nBBBB")])
   cut = whole.trim_suffix("BBBB\r\n--related--\r\n")
