@@ -187,6 +187,7 @@ pub fn Letter.file_bytes(self, number: Int) -> List<u8> fails Refusal {
       and files.get(number - 1) is some(file)
       and last mime.Part.decoded_body_strict(file) returned result
       and last Framing.is_certain(@framing, file) returned true
+      and not (@problems.has(:missing_final_boundary) and file.end == @root.end)
   }
 
   @check_fully_read()
