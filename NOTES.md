@@ -38,7 +38,7 @@ Inspecting:
   - a uuencoded line has too few characters for the bytes that it announces, even if only trailing spaces were lost. The padding after a line's last byte isn't needed,
   - a dot was removed after a bare LF in its header or its content,
   - its own header has a line that isn't a field, or no blank line before its content,
-  - it runs to the end of a multipart, at any depth, that lacks its closing boundary, or
+  - it runs to the end of a multipart, at any depth, that lacks its closing boundary. A forward of such a multipart is itself whole, unless it runs to the end of the message too, or
   - its multipart's boundary appears again after that has closed, and it isn't in Base64.
 - A message is `too_complex` past 100 levels, 10,000 parts, 1 MiB of headers in one part or 998 bytes in a boundary, and `SHOW` then gives what was read and names the problem. So is a request that would list over 100,000 links, or take over 1 GiB or 30 seconds of work. `RAW` still has the message.
 - A header that's neither encoded nor UTF-8 is read in the first charset that the message names. For the `subject` that `LIST` gives, that has to be in its first MiB. `SHOW` may be slow on a crafted header, up to its 30 seconds.

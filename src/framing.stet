@@ -8,13 +8,25 @@ pub type Fault = missing_final_boundary | early_final_boundary
 // outermost such part, since a message that forwards a cut-off one is itself whole.
 pub type Framing { pub readonly faults: List<Fault> = [], doubtful_ends: Map<Size, Size> = Map() }
 
-pub fn Framing.of(root: mime.Part) -> Framing {
+// Whether a part at these offsets is known to be in doubt.
+pub spec fn Framing.doubts(self, start: Int, end: Size) -> Bool {
+  @doubtful_ends.get(end) is some(earliest) and earliest <= start
+}
+
+pub fn Framing.of(root: mime.Part, problems: [mime.RecoverableError]) -> Framing {
+  claim if problems.has(:missing_final_boundary) { result.doubts(0, root.end) }
+
   var framing = Framing {}
   framing.check(root)
+
+  // Here even a forward may be cut off, since no boundary comes after it.
+  if problems.has(:missing_final_boundary) { framing.doubtful_ends[root.end] = 0 }
   framing
 }
 
 pub fn Framing.is_certain(self, part: mime.Part) -> Bool {
+  claim if @doubts(part.start, part.end) { not result }
+
   may_be_cut_off = @doubtful_ends.get(part.end) is some(start) and start <= part.start
   has_certain_start(part) and not may_be_cut_off
 }

@@ -10,6 +10,7 @@ const max_links = 100_000
 const limits = mime.Limits { max_depth: 100, max_header_bytes: 1 << 20, max_parts: 10_000 }
 
 pub type Letter { root: mime.Part, problems: List<mime.RecoverableError>, framing: Framing }
+  claim if @problems.has(:missing_final_boundary) { @framing.doubts(0, @root.end) }
 
 pub data Header { name: Text, value: Text }
 
@@ -24,8 +25,13 @@ pub File is Json { writes_null = true }
 pub PartOutline is Json { writes_null = true }
 
 pub fn open(content: [u8]) -> Letter {
+  // No problem that the library finds is left out.
+  claim last mime.parse(content, _) returned parsed
+    and identical(result.root, parsed.0)
+    and result.problems == parsed.1
+
   (root, problems) = mime.parse(content, limits)
-  Letter { framing: Framing.of(root), root, problems }
+  Letter { framing: Framing.of(root, problems), root, problems }
 }
 
 // This reads only the message's start, so it's quick enough to call for every one that arrives. It
