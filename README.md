@@ -86,11 +86,11 @@ If the server has to close the connection, as after five idle minutes, it sends 
 
 *Inspecting*
 - `LIST` and `WAIT` go through each message of the inbox that was asked for, once and in order, and `WAIT` only does so after seeing enough messages there. Parsing the request and writing the JSON are only tested, and so is what happens when a `CLEAR` comes at the same moment.
-- A request about a message is answered from the one with that id, and is only refused if there's no such message or taking it apart fails. `RAW` sends exactly the kept bytes. `FILE` sends exactly what the strict decoder of Stet's MIME library made of that file. Finding the files, noticing that one may be cut off, and decoding them to the original bytes are only tested.
+- A request about a message is answered from the one with that id, and is only refused if there's no such message or taking it apart fails. `RAW` sends exactly the kept bytes. `FILE` sends exactly what the strict decoder of Stet's MIME library made of that file. It refuses a file that runs to the end of a message that lacks its closing boundary, or to the end of such a multipart at any depth. Finding the files and the boundaries, which the library does, noticing other damage, and decoding a file to the original bytes are only tested.
 
 **Checked as it runs:** taking a message apart is stopped at 1 GiB or 30 seconds, and new mail is refused when the process is short of memory.
 
-**Only tested:** that files match their originals byte for byte, and that one with a faulty boundary or header is refused; `SHOW`, `PART`, `FILES`, `TEXT`, `HTML` and `LINKS`; timeouts and shutdown. The tests use generated files, generated bodies in small packets, messages cut at every line, broken headers and reused boundaries, a plain model of the whole server, mail written by Python's own libraries, clients that act at once, and messages of the largest size.
+**Only tested:** that files match their originals byte for byte, and that one with a reused boundary, a faulty header or a short uuencoded line is refused; `SHOW`, `PART`, `FILES`, `TEXT`, `HTML` and `LINKS`; timeouts and shutdown. The tests use generated files, generated bodies in small packets, messages cut at every line, broken headers and reused boundaries, a plain model of the whole server, mail written by Python's own libraries, clients that act at once, and messages of the largest size.
 
 **Can't be noticed:** damage that leaves a well-formed message. A file comes back short, with no warning, if a line of it is the boundary that opens the next part, if it's all of a forwarded message that was cut off between two lines, or if it has lost the whole of an encoded line.
 

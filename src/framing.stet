@@ -13,7 +13,19 @@ pub spec fn Framing.doubts(self, start: Int, end: Size) -> Bool {
   @doubtful_ends.get(end) is some(earliest) and earliest <= start
 }
 
+// Whether a part at these offsets runs to the end of a multipart that has nothing after its last
+// part, and so no closing boundary. That multipart is `outer`, or is at any depth inside it.
+pub spec fn ends_unclosed(outer: mime.Part, start: Int, end: Size) -> Bool {
+  is_unclosed = outer.is_multipart and outer.parts.last() is some(last) and last.end == outer.end
+  (is_unclosed and outer.start <= start and outer.end == end)
+    or any inner in outer.parts { ends_unclosed(inner, start, end) }
+}
+
 pub fn Framing.of(root: mime.Part, problems: [mime.RecoverableError]) -> Framing {
+  claim every start: Size, end: Size {
+    if ends_unclosed(root, start, end) { result.doubts(start, end) }
+  }
+
   claim if problems.has(:missing_final_boundary) { result.doubts(0, root.end) }
 
   var framing = Framing {}
@@ -41,6 +53,10 @@ fn has_certain_start(part: mime.Part) -> Bool {
 }
 
 fn Framing.check(edit self, part: mime.Part) {
+  claim every start: Size, end: Size {
+    if (old self).doubts(start, end) or ends_unclosed(part, start, end) { @doubts(start, end) }
+  }
+
   fault = fault_of(part)
   if fault is some(found) { _ = @faults.push_unique(found) }
   match fault {
@@ -48,12 +64,26 @@ fn Framing.check(edit self, part: mime.Part) {
 
     // The boundary may be in some part's own content, and then any use of it may be.
     some(:early_final_boundary) => for inner in part.parts {
+      invariant every start: Size, end: Size {
+        if (old self).doubts(start, end) { @doubts(start, end) }
+      }
+
       if can_contain_boundary(inner) { @doubt(inner) }
     }
     none => {}
   }
 
-  for inner in part.parts { @check(inner) }
+  spec before = self
+  for at, inner in part.parts {
+    invariant every start: Size, end: Size {
+      if before.doubts(start, end)
+          or any done in part.parts[..at] { ends_unclosed(done, start, end) } {
+        @doubts(start, end)
+      }
+    }
+
+    @check(inner)
+  }
 }
 
 // The library reports these too, but not in every multipart, and it doesn't say which has them.
@@ -76,7 +106,11 @@ fn can_contain_boundary(part: mime.Part) -> Bool {
   part.is_multipart or part.headers.transfer_encoding() is not :base64
 }
 
-// Outer parts come first, so an earlier start is kept.
 fn Framing.doubt(edit self, part: mime.Part) {
-  _ = @doubtful_ends.get_or_insert(part.end, part.start)
+  claim every start: Size, end: Size {
+    @doubts(start, end)
+      == ((old self).doubts(start, end) or (part.start <= start and part.end == end))
+  }
+
+  @doubtful_ends[part.end] = min(@doubtful_ends.get(part.end) else part.start, part.start)
 }

@@ -11,6 +11,9 @@ const limits = mime.Limits { max_depth: 100, max_header_bytes: 1 << 20, max_part
 
 pub type Letter { root: mime.Part, problems: List<mime.RecoverableError>, framing: Framing }
   claim if @problems.has(:missing_final_boundary) { @framing.doubts(0, @root.end) }
+  claim every start: Size, end: Size {
+    if framing.ends_unclosed(@root, start, end) { @framing.doubts(start, end) }
+  }
 
 pub data Header { name: Text, value: Text }
 
@@ -194,6 +197,7 @@ pub fn Letter.file_bytes(self, number: Int) -> List<u8> fails Refusal {
       and last mime.Part.decoded_body_strict(file) returned result
       and last Framing.is_certain(@framing, file) returned true
       and not (@problems.has(:missing_final_boundary) and file.end == @root.end)
+      and not framing.ends_unclosed(@root, file.start, file.end)
   }
 
   @check_fully_read()
