@@ -5,7 +5,7 @@ An SMTP server that traps an application's outgoing mail, takes each message apa
     stet build
     tmp/main --port 1025
 
-Point your application at 127.0.0.1:1025, with no TLS and no sign-in. Mail stays in memory until a test clears it or the server stops.
+Point your application at 127.0.0.1:1025, with no TLS. It needn't sign in, but if it does, any name and password are accepted. Mail stays in memory until a test clears it or the server stops.
 
 | Option | Default | Meaning |
 |-|-|-|
@@ -67,13 +67,14 @@ If the server has to close the connection, as after five idle minutes, it sends 
 
 ## How sure it is
 
-**No mail can leave.** The compiler checks that the program only listens, and never connects out, writes a file or runs another program.
+**No mail can leave.** The compiler checks that the program only listens, and never connects out, writes a file or runs another program. It also checks that the code for a connection never prints or logs, so no password is printed.
 
 **Proved,** each with the place where its proof stops.
 
 *Sending*
-- A reset, a new greeting and a message all leave no recipients behind. An accepted MAIL begins an empty envelope, and an accepted RCPT adds its own address. NOOP, VRFY and a command that's refused leave the envelope as it was, and a well-formed command is only refused if it's out of order or over a limit. Parsing a line into a command and its address is only tested.
+- A reset, a new greeting and a message all leave no recipients behind. An accepted MAIL begins an empty envelope, and an accepted RCPT adds its own address. NOOP, VRFY and a command that's refused leave the envelope as it was, and a well-formed command is only refused if it's out of order or over a limit, unless it's for what a body or a sign-in holds. Parsing a line into a command and its address is only tested.
 - A well-formed command gets its reply unless the connection ends first, and a refusal is a 4xx or a 5xx. That an accepted command's code is the right one is only tested.
+- AUTH never changes the envelope, and a sign-in only begins after a greeting and between messages. It reads one line after each 334, so that line isn't left to be run as a command, and it sends only fixed prompts. Which answers get a 235, a 500, a 501 or a 504 is only tested.
 - A command is never the end of a line that was too long. That one of 2,048 bytes is accepted is only tested.
 - A kept message is every line between DATA and the first lone dot, in order, each less its leading dot, under the envelope that its commands built. Stet's listener splits the input into lines. That it ends them only at CR LF is only tested, and given that, no byte of a kept message is skipped.
 - A body is only refused after its dot, and only if it's too large, has two dots after a bare LF or there's no room. Finding and skipping a single line that's over the size limit is only tested.
@@ -96,4 +97,4 @@ If the server has to close the connection, as after five idle minutes, it sends 
 
 ## The code
 
-In src/, **talk** handles an SMTP connection, using **commands**, **envelope**, **session** and **body**, and hands each message to the **mailroom**. **inspect** handles inspection mode, using **requests** and **views**. **letter** takes a message apart with Stet's MIME library, **framing** finds the parts whose edges are in doubt, **uuencode** finds lines that were cut short, and **reading**, **tables** and **urls** find its words and links.
+In src/, **talk** handles an SMTP connection, using **commands**, **envelope**, **session**, **sign_in** and **body**, and hands each message to the **mailroom**. **inspect** handles inspection mode, using **requests** and **views**. **letter** takes a message apart with Stet's MIME library, **framing** finds the parts whose edges are in doubt, **uuencode** finds lines that were cut short, and **reading**, **tables** and **urls** find its words and links.

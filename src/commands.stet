@@ -1,10 +1,12 @@
 // Parses a line from an SMTP client.
 import ./envelope { Address }
 import ./replies { Reply }
+import ./sign_in
 
 pub type Command =
   | helo
   | ehlo
+  | sign_in(sign_in.Request)
   | mail(sender: Address?, declared_size: u64?)
   | recipient(Address)
   | begin_body
@@ -17,6 +19,10 @@ pub type Command =
 // Fails with the reply for a line that isn't a valid command.
 pub fn parse(line: [u8]) -> Command fails Reply {
   (verb, rest) = line.cut(' ')
+
+  // An answer that isn't UTF-8 is refused like any other that isn't Base64.
+  if verb.equals_no_case_ascii("AUTH") { return :sign_in(sign_in.parse((rest else []).trim())) }
+
   argument = (rest else []).trim().utf8() else fail Reply.not_utf8
   match verb.upper_ascii().utf8_lossy() {
     "HELO" => needing(argument, :helo)
@@ -29,7 +35,7 @@ pub fn parse(line: [u8]) -> Command fails Reply {
     "NOOP" => :noop
     "INSPECT" => refusing(argument, :inspect)
     "QUIT" => refusing(argument, :quit)
-    "AUTH" | "BDAT" | "EXPN" | "HELP" | "STARTTLS" => fail Reply.not_implemented
+    "BDAT" | "EXPN" | "HELP" | "STARTTLS" => fail Reply.not_implemented
     else => fail Reply.unknown_command
   }
 }
@@ -50,7 +56,8 @@ fn parse_mail(argument: Str) -> Command {
   for parameter in path.rest.upper_ascii().words() {
     if parameter.strip_prefix("SIZE=") is some(digits) {
       declared_size = digits.to_u64() else fail Reply.bad_arguments
-    } else if parameter is not ("BODY=7BIT" | "BODY=8BITMIME" | "SMTPUTF8") {
+    } else if parameter is not ("BODY=7BIT" | "BODY=8BITMIME" | "SMTPUTF8")
+        and not parameter.starts_with("AUTH=") {
       fail Reply.unknown_parameter
     }
   }

@@ -36,6 +36,8 @@ test "a malformed recipient is refused" {
 
 expect parse("MAIL FROM:<>") == :mail(none, none)
 expect parse("MAIL FROM:<app@x> body=8bitmime size=12 SMTPUTF8") == :mail("app@x", 12)
+expect parse("MAIL FROM:<app@x> AUTH=<> auth=eve+2B@x SIZE=1") == :mail("app@x", 1)
+expect parse("MAIL FROM:<app@x> AUTH") fails :unknown_parameter
 expect parse("MAIL FROM:<app@x> SIZE=-1") fails :bad_arguments
 expect parse("MAIL FROM:<app@x> BODY=BINARYMIME") fails :unknown_parameter
 expect parse("RCPT TO:<ann@x> NOTIFY=NEVER") fails :unknown_parameter

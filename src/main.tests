@@ -72,7 +72,7 @@ test "the server speaks first, and closes the connection after QUIT" {
     expect receive("app") == "220 mail-catcher ESMTP ready\r\n"
     expect send("app", "helo app\r\n") == "250 mail-catcher\r\n"
     expect send("app", "EHLO app\r\n")
-      == "250-mail-catcher\r\n250-SIZE 5000\r\n250-8BITMIME\r\n250-SMTPUTF8\r\n250 PIPELINING\r\n"
+      == "250-mail-catcher\r\n250-SIZE 5000\r\n250-8BITMIME\r\n250-SMTPUTF8\r\n250-AUTH PLAIN LOGIN\r\n250 PIPELINING\r\n"
 
     reply = write_bytes("app", "QUIT\r\nNOOP\r\n", 1s)
     expect reply.bytes() == "221 Bye\r\n"
@@ -163,6 +163,73 @@ test "a message can have 1,000 recipients" {
     greet("app")
     expect codes("app", "MAIL FROM:<app@x>\r\n") == "250"
     expect codes("app", "RCPT TO:<ann@x>\r\n".repeat(1001)) == "{"250 ".repeat(1000)}452"
+  })
+}
+
+// ## Signing in
+
+test "an application can sign in before a message, but not during one" {
+  sign_in = "AUTH PLAIN AGFwcABzZWNyZXQ=\r\n"
+  with_clients(() => {
+    expect codes("app", "{sign_in}MAIL FROM:<app@x.test> AUTH=<>\r\nRCPT TO:<ann@x.test>\r\n")
+      == "235 250 250"
+    expect codes("app", "{sign_in}DATA\r\nHi\r\n.\r\n{sign_in}") == "503 354 250 235"
+    expect listed_in(ask("LIST ann@x.test"))
+      == [Listed { id: 1, sender: "app@x.test", recipients: ["ann@x.test"] }]
+    expect ask("RAW 1") == "BYTES 4\r\nHi\r\n"
+  })
+}
+
+test "a sign-in asks for each answer, and may be repeated or given up" {
+  with_clients(() => {
+    expect send("app", "AUTH LOGIN\r\n") == "334 VXNlcm5hbWU6\r\n"
+    expect send("app", "YXBw\r\n") == "334 UGFzc3dvcmQ6\r\n"
+    expect codes("app", "QUIT\r\n") == "235"
+    expect send("app", "AUTH PLAIN\r\n") == "334 \r\n"
+    expect codes("app", "*\r\nAUTH CRAM-MD5\r\nNOOP\r\n") == "501 504 250"
+    expect send("app", "auth login YXBw\r\n") == "334 UGFzc3dvcmQ6\r\n"
+    expect codes("app", "\r\nAUTH PLAIN =\r\nAUTH\r\n") == "235 235 501"
+  })
+}
+
+test "AUTH that's out of order gets a 503, whatever its mechanism and answer" {
+  sign_in = "AUTH {each("LOGIN", "PLAIN YXBw", "PLAIN !", "CRAM-MD5")}\r\n"
+  with_server(() => {
+    expect codes("app", "{sign_in}HELO app\r\nMAIL FROM:<>\r\n{sign_in}") == "220 503 250 250 503"
+    expect codes("app", "{each("RSET", "EHLO app")}\r\nAUTH PLAIN YXBw\r\n") == "250 235"
+  })
+}
+
+test "an answer is judged by its form alone, and is never run or shown" {
+  (answer, code): (List<u8>, Str) = each(
+    (concat(["c2VjcmV0"]), "235"),
+    (concat(["QUIT"]), "235"),
+    (concat(["DATA"]), "235"),
+    (concat(["*"]), "501"),
+    (concat(["secret!"]), "501"),
+    (concat(["c2VjcmV0cw"]), "501"),
+    (concat(["MAIL FROM:<eve@x>"]), "501"),
+    (concat([[0xff], "abc"]), "501"),
+    (concat(["{"A".repeat(2048)}QUIT"]), "500"),
+  )
+  (start, prompt_count) = each(
+    ("AUTH PLAIN ", 0),
+    ("AUTH PLAIN\r\n", 1),
+    ("AUTH LOGIN YXBw\r\n", 1),
+    ("AUTH LOGIN\r\nYXBw\r\n", 2),
+  )
+  with_clients(() => {
+    replies = send("app", concat([start, answer, "\r\nRCPT TO:<ann@x>\r\n"]))
+    expect replies.lines().map(line => line.first_bytes(3)).join(" ")
+      == "{"334 ".repeat(prompt_count)}{code} 503"
+    expect not replies.bytes.contains(answer) and not replies.contains("secret")
+  })
+}
+
+test "an answer can be as long as a command" {
+  with_clients(() => {
+    expect codes("app", "AUTH LOGIN\r\n{"A".repeat(2048)}\r\n{"A".repeat(2049)}\r\nNOOP\r\n")
+      == "334 334 500 250"
   })
 }
 
@@ -515,7 +582,19 @@ table Person | address: Str | inbox: Str {
 }
 
 // In a body, each of these but the dot is only text.
-type Line = hello | mail | recipient(Person) | begin | dot | reset | noop | verify | clear | header
+type Line =
+  | hello
+  | mail
+  | recipient(Person)
+  | begin
+  | dot
+  | reset
+  | noop
+  | verify
+  | clear
+  | header
+  | sign_in
+  | sign_in_at_once
 
 fn Line.written(self) -> Text {
   match self {
@@ -529,6 +608,8 @@ fn Line.written(self) -> Text {
     :verify => "VRFY bob@x"
     :clear => "CLEAR"
     :header => "To: bob@x"
+    :sign_in => "AUTH LOGIN"
+    :sign_in_at_once => "AUTH PLAIN AGJvYkB4AHNlY3JldA=="  // As bob@x.
   }
 }
 
@@ -538,12 +619,13 @@ type Action =
   | address(App, Person)
   | begin(App, Person)
   | finish(App)
+  | sign_in(App, Line, Line)
   | reconnect(App)
   | clear
 
 type Actions = List<Action> where it.size <= 24
 
-type ModelClient { recipients: List<Person>? = none, body: Text? = none }
+type ModelClient { recipients: List<Person>? = none, body: Text? = none, answers_due: Int = 0 }
 data ModelMail { id: Int, recipients: List<Person>, content: Text }
 type Model { clients: List<ModelClient>, kept: List<ModelMail> = [], last_id: Int = 0 }
 
@@ -562,6 +644,12 @@ fn Model.hear(edit self, app: App, line: Line) -> Str {
     return "250"
   }
 
+  if client.answers_due > 0 {
+    is_base64 = line is (:begin | :reset | :noop)  // Each of these is four letters.
+    client.answers_due = if is_base64 { client.answers_due - 1 } else { 0 }
+    return if not is_base64 { "501" } else if client.answers_due > 0 { "334" } else { "235" }
+  }
+
   match line {
     :hello | :reset => client = ModelClient {}
     :mail => {
@@ -577,6 +665,12 @@ fn Model.hear(edit self, app: App, line: Line) -> Str {
       client.body = ""
       return "354"
     }
+    :sign_in | :sign_in_at_once if client.recipients is not none => return "503"
+    :sign_in => {
+      client.answers_due = 2
+      return "334"
+    }
+    :sign_in_at_once => return "235"
     :noop => {}
     :verify => return "252"
     :dot | :clear | :header => return "500"
@@ -625,6 +719,7 @@ test "two applications and a test see what a plain list of mail says" (actions: 
         :address(app, person) => model.say(app, [:mail, :recipient(person)])
         :begin(app, person) => model.say(app, [:mail, :recipient(person), :begin, :header])
         :finish(app) => model.say(app, [:begin, :dot])
+        :sign_in(app, name, password) => model.say(app, [:sign_in, name, password])
         :reconnect(app) => {
           close(app.name)
           greet(app.name)

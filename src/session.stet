@@ -29,6 +29,14 @@ pub fn Session.reset(edit self) {
   @envelope = none
 }
 
+// A message or a sign-in can only begin after a greeting, and while no message is under way.
+pub fn Session.check_between_messages(self) fails Reply {
+  claim succeeds == (@is_greeted and @envelope is none)
+
+  if not @is_greeted { fail Reply.need_greeting }
+  if @envelope is not none { fail Reply.already_has_sender }
+}
+
 pub fn Session.begin_mail(edit self, sender: Address?) fails Reply {
   claim succeeds == (old @is_greeted and old @envelope is none)
   claim if fails { self == old self }
@@ -38,8 +46,7 @@ pub fn Session.begin_mail(edit self, sender: Address?) fails Reply {
     @envelope is some(begun) and begun.sender == sender and begun.recipients.is_empty()
   }
 
-  if not @is_greeted { fail Reply.need_greeting }
-  if @envelope is not none { fail Reply.already_has_sender }
+  @check_between_messages()
   @envelope = Envelope { sender }
 }
 

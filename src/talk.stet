@@ -11,6 +11,7 @@ import ./lines
 import ./mailroom { Kept, Mail }
 import ./replies { Reply }
 import ./session { Session }
+import ./sign_in
 
 pub const largest_message = 50 << 20
 pub type MessageSize = Int where 1 <= it <= largest_message
@@ -28,6 +29,10 @@ type Next = another_command | inspection | close
 pub fn handle_connection(edit connection: Connection, max_size: MessageSize) {
   // A client that has greeted can never inspect, so nothing in its mail can clear anyone's.
   claim before inspect.handle_connection(_) { Session.greet never called }
+
+  // Nothing that a client sends is printed, so nor is a password.
+  claim never uses Console
+  claim never uses Log
 
   claim before answer_command(_, _, limit) { limit == max_size }
 
@@ -76,6 +81,7 @@ fn answer_command(
       and last commands.parse(line) returned command
   }
 
+  claim run_command.calls.size <= 1
   claim if run_command never called { client == old client }
   claim every run_command(_, left) returned _ { client == left }
   claim every run_command(_, left) failed _ { client == left }
@@ -111,6 +117,7 @@ spec fn is_allowed(command: Command, client: Session, max_size: Int) -> Bool {
       client.is_greeted and client.envelope is none and (declared_size else 0) <= max_size
     :recipient(_) => client.envelope is not none and recipients_of(client).size < 1000
     :begin_body => not recipients_of(client).is_empty()
+    :sign_in(_) => client.is_greeted and client.envelope is none
     :inspect => not client.is_greeted
     :helo | :ehlo | :reset | :noop | :verify | :quit => true
   }
@@ -147,13 +154,18 @@ fn run_command(
   }
 
   // Nothing else changes the session, and nor does a command that's refused.
-  claim if command is (:noop | :verify | :inspect | :quit) { client == old client }
+  claim if command is (:sign_in(_) | :noop | :verify | :inspect | :quit) { client == old client }
   claim if fails and receive_mail never called { client == old client }
 
-  // A command is only refused for being out of order or over a limit.
-  claim (succeeds or receive_mail called) == is_allowed(command, old client, max_size)
+  // A command is only refused for being out of order or over a limit. A body or a sign-in may
+  // then be refused for what's in it.
+  claim (succeeds or receive_mail called or sign_in.run called)
+    == is_allowed(command, old client, max_size)
   claim (receive_mail called)
     == (command is :begin_body and is_allowed(command, old client, max_size))
+  claim (sign_in.run called)
+    == (command is :sign_in(_) and is_allowed(command, old client, max_size))
+  claim if fails Reply(refusal) { refusal.code >= 400 }
   claim client.is_greeted == (old client.is_greeted or command is (:helo | :ehlo))
 
   match command {
@@ -164,6 +176,11 @@ fn run_command(
     :ehlo => {
       client.greet()
       return replies.extensions(max_size)
+    }
+    :sign_in(request) => {
+      client.check_between_messages()
+      sign_in.run(edit connection, request)
+      return Reply.signed_in.line()
     }
     :mail(_, some(declared_size)) if declared_size > u64(max_size) => fail Reply.too_large
     :mail(sender, _) => client.begin_mail(sender)

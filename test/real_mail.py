@@ -40,6 +40,10 @@ def check_one_message(seed):
 
     inspector = Inspector(port=PORT)
     with connect() as app:
+        app.ehlo()
+        app.user, app.password = "nobody@example.com", "secret"
+        mechanism, answer = rng.choice([("PLAIN", app.auth_plain), ("LOGIN", app.auth_login)])
+        assert app.auth(mechanism, answer, initial_response_ok=rng.random() < 0.5)[0] == 235
         app.sendmail("app@example.com", [f"zoe{seed}@example.com", "all@example.com"], raw)
     [found] = inspector.ask(f"WAIT 60 1 zoe{seed}@example.com")
     id = found["id"]
