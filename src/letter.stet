@@ -1,4 +1,5 @@
 // Takes a message apart. It's done when a test asks, so no mail is ever lost for being malformed.
+import bitset { BitSet }
 import json { Json }
 import extra/mime
 import ./framing { Framing }
@@ -9,7 +10,14 @@ import ./uuencode
 const max_links = 100_000
 const limits = mime.Limits { max_depth: 100, max_header_bytes: 1 << 20, max_parts: 10_000 }
 
-pub type Letter { root: mime.Part, problems: List<mime.RecoverableError>, framing: Framing }
+// `ambiguous_dots` has the offset of each dot that the sender may have meant as two, if there are
+// any.
+pub type Letter {
+  root: mime.Part,
+  problems: List<mime.RecoverableError>,
+  framing: Framing,
+  ambiguous_dots: BitSet?,
+}
   claim if @problems.has(:missing_final_boundary) { @framing.doubts(0, @root.end) }
   claim every start: Size, end: Size {
     if framing.ends_unclosed(@root, start, end) { @framing.doubts(start, end) }
@@ -27,14 +35,25 @@ pub Header is Json
 pub File is Json { writes_null = true }
 pub PartOutline is Json { writes_null = true }
 
-pub fn open(content: [u8]) -> Letter {
+pub fn open(content: [u8], ambiguous_dots: BitSet = BitSet.new()) -> Letter {
   // No problem that the library finds is left out.
   claim last mime.parse(content, _) returned parsed
     and identical(result.root, parsed.0)
     and result.problems == parsed.1
 
+  claim every at: Size { result.has_ambiguous_dot_at(at) == ambiguous_dots.has(at) }
+
   (root, problems) = mime.parse(content, limits)
-  Letter { framing: Framing.of(root, problems), root, problems }
+  Letter {
+    framing: Framing.of(root, problems),
+    root,
+    problems,
+    ambiguous_dots: if ambiguous_dots.first_from(0) is none { none } else { ambiguous_dots },
+  }
+}
+
+spec fn Letter.has_ambiguous_dot_at(self, at: Int) -> Bool {
+  @ambiguous_dots is some(dots) and dots.has(at)
 }
 
 // This reads only the message's start, so it's quick enough to call for every one that arrives. It
@@ -75,6 +94,7 @@ fn is_ordinary_utf8(value: [u8]) -> Bool {
 
 pub fn Letter.problem_names(self) -> List<Text> {
   var names = @problems.map(problem => "{problem.name}")
+  if @ambiguous_dots is not none { names.push("ambiguous_dots") }
 
   // With some parts left out, a multipart may only seem to be faulty.
   if @problems.has(:too_many_parts) { return names }
@@ -198,6 +218,7 @@ pub fn Letter.file_bytes(self, number: Int) -> List<u8> fails Refusal {
       and last Framing.is_certain(@framing, file) returned true
       and not (@problems.has(:missing_final_boundary) and file.end == @root.end)
       and not framing.ends_unclosed(@root, file.start, file.end)
+      and every at in file.start..file.end { not @has_ambiguous_dot_at(at) }
   }
 
   @check_fully_read()
@@ -215,10 +236,20 @@ fn Letter.check_fully_read(self) fails Refusal {
 
 // Returns none where a mail program would guess at the bytes.
 fn Letter.exact_bytes(self, part: mime.Part) -> List<u8>? {
-  if not @framing.is_certain(part) { return none }
+  if not @framing.is_certain(part) or @has_ambiguous_dot_in(part) { return none }
   if part.headers.transfer_encoding() is :uuencode and uuencode.has_short_line(part.body) {
     return none
   }
 
   part.decoded_body_strict() catch _ { return none }
+}
+
+// `first_from` would search on past the part's end, and do so again for each of many files.
+fn Letter.has_ambiguous_dot_in(self, part: mime.Part) -> Bool {
+  dots = @ambiguous_dots else return false
+  for at in part.start..part.end {
+    if dots.has(at) { return true }
+  }
+
+  false
 }

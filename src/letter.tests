@@ -498,6 +498,37 @@ test "whichever line of its header is broken, a file comes back whole or not at 
   expect count == if written == mistake { 1 } else { 0 }
 }
 
+test "an ambiguous dot damages just the parts that it's inside" {
+  block = "begin 644 b\r\n.{"86)C".repeat(5)}\r\n`\r\nend\r\n"
+  forwarded = multipart("related", [attachment("c", "7bit", ".c"), attachment("d", "7bit", "d")])
+  content = multipart("mixed", [
+    attachment("a", "quoted-printable", ".a\r\n."),
+    plain(".Hi\r\n{block}.Bye"),
+    leaf("Content-Type: message/rfc822", forwarded),
+    leaf("Content-Type: image/png\n.X: y", "PNG"),
+  ])
+  (text, files, parts): (Str, List<Int>, List<Int>) = each(
+    (".a", [1], [1, 2]),
+    (".\r\n--mixed", [1], [1, 2]),
+    (".Hi", [], [1, 3]),
+    (".86)C", [2], [1, 3]),
+    (".Bye", [], [1, 3]),
+    (".c", [3], [1, 4, 5, 6]),
+    (".X", [4], [1, 8]),
+  )
+  letter = open(content, BitSet.of([content.bytes.find_bytes(text) else panic("it's there")]))
+  expect letter.problem_names() == ["ambiguous_dots"]
+  expect letter.text() == open(content).text()
+  expect letter.files().filter(file => file.size is none).map(file => file.number) == files
+  for number in 1..=8 {
+    if parts.has(number) {
+      expect letter.part_bytes(number) fails :damaged
+    } else {
+      expect letter.part_bytes(number) == open(content).part_bytes(number)
+    }
+  }
+}
+
 // ## Malformed mail
 
 const fragments = [
