@@ -23,7 +23,7 @@ Sending:
 - Of two dots after a bare LF, the first is removed, and doesn't count toward the message's size. A single dot there stays, and never ends the message. Another sender may have meant both dots, so `SHOW` names the problem `ambiguous_dots`.
 - Before a greeting, a line that isn't a command closes the connection. After one, `INSPECT` is refused.
 - No header is added or removed. So a Bcc header that an application leaks is there for a test to find.
-- Toward `--max-total-size`, a message counts its bytes, its subject, 1 KiB, and 1 KiB for each recipient.
+- Toward `--max-total-size`, a message counts its bytes, its subject, 1 KiB, and 1 KiB for each recipient. The record of its ambiguous dots, which takes up to a bit for each byte, isn't counted.
 - Ids count up from 1, and don't start again after `CLEAR`.
 
 Signing in:

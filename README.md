@@ -54,16 +54,18 @@ If the server has to close the connection, as after five idle minutes, it sends 
 |-|-|
 | `LIST address` | That recipient's messages, oldest first: `[{id, sender, recipients, subject, received, size}]`. The sender and recipients are the envelope's. With no address, it lists all the mail. |
 | `WAIT seconds count address` | The same, once that recipient has at least `count` messages. It can wait up to 600 seconds. |
-| `SHOW id` | The fields that `LIST` gives, with `headers: [{name, value}]` unfolded and decoded, `parts: [{number, depth, content_type, name}]`, and `problems`, which names any faults in the MIME structure. |
+| `SHOW id` | The fields that `LIST` gives, with `headers: [{name, value}]` unfolded and decoded, `parts: [{number, depth, content_type, name}]`, and `problems`, which names any faults in the MIME structure, and `ambiguous_dots`. |
 | `TEXT id` | The plain text. For a message that has only HTML, it's that HTML's words. |
 | `HTML id` | The HTML, or null. |
 | `LINKS id` | `[{url, text, version}]`, where `version` is `plain` or `html`. |
 | `FILES id` | Attachments, inline images and forwarded messages: `[{number, name, content_type, content_id, size}]`. |
 | `FILE id number` | That file's decoded bytes. |
 | `PART id number` | The decoded bytes of any part that `SHOW` lists, even one inside a forwarded message. |
-| `RAW id` | The whole message's bytes, as the application wrote them. |
+| `RAW id` | The whole message's bytes, as the application wrote them, apart from the dots described below. |
 | `CLEAR` | Removes everyone's mail, and says how many messages there were. Tests that share a server should use different addresses instead. |
 | `QUIT` | `null`, and the connection closes. |
+
+**Two dots after a bare LF** are kept as one, since senders such as Python's `sendmail` double a dot there. Another sender may have meant both, so `SHOW` names the problem `ambiguous_dots`, and a file or part that lost such a dot is `damaged`. `TEXT`, `HTML`, `LINKS` and `RAW` give no such warning, and answer with the dot removed. Mail whose lines all end with CR LF never has this problem.
 
 ## How sure it is
 
@@ -76,8 +78,8 @@ If the server has to close the connection, as after five idle minutes, it sends 
 - A well-formed command gets its reply unless the connection ends first, and a refusal is a 4xx or a 5xx. That an accepted command's code is the right one is only tested.
 - AUTH never changes the envelope, and a sign-in only begins after a greeting and between messages. It reads one line after each 334, so that line isn't left to be run as a command, and it sends only fixed prompts. Which answers get a 235, a 500, a 501 or a 504 is only tested.
 - A command is never the end of a line that was too long. That one of 2,048 bytes is accepted is only tested.
-- A kept message is every line between DATA and the first lone dot, in order, each less its leading dot, under the envelope that its commands built. Stet's listener splits the input into lines. That it ends them only at CR LF is only tested, and given that, no byte of a kept message is skipped.
-- A body is only refused after its dot, and only if it's too large, has two dots after a bare LF or there's no room. Finding and skipping a single line that's over the size limit is only tested.
+- A kept message is every line between DATA and the first lone dot, in order, each less its leading dot and the first of two after a bare LF, under the envelope that its commands built. Stet's listener splits the input into lines. That it ends them only at CR LF is only tested, and given that, no byte of a kept message is skipped.
+- A body is only refused after its dot, and only if it's too large or there's no room. Finding and skipping a single line that's too long to fit is only tested.
 - The reply to a body is a 250 if the message was kept, and a 4xx or a 5xx if it wasn't. If the connection ends just then, the message may be kept with no reply. The id in the reply is only tested.
 
 *Keeping*
@@ -87,7 +89,7 @@ If the server has to close the connection, as after five idle minutes, it sends 
 
 *Inspecting*
 - `LIST` and `WAIT` go through each message of the inbox that was asked for, once and in order, and `WAIT` only does so after seeing enough messages there. Parsing the request and writing the JSON are only tested, and so is what happens when a `CLEAR` comes at the same moment.
-- A request about a message is answered from the one with that id, and is only refused if there's no such message or taking it apart fails. `RAW` sends exactly the kept bytes. `FILE` sends exactly what the strict decoder of Stet's MIME library made of that file. It refuses a file that runs to the end of a message that lacks its closing boundary, or to the end of such a multipart at any depth. Finding the files and the boundaries, which the library does, noticing other damage, and decoding a file to the original bytes are only tested.
+- A request about a message is answered from the one with that id, and is only refused if there's no such message or taking it apart fails. `RAW` sends exactly the kept bytes. `FILE` sends exactly what the strict decoder of Stet's MIME library made of that file. It refuses a file that runs to the end of a message that lacks its closing boundary, or to the end of such a multipart at any depth, and one in which an ambiguous dot was noted. Finding the files and the boundaries, noting where those dots are, noticing other damage, and decoding a file to the original bytes are only tested.
 
 **Checked as it runs:** taking a message apart is stopped at 1 GiB or 30 seconds, and new mail is refused when the process is short of memory.
 

@@ -1,16 +1,44 @@
 fn content_of(lines: [Str], max_size: Size = 1000) -> List<u8> {
   var body = Body.new(max_size)
   for line in lines { body.add_line(line) }
-  body.finish()
+  body.finish().content
 }
 
 expect content_of([]) == ""
 expect content_of(["a.", "", "..", "...b", ". c"]) == "a.\r\n\r\n.\r\n..b\r\n c\r\n"
 expect content_of(["a\n.\nb\r.\rc"]) == "a\n.\nb\r.\rc\r\n"
-expect content_of(["a\n..b", "c"]) fails :ambiguous_dots
+expect content_of(["a\n..b", "c"]) == "a\n.b\r\nc\r\n"
+expect content_of([".\n...\n..\n.", "\r..a"]) == "\n..\n.\n.\r\n\r..a\r\n"
 
 test "the size counts line endings, but not a dot that the sender added" {
   expect content_of(["..a", "b"], max_size: 7) == ".a\r\nb\r\n"
   expect content_of(["..a", "b"], max_size: 6) fails :too_large
+  expect content_of(["\n..\n..a"], max_size: 7) == "\n.\n.a\r\n"
+  expect content_of(["\n..\n..a"], max_size: each(1, 3, 4, 6)) fails :too_large
   expect content_of(["too long", "b"], max_size: 6) fails :too_large
+}
+
+type Piece = text | dot | bare_lf | crlf
+
+test "a dot is marked just where a sender that doubles them after a bare LF had one" (
+  pieces: List<Piece>,
+) {
+  original = pieces
+    .map(piece => match piece {
+      :text => "a"
+      :dot => "."
+      :bare_lf => "\n"
+      :crlf => "\r\n"
+    })
+    .join("")
+
+  var body = Body.new(1 << 20)
+  for line in "\n{original}".replace("\n.", "\n..")[1..].split_text("\r\n") { body.add_line(line) }
+  written = body.finish()
+  expect written.content == "{original}\r\n"
+  for at in 0..written.content.size {
+    start = written.content[..at + 1]
+    expect written.ambiguous_dots.has(at)
+      == (start.ends_with("\n.") and not start.ends_with("\r\n."))
+  }
 }

@@ -2,6 +2,7 @@
 // end the server.
 must only panic explicitly
 
+import bitset { BitSet }
 import tasks
 import ./envelope { Envelope }
 
@@ -12,8 +13,16 @@ pub const mail_arrived = tasks.Notify.new()
 
 pub shared port Kept = Mailroom { deliver, find, inbox, inbox_size, all, clear }
 
-// A message's content is exactly what the application wrote.
-pub data Mail { envelope: Envelope, received: Moment, subject: Text?, content: List<u8> }
+// A message's content is exactly what the application wrote, except that it may have meant two dots
+// at each offset in `ambiguous_dots`.
+pub data Mail {
+  envelope: Envelope,
+  received: Moment,
+  subject: Text?,
+  content: List<u8>,
+  ambiguous_dots: BitSet,
+}
+
 pub data Message { id: Int, mail: Frozen<Mail> }
 pub data Full {}
 

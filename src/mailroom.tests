@@ -4,6 +4,7 @@ fn mail_for(recipients: List<envelope.Address>, content: Str = "") -> Frozen<Mai
     received: Moment.epoch(),
     subject: none,
     content: copy content.bytes,
+    ambiguous_dots: BitSet.new(),
   })
 }
 

@@ -263,7 +263,7 @@ test "a message that's too large is refused at its dot, and none of it is run as
     expect codes("app", "MAIL FROM:<app@x> SIZE=5001\r\nMAIL FROM:<app@x> SIZE=5000\r\nRSET\r\n")
       == "552 250 250"
     begin_body("app", ["ann@x"])
-    long = "x".repeat(6000)
+    long = "x".repeat(each(6000, 9000))
     text = each("x".repeat(4993), "x\r\n".repeat(2000), long, "{long}\n.", "{long}.")
     expect send("app", "{text}\r\nQUIT\r\n") == ""
     expect codes("app", ".\r\nRCPT TO:<bob@x>\r\n") == "552 503"
@@ -341,7 +341,7 @@ type BodyByte = u8 where it is ('\r' | '\n' | '.' | 'a' | 0xff)
 type ShortBody = List<BodyByte> where it.size <= 24
 type PacketSize = Int where 1 <= it <= 8
 
-test "any body comes back as it was written or is refused, however it's split" (
+test "any body comes back as it was written or is said to be ambiguous, however it's split" (
   start: ShortBody,
   packet_size: PacketSize,
 ) {
@@ -351,23 +351,74 @@ test "any body comes back as it was written or is refused, however it's split" (
   line_ending = each("\r\n", "\n")
   stuffed = concat(["\r\n", original]).replace("{line_ending}.", "{line_ending}..")[2..]
   is_ambiguous = stuffed.replace("\r\n", "--").contains("\n..")
+
+  // The second kind loses one of any two dots that it wrote after a bare LF.
+  kept = if line_ending == "\n" {
+    copy original
+  } else {
+    original.replace("\r\n", "-").replace("\n..", "\n.").replace("-", "\r\n")
+  }
+
   with_clients(() => {
     begin_body("app", ["ann@x"])
     for packet in concat([stuffed, ".\r"]).chunks(packet_size) { expect send("app", packet) == "" }
-    if is_ambiguous {
-      expect codes("app", "\n") == "554" and ids("LIST") == []
-    } else {
-      expect codes("app", "\n") == "250"
-      expect write_bytes("test", "RAW 1\r\n", 1s).bytes()
-        == concat(["BYTES {original.size}\r\n", original])
-    }
+    expect codes("app", "\n") == "250"
+    expect write_bytes("test", "RAW 1\r\n", 1s).bytes() == concat(["BYTES {kept.size}\r\n", kept])
+    expect ask("SHOW 1").contains(`"ambiguous_dots"`) == is_ambiguous
+    expect kept == original or is_ambiguous
+    if is_ambiguous { expect ask("PART 1 1").starts_with("ERR damaged ") }
+  })
+}
+
+// A multipart with LF line endings, as it's sent.
+fn with_bare_lfs(parts: [Text]) -> Text {
+  "{samples.multipart("mixed", parts).replace("\r\n", "\n")}\r\n"
+}
+
+test "mail with two dots after a bare LF is kept with one, and its other files come back" {
+  parts = [samples.plain("Hi\n..btn \{}\nBye"), samples.attachment("a.bin", "base64", "YWJj")]
+  with_clients(() => {
+    send_mail("app", ["ann@x"], with_bare_lfs(parts))
+    expect ask("TEXT 1").lines() == [`OK "Hi\n.btn {}\nBye"`]
+    expect ask("FILE 1 1") == "BYTES 3\r\nabc"
+    expect ask("SHOW 1").contains(`"problems":["ambiguous_dots"]`)
+  })
+}
+
+test "a file that lost a dot after a bare LF is refused, and one that had a single dot isn't" {
+  files = [samples.attachment("a", "7bit", "a\n..b"), samples.attachment("b", "7bit", "a\n.b")]
+  with_clients(() => {
+    send_mail("app", ["ann@x"], with_bare_lfs(files))
+    expect ask("FILE 1 1").starts_with("ERR damaged ")
+    expect ask("FILE 1 2") == "BYTES 4\r\na\n.b"
+    expect ask("FILES 1").count(`"size":null`) == 1
+  })
+}
+
+test "a single dot between bare LFs stays, and isn't a problem" {
+  content = "Subject: x\n\na\n.\nQUIT\r\n"
+  with_clients(() => {
+    send_mail("app", ["ann@x"], content)
+    expect ids("LIST") == [1] and ask("RAW 1") == "BYTES {content.size}\r\n{content}"
+    expect ask("SHOW 1").contains(`"problems":[]`)
+  })
+}
+
+test "the dots that are removed after bare LFs don't count toward the size limit" {
+  with_clients(() => {
+    line = ".{"\n..".repeat(2499)}"
+    send_mail("app", ["ann@x"], "{line}\r\n")
+    expect ask("RAW 1") == "BYTES 5000\r\n{"\n.".repeat(2499)}\r\n"
+    begin_body("app", ["ann@x"])
+    expect codes("app", "{line}{each("a", "\n..")}\r\n.\r\n") == "552"
   })
 }
 
 test "a line that's too long still ends at its CR LF, however that's split" {
   with_clients(() => {
     begin_body("app", ["ann@x"])
-    expect send("app", "x".repeat(each(4999, 5000, 5001, 5002, 20_000))) == ""
+    expect send("app", "x".repeat(each(4999, 5000, 5001, 5002, 7499, 7500, 7501, 7502, 20_000)))
+      == ""
     for packet in "\n.\r\nNOOP\r\n.\r".bytes.chunks(each(1, 2, 3)) {
       expect send("app", packet) == ""
     }

@@ -32,7 +32,6 @@ pub table Reply       | code: Int | message: Str {
   already_greeted     | 503       | "INSPECT goes in place of a greeting, on a new connection"
   unknown_mechanism   | 504       | "Sign in with PLAIN or LOGIN"
   too_large           | 552       | "Message too large"
-  ambiguous_dots      | 554       | "Two dots follow a bare LF. End each line with CR LF"
   unknown_parameter   | 555       | "Unknown parameter"
 }
 

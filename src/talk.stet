@@ -2,7 +2,7 @@
 import net
 import server/config
 import server/listener { Connection }
-import ./body { Body }
+import ./body { Body, Written }
 import ./commands { Command }
 import ./envelope { Envelope }
 import ./inspect
@@ -211,7 +211,8 @@ fn receive_mail(
   claim before Kept.deliver(delivered) {
     delivered.envelope == old addressed
       and last read_body returned whole
-      and delivered.content == whole
+      and delivered.content == whole.content
+      and identical(delivered.ambiguous_dots, whole.ambiguous_dots)
   }
 
   // No input is dropped before the body, or after one that's whole.
@@ -230,13 +231,14 @@ fn receive_mail(
   }
 
   connection.send(Reply.send_body.line())
-  content = read_body(edit connection, max_size)
+  Written { content, ambiguous_dots } = read_body(edit connection, max_size)
   if not config.has_memory_for_growth(content.size) { fail Reply.mailroom_full }
   mail = Mail {
     envelope: addressed,
     received: Clock.now(),
     subject: letter.subject_of(content),
     content,
+    ambiguous_dots,
   }
 
   Kept.deliver(Frozen.of(mail)) catch _ { fail Reply.mailroom_full }
@@ -250,13 +252,11 @@ spec fn are_lines_crlf() -> Bool {
 }
 
 spec fn is_unfit(body_lines: [List<u8>], max_size: Int) -> Bool {
-  Connection.read_line failed :too_long
-    or body.content_in(body_lines).size > max_size
-    or any line in body_lines { line.contains("\n..") }
+  Connection.read_line failed :too_long or body.content_in(body_lines).size > max_size
 }
 
 // Even a message that's refused is read to its closing dot, so that none of it is run as commands.
-fn read_body(edit connection: Connection, max_size: MessageSize) -> List<u8> {
+fn read_body(edit connection: Connection, max_size: MessageSize) -> Written {
   claim if succeeds or fails Reply(_) { last Connection.read_line returned line and line == "." }
   claim before Connection.read_line {
     every Connection.read_line returned line { line != "." }
@@ -265,7 +265,7 @@ fn read_body(edit connection: Connection, max_size: MessageSize) -> List<u8> {
   // The content is every line before the dot, in order.
   claim if succeeds {
     Connection.read_line never failed
-      and result == body.content_in(lines_read()[..lines_read().size - 1])
+      and result.content == body.content_in(lines_read()[..lines_read().size - 1])
   }
 
   // Those lines are all of the input that it took. It's the listener that ends them only at CR LF.
@@ -274,8 +274,8 @@ fn read_body(edit connection: Connection, max_size: MessageSize) -> List<u8> {
       == old connection.consumed + lines_read().flat_map(line => line + ['\r', '\n'])
   }
 
-  // A body is only refused if it's too large or its dots are ambiguous.
-  claim before Connection.read_line(_, limit) { limit >= max_size }
+  // A body is only refused if it's too large.
+  claim before Connection.read_line(_, limit) { limit >= max_size * 3 / 2 }
   claim if fails Reply(_) { is_unfit(lines_read()[..lines_read().size - 1], max_size) }
 
   var collected = Body.new(max_size)
@@ -292,7 +292,7 @@ fn read_body(edit connection: Connection, max_size: MessageSize) -> List<u8> {
         == old connection.consumed + lines_read().flat_map(sent => sent + ['\r', '\n'])
     }
 
-    line = connection.read_line(max_size) catch :too_long {
+    line = connection.read_line(body.longest_line(max_size)) catch :too_long {
       collected.refuse(:too_large)
       connection.skip_line()
       continue

@@ -42,27 +42,30 @@ pub fn show(message: Message, view: View) -> Answer {
   // Nothing is added to a message's bytes or a file's, or taken from them.
   claim if view is :raw { succeeds and result == :bytes(message.mail.content) }
   claim if succeeds and view is :file(number) {
-    last letter.open(message.mail.content) returned opened
+    last letter.open(message.mail.content, message.mail.ambiguous_dots) returned opened
       and last letter.Letter.file_bytes(source, number) returned bytes
       and identical(source, opened)
       and result == :bytes(bytes)
   }
 
-  content = message.mail.content
   match view {
-    :raw => :bytes(content)
+    :raw => :bytes(message.mail.content)
     :details => :json(json.encode(details_of(message)))
-    :part(number) => :bytes(letter.open(content).part_bytes(number))
-    :text => :json(json.encode(letter.open(content).text()))
-    :html => :json(json.encode(letter.open(content).html()))
-    :links => :json(json.encode(letter.open(content).links()))
-    :files => :json(json.encode(letter.open(content).files()))
-    :file(number) => :bytes(letter.open(content).file_bytes(number))
+    :part(number) => :bytes(open(message).part_bytes(number))
+    :text => :json(json.encode(open(message).text()))
+    :html => :json(json.encode(open(message).html()))
+    :links => :json(json.encode(open(message).links()))
+    :files => :json(json.encode(open(message).files()))
+    :file(number) => :bytes(open(message).file_bytes(number))
   }
 }
 
+fn open(message: Message) -> letter.Letter {
+  letter.open(message.mail.content, message.mail.ambiguous_dots)
+}
+
 fn details_of(message: Message) -> Details {
-  opened = letter.open(message.mail.content)
+  opened = open(message)
   Details {
     summary: format.Flat(summarize(message)),
     headers: opened.headers(),

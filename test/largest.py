@@ -21,7 +21,9 @@ def send(content, recipients=("ann@x",)):
         app.mail("app@x")
         for recipient in recipients:
             assert app.rcpt(recipient)[0] == 250
-        code, text = app.data(content)
+        assert app.docmd("DATA")[0] == 354
+        app.send(content.replace(b"\n.", b"\n..") + b".\r\n")  # This is far faster than app.data.
+        code, text = app.getreply()
         return code, text.decode()
 
 
@@ -47,6 +49,16 @@ def check_longest_line(inspector):
     assert inspector.ask(f"SHOW {id}")["size"] == LARGEST
     assert inspector.ask(f"RAW {id}") == content
     assert inspector.ask(f"TEXT {id}") == "\1" * content.count(1) + "\n"
+
+
+def check_most_dots(inspector):
+    # With its dots doubled, this is sent as one line of 75 MiB.
+    content = filled(b"Content-Type: text/csv\n", b"\n.")
+    assert send(b"xx" + content)[0] == 552
+    id = keep(content)
+    assert inspector.ask(f"RAW {id}") == content
+    assert inspector.ask(f"SHOW {id}")["problems"] == ["ambiguous_dots"]
+    assert refusal(inspector, f"FILE {id} 1") == "damaged"
 
 
 def check_most_links(inspector):
@@ -77,7 +89,7 @@ def check_full_of_large_messages(inspector):
 
 
 def check_many_messages(inspector):
-    send(b"", [f"{number}@x".rjust(254, "a") for number in range(1000)])
+    send(b"\r\n", [f"{number}@x".rjust(254, "a") for number in range(1000)])
     assert len(inspector.ask("LIST " + "999@x".rjust(254, "a"))[0]["recipients"]) == 1000
 
     with connect() as app:
@@ -92,6 +104,7 @@ with running() as inspector:
     for check in [
         check_largest_file,
         check_longest_line,
+        check_most_dots,
         check_most_links,
         check_crafted_messages,
         check_full_of_large_messages,

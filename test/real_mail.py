@@ -65,6 +65,18 @@ def check_one_message(seed):
     inspector.close()
 
 
+def check_bare_line_feeds(inspector):
+    """Python's default policy ends lines with LF, and sendmail doubles the dots after them."""
+    message = email.message.EmailMessage()
+    message.set_content("Hi\n.btn {}\n.\nBye\n")
+    message.add_attachment(b"\n.\xff", "application", "octet-stream", filename="a.bin")
+    with connect() as app:
+        app.sendmail("app@example.com", ["lf@example.com"], message.as_bytes())
+    [found] = inspector.ask("LIST lf@example.com")
+    assert inspector.ask(f"TEXT {found['id']}") == "Hi\n.btn {}\n.\nBye\n"
+    assert inspector.ask(f"FILE {found['id']} 1") == b"\n.\xff"
+
+
 def check_wait_after_half_close():
     with socket.create_connection(("127.0.0.1", PORT)) as test:
         test.sendall(b"INSPECT\nWAIT 1 1 late@example.com\nWAIT 60 1 late@example.com\n")
@@ -81,4 +93,5 @@ with running() as inspector:
         list(pool.map(check_one_message, range(300)))
     assert [found["id"] for found in inspector.ask("LIST all@example.com")] == list(range(1, 301))
     assert inspector.ask("LIST nobody@example.com") == []
+    check_bare_line_feeds(inspector)
     check_wait_after_half_close()
