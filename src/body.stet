@@ -46,7 +46,6 @@ pub fn Body.add_line(edit self, line: [u8]) {
   if @refusal is not none { return }
   var rest = if line.first() == '.' { line[1..] } else { line }
   while rest.find_bytes("\n..") is some(at) {
-    invariant @refusal is none and @max_size == old @max_size
     invariant @content + rest.replace("\n..", "\n.") == old @content + as_written(line)
 
     if @content.size + at + 2 > @max_size { return @refuse(:too_large) }
