@@ -12,6 +12,9 @@ None.
 6. Once the server has accepted a message, each of its recipients has it exactly once, until I clear it.
 7. Nothing in a body or a sign-in is run as a command.
 8. Signing in never changes who receives a message, and a password is never kept, shown or printed.
+9. `FIND` lists each kept message that meets all my conditions, once, and no other, or tells me that it can't.
+10. A wait never misses a match that's accepted in time, and never answers with fewer than I asked for.
+11. Searching never changes anyone's mail.
 
 ## Other rules
 Sending:
@@ -47,3 +50,15 @@ Inspecting:
 - CSS isn't applied, so text and links that it would hide are included. Images are read as their alt text.
 - A link is the href of an `<a>` or `<area>`, or an http or https URL that's written in the text, less any punctuation after it. A last `/`, `-`, `_`, `=` or the like is kept. Most punctuation from outside ASCII ends a written URL even with no space after it, unless the URL is in angle brackets. A link that's in both versions is listed twice. Files and forwarded messages aren't searched.
 - A link's text ends at its `</a>` or the next `<a>`. One that begins in a table's cell or caption ends with that at the latest, whether or not its end tag is written. One around a whole table isn't ended by the table's cells.
+
+Searching:
+- A request is one line, so a `FIND` can have 2,048 bytes, as any other can.
+- A number is written in digits, so `1.0` and `1e2` are refused, and so is a null. `after` and `count` can be of any size. A string can't have half of a surrogate pair.
+- `to` and `sender` may be in angle brackets, as `LIST`'s address may.
+- Whitespace is what Unicode calls so, which leaves out the zero-width characters. A phrase isn't trimmed, so `" 48 "` isn't found in `1482`. A message with no subject meets no `subject`.
+- `text` searches the two versions separately, so no phrase runs from one into the other. Whatever `TEXT` shows is searched, even an inline text that `FILES` also lists because it has a name.
+- `headers` looks at the message's own headers, and any one of a repeated header will do. Two names that differ only in case are two conditions, and `{}` is none.
+- A message that's `too_complex` for `TEXT` is so for `headers` too, though `SHOW` gives what was read. One with over 100,000 links is only so for `link`, and only if it meets every other condition. `FIND` names the oldest such message, and that ends a wait at once.
+- The 1 GiB and 30 seconds are for each message, and not for the whole search.
+- An answer covers the mail that had been accepted when the search last looked for more. Mail that's cleared before the answer begins isn't listed or named, even without `wait`.
+- Mail that's accepted before a wait's time is up is searched even if that takes longer, and mail that comes later isn't.
