@@ -54,6 +54,7 @@ If the server has to close the connection, as after five idle minutes, it sends 
 |-|-|
 | `LIST address` | That recipient's messages, oldest first: `[{id, sender, recipients, subject, received, size}]`. The sender and recipients are the envelope's. With no address, it lists all the mail. |
 | `WAIT seconds count address` | The same, once that recipient has at least `count` messages. It can wait up to 600 seconds. |
+| `MARK` | The id of the last message that was accepted, or 0 if there's been none. `CLEAR` doesn't change it. |
 | `SHOW id` | The fields that `LIST` gives, with `headers: [{name, value}]` unfolded and decoded, `parts: [{number, depth, content_type, name}]`, and `problems`, which names any faults in the MIME structure, and `ambiguous_dots`. |
 | `TEXT id` | The plain text. For a message that has only HTML, it's that HTML's words. |
 | `HTML id` | The HTML, or null. |

@@ -87,6 +87,7 @@ fn run_request(edit connection: Connection, request: Request) {
       connection.reserve_memory(4 * message.mail.content.size)
       send_answer(edit connection, read_message(message, view).value)
     }
+    :mark => send_answer(edit connection, :json("{Kept.mark()}"))
     :clear => send_answer(edit connection, :json("{Kept.clear()}"))
     :quit => send_answer(edit connection, :json("null"))
   }

@@ -11,7 +11,7 @@ const overhead = 1024
 
 pub const mail_arrived = tasks.Notify.new()
 
-pub shared port Kept = Mailroom { deliver, find, inbox, inbox_size, all, clear }
+pub shared port Kept = Mailroom { deliver, find, inbox, inbox_size, all, mark, clear }
 
 // A message's content is exactly what the application wrote, except that it may have meant two dots
 // at each offset in `ambiguous_dots`.
@@ -172,6 +172,15 @@ pub fn Mailroom.all(self) -> List<Message> {
   claim result == @messages
 
   @messages
+}
+
+// Returns the id of the last message that was accepted, even if it has been cleared, or else 0.
+pub fn Mailroom.mark(self) -> Size {
+  // No kept message is after the mark, and `deliver` gives the next one the id that follows it.
+  claim result == @last_id
+  claim every message in @messages { message.id <= result }
+
+  @last_id
 }
 
 // Returns how many messages there were. Their ids aren't used again, so a test that still holds one

@@ -622,6 +622,20 @@ test "LINKS says where each link goes and what it looks like" {
   })
 }
 
+// ## Searching
+
+test "MARK is the id of the last message that was accepted, even after CLEAR" {
+  with_clients(() => {
+    expect ask("MARK") == "OK 0\r\n"
+    for _ in 0..2 { send_mail("app", ["ann@x"], "") }
+    begin_body("app", ["ann@x"])
+    expect ask("MARK") == "OK 2\r\n"
+    expect codes("app", "{"x".repeat(5000)}\r\n.\r\n") == "552"
+    expect ask("CLEAR\r\nmark").lines() == ["OK 2", "OK 2"]
+    expect ask("MARK 1").starts_with("ERR bad_request ")
+  })
+}
+
 // ## The whole server against a plain model
 
 type App = first | second
@@ -738,6 +752,7 @@ fn Model.say(edit self, app: App, lines: [Line]) {
 }
 
 fn Model.check_inboxes(self) {
+  expect ask("MARK") == "OK {@last_id}\r\n"
   expect listed_in(ask("LIST")) == @kept.map(mail => Listed {
     id: mail.id,
     sender: "app@x",

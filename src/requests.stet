@@ -7,6 +7,7 @@ pub type Request =
   | list(address: Text?)
   | wait(seconds: Seconds, count: Size, address: Text)
   | read(id: Int, view: View)
+  | mark
   | clear
   | quit
 
@@ -46,6 +47,7 @@ pub fn parse(line: [u8]) -> Request? {
     ("LINKS", [id]) => :read(try id.to_int(), :links)
     ("FILES", [id]) => :read(try id.to_int(), :files)
     ("FILE", [id, number]) => :read(try id.to_int(), :file(try number.to_int()))
+    ("MARK", []) => :mark
     ("CLEAR", []) => :clear
     ("QUIT", []) => :quit
     else => none
