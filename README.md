@@ -55,6 +55,7 @@ If the server has to close the connection, as after five idle minutes, it sends 
 | `LIST address` | That recipient's messages, oldest first: `[{id, sender, recipients, subject, received, size}]`. The sender and recipients are the envelope's. With no address, it lists all the mail. |
 | `WAIT seconds count address` | The same, once that recipient has at least `count` messages. It can wait up to 600 seconds. |
 | `MARK` | The id of the last message that was accepted, or 0 if there's been none. `CLEAR` doesn't change it. |
+| `FIND {…}` | As `LIST`, with the messages that meet every condition in that JSON object. `FIND {}` lists them all. |
 | `SHOW id` | The fields that `LIST` gives, with `headers: [{name, value}]` unfolded and decoded, `parts: [{number, depth, content_type, name}]`, and `problems`, which names any faults in the MIME structure, and `ambiguous_dots`. |
 | `TEXT id` | The plain text. For a message that has only HTML, it's that HTML's words. |
 | `HTML id` | The HTML, or null. |
@@ -65,6 +66,17 @@ If the server has to close the connection, as after five idle minutes, it sends 
 | `RAW id` | The whole message's bytes, as the application wrote them, apart from the dots described below. |
 | `CLEAR` | Removes everyone's mail, and says how many messages there were. Tests that share a server should use different addresses instead. |
 | `QUIT` | `null`, and the connection closes. |
+
+`FIND` takes these conditions:
+
+| Key | A message meets it if |
+|-|-|
+| `to` | `LIST` of that address has it. |
+| `sender` | That's its envelope's sender, compared as addresses are. `""` is the empty sender. |
+| `after` | Its id is greater than this whole number, such as one that `MARK` gave. |
+| `subject` | The subject that `LIST` gives contains this phrase. |
+
+In a phrase, ASCII letters match in either case, and any run of whitespace, with line breaks and no-break spaces, counts as one space on both sides. No character is a wildcard. An unknown or repeated key, a value of the wrong type or out of range, and an empty string for any key but `sender` are a `bad_request`.
 
 **Two dots after a bare LF** are kept as one, since senders such as Python's `sendmail` double a dot there. Another sender may have meant both, so `SHOW` names the problem `ambiguous_dots`, and a file or part that lost such a dot is `damaged`. `TEXT`, `HTML`, `LINKS` and `RAW` give no such warning, and answer with the dot removed. Mail whose lines all end with CR LF never has this problem.
 

@@ -1,16 +1,12 @@
 // Handles a connection that's in inspection mode. README.md lists the requests and their answers.
-import cores
 import json
-import tasks
 import server/listener { Connection }
+import ./limited
 import ./lines
 import ./mailroom { Kept, Message }
 import ./requests { Refusal, Request }
+import ./search
 import ./views { Answer }
-
-// The largest ordinary message needs far less. But a crafted one can take thousands of times its
-// size, as when each of a million uuencoded files is given a copy of a long header.
-const reading_limits = tasks.Limits { cpu: :total(30s), memory: 1 << 30 }
 
 pub fn handle_connection(edit connection: Connection) {
   // Mail is only removed when the line that was just read says CLEAR, and nothing else.
@@ -36,17 +32,18 @@ pub fn handle_connection(edit connection: Connection) {
 }
 
 fn run_request(edit connection: Connection, request: Request) {
-  // LIST and WAIT send one list, which is the mail that was asked for.
+  // LIST, WAIT and FIND send one list, which is the mail that was asked for.
   claim before send_list(_, messages) {
     match request {
       :list(none) => last Kept.all returned found and found == messages
       :list(some(address)) | :wait(_, _, address) =>
         last Kept.inbox(address) returned found and found == messages
+      :find(query) => last search.run(query) returned found and found == messages
       else => false
     }
   }
 
-  claim if succeeds and request is (:list(_) | :wait(_, _, _)) {
+  claim if succeeds and request is (:list(_) | :wait(_, _, _) | :find(_)) {
     send_list.calls.size == 1 and send_answer never called
   }
 
@@ -88,12 +85,12 @@ fn run_request(edit connection: Connection, request: Request) {
       send_answer(edit connection, read_message(message, view).value)
     }
     :mark => send_answer(edit connection, :json("{Kept.mark()}"))
+    :find(query) => send_list(edit connection, search.run(query))
     :clear => send_answer(edit connection, :json("{Kept.clear()}"))
     :quit => send_answer(edit connection, :json("null"))
   }
 }
 
-// This works on another thread, so that a large message doesn't hold up the other clients.
 fn read_message(message: Message, view: requests.View) -> Frozen<Answer> {
   claim if succeeds {
     any views.show(shown, asked) returned answer {
@@ -101,16 +98,7 @@ fn read_message(message: Message, view: requests.View) -> Frozen<Answer> {
     }
   }
 
-  answer = tasks.isolated(
-    limits: reading_limits,
-    () => cores.compute(() => Frozen.of(views.show(message, view))),
-  ) catch tasks.StopReport(stop) {
-    if stop.out_of_shared_memory { fail listener.EndReason.full }
-    if stop.reason is (:memory | :cpu) { fail Refusal.too_complex }
-    fail listener.EndReason.stopped(stop.reason)
-  }
-
-  answer else fail listener.EndReason.aborted
+  limited.compute(() => Frozen.of(views.show(message, view)))
 }
 
 // Returns once the inbox has `count` messages. It waits a second at a time, to notice a shutdown.

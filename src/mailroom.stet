@@ -11,7 +11,17 @@ const overhead = 1024
 
 pub const mail_arrived = tasks.Notify.new()
 
-pub shared port Kept = Mailroom { deliver, find, inbox, inbox_size, all, mark, clear }
+pub shared port Kept = Mailroom {
+  deliver,
+  find,
+  has,
+  inbox,
+  inbox_size,
+  all,
+  newer_than,
+  mark,
+  clear,
+}
 
 // A message's content is exactly what the application wrote, except that it may have meant two dots
 // at each offset in `ambiguous_dots`.
@@ -81,7 +91,7 @@ pub fn Mailroom.new(capacity: Size) -> Mailroom {
 // Addresses that differ only in case share an inbox.
 fn mailbox_of(address: Str) -> Text { address.lower_ascii() }
 
-fn Mail.cost(self) -> Int {
+pub fn Mail.cost(self) -> Int {
   @content.size + (@subject?.size else 0) + overhead * (1 + @envelope.recipients.size)
 }
 
@@ -155,6 +165,8 @@ pub fn Mailroom.find(self, id: Int) -> Message? {
   @messages.get(@messages.size - 1 - newer_count)
 }
 
+pub fn Mailroom.has(self, id: Int) -> Bool { @last_id - @messages.size < id <= @last_id }
+
 pub fn Mailroom.inbox(self, address: Str) -> List<Message> {
   claim result == @received_by(address)
   claim result == @messages.filter(message => is_recipient(address, message.mail.value))
@@ -172,6 +184,17 @@ pub fn Mailroom.all(self) -> List<Message> {
   claim result == @messages
 
   @messages
+}
+
+// Returns the messages whose ids are greater than `id`, in that address's inbox or else in all
+// mail.
+pub fn Mailroom.newer_than(self, id: Int, address: Text?) -> List<Message> {
+  recipient = address else return newer_in(@messages, id)
+  newer_in(@inboxes.get(mailbox_of(recipient)) else return [], id)
+}
+
+fn newer_in(messages: [Message], id: Int) -> List<Message> {
+  messages[messages.partition_point(message => message.id <= id)..]
 }
 
 // Returns the id of the last message that was accepted, even if it has been cleared, or else 0.

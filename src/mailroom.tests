@@ -67,5 +67,9 @@ test "inboxes agree with a plain list of what was sent" (steps: List<Step>) {
     theirs = sent.filter(((_, people)) => people.any(person => person.owner == reader.owner))
     expect mailroom.inbox_size(reader.address) == theirs.size
     expect mailroom.ids_for(reader.address) == theirs.map(((id, _)) => id)
+    for mark in 0..=last_id {
+      expect mailroom.newer_than(mark, reader.address).map(message => message.id)
+        == theirs.map(((id, _)) => id).filter(id => id > mark)
+    }
   }
 }

@@ -636,6 +636,51 @@ test "MARK is the id of the last message that was accepted, even after CLEAR" {
   })
 }
 
+fn found_by(conditions: Str) -> List<Int> { ids("FIND {conditions}") }
+
+// Unlike `send_mail`, this names a sender.
+fn deliver(content: Str, sender: Str = "app@x.test", recipients: [Str] = ["ann@x.test"]) {
+  named = recipients.map(recipient => "RCPT TO:<{recipient}>\r\n").join("")
+  expect codes("app", "MAIL FROM:<{sender}>\r\n{named}DATA\r\n{content}.\r\n").ends_with("354 250")
+}
+
+fn reset_mail(token: Str) -> Text {
+  "Subject: Reset your password\r\n\r\nGo to https://x.test/reset?t={token}\r\n"
+}
+
+const welcome_mail = "Subject: Welcome\r\n\r\nHello\r\n"
+
+fn deliver_cafe_order() {
+  deliver(
+    "From: app@x.test\r\nTo: ann@x.test\r\nX-Test-Id: run 7\r\nSubject: =?UTF-8?Q?Caf=C3=A9_order?=\r\n\r\n",
+    sender: "",
+    recipients: ["bob@x.test", "bob@x.test"],
+  )
+}
+
+test "FIND lists what matches in LIST's form, and `after` leaves out what came before a mark" {
+  with_clients(() => {
+    expect ask(`FIND {}`) == "OK []\r\n"
+    deliver(reset_mail("old"))
+    expect ask("MARK") == "OK 1\r\n"
+    expect ask(`FIND {"to":"ANN@x.test","subject":"reset"}`) == ask("LIST") and ids("LIST") == [1]
+    expect found_by(`{"to":"ANN@x.test","subject":"reset","after":1}`) == []
+  })
+}
+
+test "FIND goes by the envelope and the decoded subject" {
+  with_clients(() => {
+    for content in [reset_mail("old"), welcome_mail, reset_mail("new")] { deliver(content) }
+    deliver_cafe_order()
+    expect found_by(`{}`) == [1, 2, 3, 4]
+    expect found_by(`{"to":"bob@x.test","sender":""}`) == [4]
+    expect found_by(`{"subject":"CAFé ORDER"}`) == [4]
+    expect found_by(`{"to":"ann@x.test","after":3}`) == []
+    expect found_by(`{"subject":"CAFÉ"}`) == []
+    expect found_by(`{"sender":"App@x.test"}`) == [1, 2, 3]
+  })
+}
+
 // ## The whole server against a plain model
 
 type App = first | second
@@ -762,6 +807,7 @@ fn Model.check_inboxes(self) {
   for reader in Person.all {
     theirs = @kept.filter(mail => mail.recipients.any(person => person.inbox == reader.inbox))
     expect ids("LIST {reader.address}") == theirs.map(mail => mail.id)
+    expect found_by("\{\"to\":\"{reader.address}\"}") == theirs.map(mail => mail.id)
     expect ids("WAIT 0 {theirs.size} {reader.address}") == theirs.map(mail => mail.id)
     expect ask("WAIT 0 {theirs.size + 1} {reader.address}").starts_with("ERR timed_out ")
   }

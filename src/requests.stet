@@ -1,4 +1,6 @@
 // Parses a line from a connection that's in inspection mode.
+import json
+import ./phrases { Phrase }
 
 // A client that leaves during a wait keeps its connection's slot until the wait ends.
 pub type Seconds = Int where 0 <= it <= 600
@@ -8,11 +10,15 @@ pub type Request =
   | wait(seconds: Seconds, count: Size, address: Text)
   | read(id: Int, view: View)
   | mark
+  | find(Query)
   | clear
   | quit
 
 // What to show of one message.
 pub type View = raw | details | part(number: Int) | text | html | links | files | file(number: Int)
+
+// The conditions of a FIND, as README.md gives them. The empty sender is "".
+pub data Query { to: Text? = none, sender: Text? = none, after: Int = 0, subject: Phrase? = none }
 
 pub table Refusal | message: Str {
   bad_request     | "That isn't a request"
@@ -48,6 +54,7 @@ pub fn parse(line: [u8]) -> Request? {
     ("FILES", [id]) => :read(try id.to_int(), :files)
     ("FILE", [id, number]) => :read(try id.to_int(), :file(try number.to_int()))
     ("MARK", []) => :mark
+    ("FIND", _) => :find(try parse_query(arguments))
     ("CLEAR", []) => :clear
     ("QUIT", []) => :quit
     else => none
@@ -63,3 +70,32 @@ fn cut_word(text: Str) -> (Str, Str) {
 
 // An address takes the rest of its line, since a quoted one can have spaces. Brackets are optional.
 fn address_in(text: Str) -> Text { text.strip_prefix("<")?.strip_suffix(">") else text }
+
+fn parse_query(text: Str) -> Query? {
+  object = try json.parse_object(text)  // This refuses a repeated key.
+  :object(members) = object.root().value() else return none
+  var query = Query {}
+  for member in members {
+    match member.name {
+      "to" => query.to = address_in(try nonempty_text(member.value))
+      "sender" => query.sender = address_in(try member.value.as_text())
+      "after" => query.after = try whole_number(member.value)
+      "subject" => query.subject = Phrase.new(try nonempty_text(member.value))
+      else => return none
+    }
+  }
+
+  query
+}
+
+fn nonempty_text(value: json.Node) -> Str? {
+  text = try value.as_text()
+  if text.is_empty() { none } else { text }
+}
+
+// No id or count of messages reaches the largest Int, so any larger number means the same.
+fn whole_number(value: json.Node) -> Int? {
+  :number(digits) = value.value() else return none
+  if not digits.bytes.all(byte => byte.is_digit()) { return none }
+  digits.to_int() else Int.max_value()
+}

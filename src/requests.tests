@@ -63,3 +63,45 @@ test "a request means the same whatever blanks are between its words" (gaps: [Ga
 
   expect parse(line) is some(request) and parse(words.join(" ")) == request
 }
+
+// ## FIND
+
+expect parse("FIND \{}") == :find(Query {})
+
+expect parse(`find { "to": "<a  b@x>", "sender": "<>", "after": 7, "subject": "\u00e9" } `)
+  == :find(Query { to: "a  b@x", sender: "", after: 7, subject: Phrase.new("é") })
+
+expect parse(`FIND {"after":99999999999999999999}`) == :find(Query { after: Int.max_value() })
+
+test "FIND takes just one JSON object, whose keys are known and aren't repeated" {
+  arguments = each(
+    "",
+    "[]",
+    "null",
+    `"to"`,
+    `{`,
+    `{} {}`,
+    `{} x`,
+    `{"after":1,}`,
+    `{"subjet":"a"}`,
+    `{"To":"a@x"}`,
+    `{"to":"a@x","to":"a@x"}`,
+    `{"to":"a@x","t\u006f":"b@x"}`,
+    `{"subject":"\ud83d"}`,
+  )
+  expect parse("FIND {arguments}") is none
+}
+
+test "a value of the wrong type or out of range is refused" {
+  not_text = ["null", "1", "true", `["a"]`, `{}`]
+  not_whole = ["null", "-1", "1.5", "1.0", "1e2", `"1"`, `"9007199254740993"`, "true", "[1]"]
+  wrong_values: List<(Text, List<Str>)> = [
+    ("to", not_text + [`""`]),
+    ("sender", not_text),
+    ("after", not_whole),
+    ("subject", not_text + [`""`]),
+  ]
+  for (key, values) in wrong_values {
+    for value in values { expect parse("FIND \{\"{key}\":{value}}") is none }
+  }
+}
