@@ -75,6 +75,12 @@ If the server has to close the connection, as after five idle minutes, it sends 
 | `sender` | That's its envelope's sender, compared as addresses are. `""` is the empty sender. |
 | `after` | Its id is greater than this whole number, such as one that `MARK` gave. |
 | `subject` | The subject that `LIST` gives contains this phrase. |
+| `text` | Its plain text contains this phrase, or its HTML's words do, as `TEXT` would give them if there were no plain version. Files and forwarded messages aren't searched. |
+| `link` | A URL that `LINKS` gives contains exactly this. |
+| `file` | `FILES` lists exactly this name, even if that file is damaged. |
+| `headers` | For each name and value in this object, `SHOW` gives a header with that name, in either ASCII case, and exactly that value. |
+
+The last four need a message to be taken apart. If one that meets the other conditions is too complex for that, the answer is `too_complex`, with its id in the explanation. It's never silently left out.
 
 In a phrase, ASCII letters match in either case, and any run of whitespace, with line breaks and no-break spaces, counts as one space on both sides. No character is a wildcard. An unknown or repeated key, a value of the wrong type or out of range, and an empty string for any key but `sender` are a `bad_request`.
 

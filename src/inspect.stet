@@ -23,7 +23,10 @@ pub fn handle_connection(edit connection: Connection) {
     {
       line = lines.read_command(edit connection) else fail Refusal.bad_request
       request = requests.parse(line) else fail Refusal.bad_request
-      run_request(edit connection, request)
+      run_request(edit connection, request) catch search.TooComplex(unread) {
+        connection.send("ERR too_complex Message {unread.id} is too complex to take apart\r\n")
+      }
+
       if request is :quit { return }
     } catch Refusal(refusal) {
       connection.send("ERR {refusal.name} {refusal.message}\r\n")
@@ -38,7 +41,7 @@ fn run_request(edit connection: Connection, request: Request) {
       :list(none) => last Kept.all returned found and found == messages
       :list(some(address)) | :wait(_, _, address) =>
         last Kept.inbox(address) returned found and found == messages
-      :find(query) => last search.run(query) returned found and found == messages
+      :find(query) => last search.run(_, query) returned found and found == messages
       else => false
     }
   }
@@ -85,7 +88,7 @@ fn run_request(edit connection: Connection, request: Request) {
       send_answer(edit connection, read_message(message, view).value)
     }
     :mark => send_answer(edit connection, :json("{Kept.mark()}"))
-    :find(query) => send_list(edit connection, search.run(query))
+    :find(query) => send_list(edit connection, search.run(edit connection, query))
     :clear => send_answer(edit connection, :json("{Kept.clear()}"))
     :quit => send_answer(edit connection, :json("null"))
   }

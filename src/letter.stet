@@ -134,7 +134,19 @@ fn visit_parts<E>(part: mime.Part, depth: Size, visit: fn(mime.Part, Size) fails
 // What a reader who prefers plain text would see. Where there's only HTML, it's that HTML's words.
 pub fn Letter.text(self) -> Text fails Refusal {
   @check_fully_read()
-  @root.body_parts("text/plain")
+  words_of(@root.body_parts("text/plain"))
+}
+
+// What `text` gives, and then what it would give with no plain version, unless that's the same.
+pub fn Letter.text_versions(self) -> List<Text> fails Refusal {
+  @check_fully_read()
+  (plain, rich) = (@root.body_parts("text/plain"), @root.body_parts("text/html"))
+  is_same = plain.map(part => part.start) == rich.map(part => part.start)
+  if is_same { [words_of(plain)] } else { [words_of(plain), words_of(rich)] }
+}
+
+fn words_of(parts: [mime.Part]) -> Text {
+  parts
     .map(part => if is_html(part) { reading.text_of_html(text_of(part)) } else { text_of(part) })
     .join("\n")
 }
@@ -200,6 +212,12 @@ pub fn Letter.files(self) -> List<File> fails Refusal {
   files
 }
 
+// The names that `files` gives, without the work of decoding each file.
+pub fn Letter.file_names(self) -> List<Text> fails Refusal {
+  @check_fully_read()
+  @root.attachments().filter_map(part => part.headers.file_name())
+}
+
 // Applications often leave out the brackets, or put a file's name in them, so it isn't parsed as a
 // message id.
 fn content_id_of(part: mime.Part) -> Text? {
@@ -228,7 +246,7 @@ pub fn Letter.file_bytes(self, number: Int) -> List<u8> fails Refusal {
 }
 
 // An answer from only some of a message would pass for the whole, so there's none.
-fn Letter.check_fully_read(self) fails Refusal {
+pub fn Letter.check_fully_read(self) fails Refusal {
   if @problems.any(problem => problem is (:too_deep | :too_many_parts | :header_too_long)) {
     fail Refusal.too_complex
   }

@@ -1,5 +1,5 @@
 import codec
-import ./samples { attachment, leaf, multipart, page, plain }
+import ./samples { attachment, leaf, multipart, nested, page, plain }
 
 // ## Headers and parts
 
@@ -154,10 +154,6 @@ test "a bounce names the boundary that its copy of the message lacks" {
   cut = multipart("mixed", [plain("Hi")]).trim_suffix("--mixed--\r\n")
   bounce = multipart("report", [leaf("Content-Type: message/rfc822", cut)])
   expect open(bounce).problem_names() == ["missing_final_boundary"]
-}
-
-fn nested(depth: Int) -> Text {
-  if depth == 0 { plain("Hi") } else { multipart("level{depth}x", [nested(depth - 1)]) }
 }
 
 test "a message that's nested too deeply to read in full says so" {

@@ -6,10 +6,10 @@ import ./samples
 
 with scenarios
 
-fn with_server(scenario: fn()) {
+fn with_server(scenario: fn(), max_size: Str = "5000") {
   scenarios.run(
     main,
-    settings: ["--port", "8090", "--max-message-size", "5000", "--max-total-size", "100000"],
+    settings: ["--port", "8090", "--max-message-size", max_size, "--max-total-size", "100000"],
     scenario,
   )
 }
@@ -47,12 +47,12 @@ fn send_mail(connection: Str, recipients: [Str], content: Str) {
 fn begin_inspecting(connection: Str) { expect codes(connection, "INSPECT\r\n") == "220 250" }
 
 // Starts the server with one connection that has greeted, "app", and one that's inspecting, "test".
-fn with_clients(scenario: fn()) {
+fn with_clients(scenario: fn(), max_size: Str = "5000") {
   with_server(() => {
     greet("app")
     begin_inspecting("test")
     scenario()
-  })
+  }, max_size)
 }
 
 fn ask(request: Str) -> Text { send("test", "{request}\r\n") }
@@ -650,12 +650,30 @@ fn reset_mail(token: Str) -> Text {
 
 const welcome_mail = "Subject: Welcome\r\n\r\nHello\r\n"
 
-fn deliver_cafe_order() {
-  deliver(
-    "From: app@x.test\r\nTo: ann@x.test\r\nX-Test-Id: run 7\r\nSubject: =?UTF-8?Q?Caf=C3=A9_order?=\r\n\r\n",
-    sender: "",
-    recipients: ["bob@x.test", "bob@x.test"],
+const cafe_mail = "From: app@x.test\r\nTo: ann@x.test\r\nX-Test-Id: run 7\r\nSubject: =?UTF-8?Q?Caf=C3=A9_order?=\r\n\r\n"
+
+fn shipped_mail() -> Text {
+  versions = [
+    samples.plain("Your order\r\nhas shipped."),
+    samples.page("<p>Your code&nbsp;is <b>48</b>21</p>"),
+  ]
+  notes = samples.leaf(
+    "Content-Type: text/plain\nContent-Disposition: attachment; filename=notes.txt",
+    "secret",
   )
+  samples.multipart("mixed", [samples.multipart("alternative", versions), notes])
+}
+
+fn deep_mail() -> Text { "Subject: Deep\r\n{samples.nested(150)}" }
+
+// Starts the server with five messages, and room for a deep one.
+fn with_five_messages(scenario: fn()) {
+  with_clients(() => {
+    for content in [reset_mail("old"), welcome_mail, reset_mail("new")] { deliver(content) }
+    deliver(cafe_mail, sender: "", recipients: ["bob@x.test", "bob@x.test"])
+    deliver(shipped_mail())
+    scenario()
+  }, max_size: "20000")
 }
 
 test "FIND lists what matches in LIST's form, and `after` leaves out what came before a mark" {
@@ -671,13 +689,55 @@ test "FIND lists what matches in LIST's form, and `after` leaves out what came b
 test "FIND goes by the envelope and the decoded subject" {
   with_clients(() => {
     for content in [reset_mail("old"), welcome_mail, reset_mail("new")] { deliver(content) }
-    deliver_cafe_order()
+    deliver(cafe_mail, sender: "", recipients: ["bob@x.test", "bob@x.test"])
     expect found_by(`{}`) == [1, 2, 3, 4]
     expect found_by(`{"to":"bob@x.test","sender":""}`) == [4]
     expect found_by(`{"subject":"CAFé ORDER"}`) == [4]
     expect found_by(`{"to":"ann@x.test","after":3}`) == []
     expect found_by(`{"subject":"CAFÉ"}`) == []
     expect found_by(`{"sender":"App@x.test"}`) == [1, 2, 3]
+  })
+}
+
+test "FIND looks inside a message for its links, headers, text and files" {
+  with_five_messages(() => {
+    expect found_by(`{"link":"t=new"}`) == [3] and found_by(`{"link":"T=NEW"}`) == []
+    expect found_by(`{"headers":{"x-test-id":"run 7"}}`) == [4]
+    expect found_by(`{"headers":{"x-test-id":"run"}}`) == []
+    for query in [
+      `{"text":"order has shipped"}`,
+      `{"text":"code is 4821"}`,
+      `{"file":"notes.txt"}`,
+    ] {
+      expect found_by(query) == [5]
+    }
+
+    for query in [
+      `{"text":"<b>"}`,
+      `{"text":"secret"}`,
+      `{"file":"notes"}`,
+      `{"text":"shipped","subject":"order"}`,
+    ] {
+      expect found_by(query) == []
+    }
+  })
+}
+
+fn too_complex(id: Int) -> Text {
+  "ERR too_complex Message {id} is too complex to take apart\r\n"
+}
+
+test "FIND names the oldest message that may match and can't be taken apart" {
+  with_five_messages(() => {
+    deliver(deep_mail(), recipients: ["zed@x.test"])
+    expect ask(`FIND {"text":"shipped"}`) == too_complex(6)
+    expect found_by(`{"text":"shipped","to":"ann@x.test"}`) == [5]
+    expect found_by(`{"subject":"deep"}`) == [6]
+
+    for content in [deep_mail(), shipped_mail()] { deliver(content) }
+    expect ask(`FIND {"text":"shipped"}`) == too_complex(6)
+    expect ask(`FIND {"text":"shipped","after":6}`) == too_complex(7)
+    expect found_by(`{"text":"shipped","after":7}`) == [8]
   })
 }
 

@@ -18,7 +18,21 @@ pub type Request =
 pub type View = raw | details | part(number: Int) | text | html | links | files | file(number: Int)
 
 // The conditions of a FIND, as README.md gives them. The empty sender is "".
-pub data Query { to: Text? = none, sender: Text? = none, after: Int = 0, subject: Phrase? = none }
+pub data Query {
+  to: Text? = none,
+  sender: Text? = none,
+  after: Int = 0,
+  subject: Phrase? = none,
+  text: Phrase? = none,
+  link: Text? = none,
+  file: Text? = none,
+  headers: List<(Text, Text)> = [],
+}
+
+// Whether a message has to be taken apart to see if it matches.
+pub fn Query.needs_opening(self) -> Bool {
+  @text is not none or @link is not none or @file is not none or not @headers.is_empty()
+}
 
 pub table Refusal | message: Str {
   bad_request     | "That isn't a request"
@@ -81,6 +95,10 @@ fn parse_query(text: Str) -> Query? {
       "sender" => query.sender = address_in(try member.value.as_text())
       "after" => query.after = try whole_number(member.value)
       "subject" => query.subject = Phrase.new(try nonempty_text(member.value))
+      "text" => query.text = Phrase.new(try nonempty_text(member.value))
+      "link" => query.link = try nonempty_text(member.value)
+      "file" => query.file = try nonempty_text(member.value)
+      "headers" => query.headers = try named_texts(member.value)
       else => return none
     }
   }
@@ -91,6 +109,13 @@ fn parse_query(text: Str) -> Query? {
 fn nonempty_text(value: json.Node) -> Str? {
   text = try value.as_text()
   if text.is_empty() { none } else { text }
+}
+
+fn named_texts(value: json.Node) -> List<(Text, Text)>? {
+  :object(members) = value.value() else return none
+  var pairs = List<(Text, Text)>()
+  for member in members { pairs.push((member.name, try member.value.as_text())) }
+  pairs
 }
 
 // No id or count of messages reaches the largest Int, so any larger number means the same.

@@ -100,6 +100,10 @@ test "a value of the wrong type or out of range is refused" {
     ("sender", not_text),
     ("after", not_whole),
     ("subject", not_text + [`""`]),
+    ("text", not_text + [`""`]),
+    ("link", not_text + [`""`]),
+    ("file", not_text + [`""`]),
+    ("headers", ["null", `"a"`, "[]", `{"a":1}`, `{"a":null}`, `{"a":{}}`, `{"a":"b","a":"b"}`]),
   ]
   for (key, values) in wrong_values {
     for value in values { expect parse("FIND \{\"{key}\":{value}}") is none }

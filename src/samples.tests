@@ -19,3 +19,7 @@ pub fn attachment(name: Str, encoding: Str, body: Str) -> Text {
     body,
   )
 }
+
+pub fn nested(depth: Int) -> Text {
+  if depth == 0 { plain("Hi") } else { multipart("level{depth}x", [nested(depth - 1)]) }
+}
