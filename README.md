@@ -19,12 +19,13 @@ Point your application at 127.0.0.1:1025, with no TLS. It needn't sign in, but i
 This uses [client/inspector.py](client/inspector.py). Run it from the project's top while the server is running.
 
 ```python
+import json
 import smtplib
 from email.message import EmailMessage
 from client.inspector import Inspector
 
 mail = Inspector(port=1025)
-mail.ask("CLEAR")
+mark = mail.ask("MARK")
 
 # Your application does this part.
 message = EmailMessage()
@@ -34,8 +35,8 @@ message.add_attachment(b"%PDF\x00\xff", "application", "pdf", filename="terms.pd
 with smtplib.SMTP("127.0.0.1", 1025) as server:
     server.send_message(message)
 
-[found] = mail.ask("WAIT 5 1 ann@example.com")
-assert found["subject"] == "Welcome"
+wanted = {"to": "ann@example.com", "subject": "Welcome", "after": mark, "wait": 5}
+[found] = mail.ask(f"FIND {json.dumps(wanted)}")
 assert mail.ask(f"LINKS {found['id']}")[0]["url"] == "https://example.com/confirm?token=abc"
 assert mail.ask(f"FILE {found['id']} 1") == b"%PDF\x00\xff"
 ```
@@ -64,7 +65,7 @@ If the server has to close the connection, as after five idle minutes, it sends 
 | `FILE id number` | That file's decoded bytes. |
 | `PART id number` | The decoded bytes of any part that `SHOW` lists, even one inside a forwarded message. |
 | `RAW id` | The whole message's bytes, as the application wrote them, apart from the dots described below. |
-| `CLEAR` | Removes everyone's mail, and says how many messages there were. Tests that share a server should use different addresses instead. |
+| `CLEAR` | Removes everyone's mail, and says how many messages there were. Tests that share a server should use `MARK` and `FIND` instead. |
 | `QUIT` | `null`, and the connection closes. |
 
 `FIND` takes these conditions:
@@ -82,7 +83,11 @@ If the server has to close the connection, as after five idle minutes, it sends 
 
 The last four need a message to be taken apart. If one that meets the other conditions is too complex for that, the answer is `too_complex`, with its id in the explanation. It's never silently left out.
 
-In a phrase, ASCII letters match in either case, and any run of whitespace, with line breaks and no-break spaces, counts as one space on both sides. No character is a wildcard. An unknown or repeated key, a value of the wrong type or out of range, and an empty string for any key but `sender` are a `bad_request`.
+In a phrase, ASCII letters match in either case, and any run of whitespace, with line breaks and no-break spaces, counts as one space on both sides. No character is a wildcard.
+
+To wait for mail, add `wait`, in whole seconds from 0 to 600, and perhaps `count`, which is 1 or more, and is 1 if it's left out. `FIND` then answers as soon as at least `count` kept messages match, and lists all that do, or else answers `timed_out`. Mail that's already there is searched in full, even with a `wait` of 0, and mail that's cleared meanwhile no longer counts. Without `wait` it answers at once, perhaps with an empty list.
+
+An unknown or repeated key, a value of the wrong type or out of range, an empty string for any key but `sender`, and `count` without `wait` are a `bad_request`.
 
 **Two dots after a bare LF** are kept as one, since senders such as Python's `sendmail` double a dot there. Another sender may have meant both, so `SHOW` names the problem `ambiguous_dots`, and a file or part that lost such a dot is `damaged`. `TEXT`, `HTML`, `LINKS` and `RAW` give no such warning, and answer with the dot removed. Mail whose lines all end with CR LF never has this problem.
 

@@ -7,6 +7,7 @@ fn meets(content: Str, conditions: Str) -> Bool {
   are_met(query, Mail {
     envelope: Envelope { sender: "app@x", recipients: ["ann@x"] },
     received: Moment.epoch(),
+    accepted: Clock.monotonic(),
     subject: letter.subject_of(content),
     content: copy content.bytes,
     ambiguous_dots: BitSet.new(),

@@ -28,6 +28,7 @@ pub shared port Kept = Mailroom {
 pub data Mail {
   envelope: Envelope,
   received: Moment,
+  accepted: MonotonicTime,  // A wait goes by this, since the time of day can be changed.
   subject: Text?,
   content: List<u8>,
   ambiguous_dots: BitSet,

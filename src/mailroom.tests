@@ -2,6 +2,7 @@ fn mail_for(recipients: List<envelope.Address>, content: Str = "") -> Frozen<Mai
   Frozen.of(Mail {
     envelope: Envelope { sender: "app@x", recipients },
     received: Moment.epoch(),
+    accepted: Clock.monotonic(),
     subject: none,
     content: copy content.bytes,
     ambiguous_dots: BitSet.new(),

@@ -562,7 +562,7 @@ test "mail that arrives as a test clears is either counted or kept, and a wait n
 
 test "a shutdown ends a wait" {
   with_clients(() => {
-    expect ask("WAIT 600 1 ann@x") == ""
+    expect ask(each("WAIT 600 1 ann@x", `FIND {"wait":600}`)) == ""
     since = checkpoint()
     send_sigterm()
     expect since.exit_codes() == [0] and checkpoint().at - since.at < 2000
@@ -738,6 +738,125 @@ test "FIND names the oldest message that may match and can't be taken apart" {
     expect ask(`FIND {"text":"shipped"}`) == too_complex(6)
     expect ask(`FIND {"text":"shipped","after":6}`) == too_complex(7)
     expect found_by(`{"text":"shipped","after":7}`) == [8]
+  })
+}
+
+test "a bad FIND or MARK is refused, and the connection goes on" {
+  with_clients(() => {
+    for request in [
+      "FIND",
+      "FIND []",
+      `FIND {"subjet":"a"}`,
+      `FIND {"to":"a@x.test","to":"b@x.test"}`,
+      `FIND {"text":""}`,
+      `FIND {"after":"1"}`,
+      `FIND {"after":-1}`,
+      `FIND {"count":2}`,
+      `FIND {"wait":601}`,
+      "MARK 1",
+    ] {
+      expect ask(request) == "ERR bad_request That isn't a request\r\n"
+    }
+
+    expect ask(`FIND {}`) == "OK []\r\n"
+  })
+}
+
+// ## Waiting on a search
+
+const timed_out = "ERR timed_out That many messages didn't arrive in time\r\n"
+
+// The ids in an answer that has already been sent.
+fn awaited_ids() -> List<Int> {
+  listed_in(write_bytes("test", "", 1ms).bytes().utf8_lossy()).map(listed => listed.id)
+}
+
+test "a wait for a second reset is ended by that, and not by the first or by other mail" {
+  with_clients(() => {
+    deliver(reset_mail("old"))
+    expect ask(`FIND {"to":"ann@x.test","subject":"reset","after":1,"wait":5}`) == ""
+    deliver(welcome_mail)
+    expect receive("test") == ""
+    deliver(reset_mail("new"))
+    expect awaited_ids() == [3]
+  })
+}
+
+test "a wait lists every match that's already there, and times out if they're too few" {
+  with_five_messages(() => {
+    expect found_by(`{"subject":"reset","wait":0}`) == [1, 3]
+    expect ask(`FIND {"subject":"reset","count":3,"wait":0}`) == timed_out
+
+    request = `FIND {"subject":"reset","count":3,"wait":1}`
+    expect write_bytes("test", "{request}\r\n", 950ms).bytes() == ""
+    expect write_bytes("test", "", 100ms).bytes() == timed_out
+  })
+}
+
+test "a wait counts old matches and new ones, each once" {
+  with_five_messages(() => {
+    request = `FIND {"link":"/reset","count":4,"wait":600}`
+    expect ask("MARK\r\n{request}") == "OK 5\r\n"
+    deliver(reset_mail("third"), recipients: ["ann@x.test", "ann@x.test", "bob@x.test"])
+    wait(400s)
+    expect receive("test") == ""
+    close("app")
+    greet("app")
+    deliver(reset_mail("fourth"))
+    expect awaited_ids() == [1, 3, 6, 7]
+  })
+}
+
+test "a wait can be for mail after an id that hasn't been reached" {
+  with_clients(() => {
+    expect ask(`FIND {"after":2,"wait":5}`) == ""
+    for _ in 0..3 { deliver(welcome_mail) }
+    expect awaited_ids() == [3]
+  })
+}
+
+test "mail that doesn't match doesn't lengthen a wait" {
+  with_clients(() => {
+    (answer, _) = tasks.all(
+      () => write_bytes("test", `FIND {"text":"reset","wait":3}` + "\r\n", 3050ms).bytes(),
+      () => for _ in 0..10 {
+        deliver(welcome_mail)
+        wait(300ms)
+      },
+    )
+    expect answer == timed_out
+  })
+}
+
+test "mail that's cleared during a wait no longer counts" {
+  with_five_messages(() => {
+    begin_inspecting("other")
+    deliver(deep_mail(), recipients: ["zed@x.test"])
+    expect ask(`FIND {"subject":"reset","count":3,"wait":2}`) == ""
+    expect send("other", "CLEAR\r\n") == "OK 6\r\n"
+    deliver(reset_mail("old"))
+    expect receive("test") == timed_out
+    expect ask("MARK\r\nCLEAR\r\nMARK").lines() == ["OK 7", "OK 1", "OK 7"]
+  })
+}
+
+test "a wait goes on after CLEAR, and lists only what came since" {
+  with_five_messages(() => {
+    begin_inspecting("other")
+    expect ask(`FIND {"subject":"reset","count":3,"wait":9}`) == ""
+    expect send("other", "CLEAR\r\n") == "OK 5\r\n"
+    for _ in 0..3 { deliver(reset_mail("new")) }
+    expect awaited_ids() == [6, 7, 8]
+  })
+}
+
+test "a message that's too complex ends a wait only if it meets the other conditions" {
+  with_five_messages(() => {
+    expect ask(`FIND {"to":"ann@x.test","text":"refund","wait":9}`) == ""
+    deliver(deep_mail(), recipients: ["zed@x.test"])
+    expect receive("test") == ""
+    deliver(deep_mail())
+    expect receive("test") == too_complex(7)
   })
 }
 

@@ -27,6 +27,10 @@ pub data Query {
   link: Text? = none,
   file: Text? = none,
   headers: List<(Text, Text)> = [],
+
+  // How long to wait for `count` matches. A FIND that doesn't wait is content with none.
+  wait: Seconds = 0,
+  count: Int = 0,
 }
 
 // Whether a message has to be taken apart to see if it matches.
@@ -88,7 +92,7 @@ fn address_in(text: Str) -> Text { text.strip_prefix("<")?.strip_suffix(">") els
 fn parse_query(text: Str) -> Query? {
   object = try json.parse_object(text)  // This refuses a repeated key.
   :object(members) = object.root().value() else return none
-  var query = Query {}
+  var query = Query {}, wait: Seconds? = none, count: Int? = none
   for member in members {
     match member.name {
       "to" => query.to = address_in(try nonempty_text(member.value))
@@ -99,11 +103,17 @@ fn parse_query(text: Str) -> Query? {
       "link" => query.link = try nonempty_text(member.value)
       "file" => query.file = try nonempty_text(member.value)
       "headers" => query.headers = try named_texts(member.value)
+      "wait" => wait = try Seconds.of(try whole_number(member.value))
+      "count" => count = try whole_number(member.value)
       else => return none
     }
   }
 
-  query
+  match (wait, count) {
+    (none, none) => query
+    (none, some(_)) | (_, some(0)) => none
+    (some(seconds), _) => Query { ..query, wait: seconds, count: count else 1 }
+  }
 }
 
 fn nonempty_text(value: json.Node) -> Str? {

@@ -73,6 +73,21 @@ expect parse(`find { "to": "<a  b@x>", "sender": "<>", "after": 7, "subject": "\
 
 expect parse(`FIND {"after":99999999999999999999}`) == :find(Query { after: Int.max_value() })
 
+expect parse(`FIND {"wait":0}`) == :find(Query { wait: 0, count: 1 })
+expect parse(`FIND {"count":3,"wait":600}`) == :find(Query { wait: 600, count: 3 })
+
+test "a wait is up to 600 whole seconds, and a count is 1 or more and needs a wait" {
+  for wait in ["601", "-1", "1.5", `"1"`, "null"] {
+    expect parse("FIND \{\"wait\":{wait}}") is none
+  }
+
+  for count in ["0", "-1", "1.5", `"1"`, "null"] {
+    expect parse("FIND \{\"wait\":1,\"count\":{count}}") is none
+  }
+
+  for count in 0..=2 { expect parse("FIND \{\"count\":{count}}") is none }
+}
+
 test "FIND takes just one JSON object, whose keys are known and aren't repeated" {
   arguments = each(
     "",

@@ -236,6 +236,7 @@ fn receive_mail(
   mail = Mail {
     envelope: addressed,
     received: Clock.now(),
+    accepted: Clock.monotonic(),
     subject: letter.subject_of(content),
     content,
     ambiguous_dots,
