@@ -860,6 +860,99 @@ test "a message that's too complex ends a wait only if it meets the other condit
   })
 }
 
+test "tests that start to search as mail arrives each get their own, once" {
+  with_clients(() => {
+    begin_inspecting("waiter")
+    greet("other")
+    for name in ["app", "other"] { begin_body(name, ["ann@x"]) }
+    answers = simulate(only: [], () => tasks.map(["app", "other", "test", "waiter"], name => {
+      send(name, match name {
+        "test" => `FIND {"text":"from app","wait":9}` + "\r\n"
+        "waiter" => `FIND {"text":"from","count":2,"wait":9}` + "\r\n"
+        else => "\r\nFrom {name}\r\n.\r\n"
+      })
+    }))
+
+    expect listed_in(answers[2] + receive("test")) is [own]
+      and answers[0] == "250 Kept as {own.id}\r\n"
+    expect listed_in(answers[3] + receive("waiter")).map(listed => listed.id) == [1, 2]
+  })
+}
+
+test "a search that races with CLEAR never counts mail from both sides of it" {
+  with_clients(() => {
+    begin_inspecting("waiter")
+    send_mail("app", ["ann@x"], "\r\nHi\r\n")
+    begin_body("app", ["ann@x"])
+    answers = simulate(only: [], () => tasks.map(["app", "test", "waiter"], name => {
+      send(name, match name {
+        "test" => "CLEAR\r\n"
+        "waiter" => `FIND {"text":"hi","count":2,"wait":9}` + "\r\n"
+        else => "\r\nHi\r\n.\r\n"
+      })
+    }))
+
+    wait(10s)
+    awaited = answers[2] + receive("waiter")
+    if awaited != timed_out {
+      expect answers[1] == "OK 2\r\n" and listed_in(awaited).map(listed => listed.id) == [1, 2]
+    }
+  })
+}
+
+type Event = reset(Person) | welcome(Person) | clear
+type Events = List<Event> where it.size <= 6
+type Mark = Int where 0 <= it <= 4
+type Count = Int where 1 <= it <= 3
+
+// A plain list of the kept resets that Ann has had since `mark`.
+type Resets { mark: Mark, last_id: Int = 0, ids: List<Int> = [] }
+
+// Makes the event happen to both the server and the list.
+fn Resets.play(edit self, event: Event) {
+  match event {
+    :reset(person) | :welcome(person) => {
+      is_reset = event is :reset(_)
+      deliver(if is_reset { reset_mail("a") } else { welcome_mail }, recipients: [person.address])
+      @last_id += 1
+      if is_reset and person.inbox == "ann@x" and @last_id > @mark { @ids.push(@last_id) }
+    }
+    :clear => {
+      expect send("other", "CLEAR\r\n").starts_with("OK ")
+      @ids.clear()
+    }
+  }
+}
+
+test "a wait ends just when a plain list has enough matches" (
+  earlier: Events,
+  later: Events,
+  mark: Mark,
+  count: Count,
+) {
+  with_clients(() => {
+    begin_inspecting("other")
+    var resets = Resets { mark }
+    for event in earlier { resets.play(event) }
+
+    conditions = `"to":"ann@x","link":"/reset","wait":60`
+    var answer = ask("FIND \{{conditions},\"after\":{mark},\"count\":{count}}")
+    for event in later {
+      if resets.ids.size >= count { break }
+      expect answer == ""
+      resets.play(event)
+      answer = receive("test")
+    }
+
+    if resets.ids.size >= count {
+      expect listed_in(answer).map(listed => listed.id) == resets.ids
+    } else {
+      wait(60s)
+      expect answer == "" and receive("test") == timed_out
+    }
+  })
+}
+
 // ## The whole server against a plain model
 
 type App = first | second
