@@ -2,6 +2,7 @@
 """Runs the largest messages and the most mail that the default limits allow."""
 import base64
 import concurrent.futures
+import json
 import random
 
 from support.catcher import connect, refusal, running
@@ -33,6 +34,11 @@ def keep(content):
     return text.split()[-1]
 
 
+def found_by(inspector, **query):
+    """Returns ids as `keep` does."""
+    return [str(found["id"]) for found in inspector.ask(f"FIND {json.dumps(query)}")]
+
+
 def check_largest_file(inspector):
     original = random.Random(1).randbytes(36 << 20)
     head = b"Content-Type: application/pdf\r\nContent-Transfer-Encoding: base64\r\n\r\n"
@@ -49,6 +55,7 @@ def check_longest_line(inspector):
     assert inspector.ask(f"SHOW {id}")["size"] == LARGEST
     assert inspector.ask(f"RAW {id}") == content
     assert inspector.ask(f"TEXT {id}") == "\1" * content.count(1) + "\n"
+    assert found_by(inspector, text="\1" * 300 + " ") == [id]
 
 
 def check_most_dots(inspector):
@@ -66,7 +73,9 @@ def check_most_links(inspector):
     id = keep(head + link * 100_000)
     assert len(inspector.ask(f"LINKS {id}")) == 100_000
     assert len(inspector.ask(f"HTML {id}")) == (len(link) - 1) * 100_000
+    assert found_by(inspector, link="/a") == [id]
     assert refusal(inspector, f"LINKS {keep(head + link * 100_001)}") == "too_complex"
+    assert refusal(inspector, 'FIND {"link":"/a"}') == "too_complex"
 
 
 def check_crafted_messages(inspector):
@@ -77,6 +86,7 @@ def check_crafted_messages(inspector):
     ]:
         id = keep(content)
         assert refusal(inspector, f"FILES {id}") == "too_complex"
+        assert refusal(inspector, f'FIND {{"file":"a","after":{int(id) - 1}}}') == "too_complex"
         assert inspector.ask(f"RAW {id}") == content
 
 
@@ -86,6 +96,7 @@ def check_full_of_large_messages(inspector):
         codes = sorted(code for code, _ in pool.map(send, [content] * 24))
     assert codes == [250] * 20 + [452] * 4, codes
     assert len(inspector.ask("LIST ann@x")) == 20
+    assert len(found_by(inspector, text="x x")) == 20
 
 
 def check_many_messages(inspector):
@@ -98,6 +109,7 @@ def check_many_messages(inspector):
             app.send(b"MAIL FROM:<>\r\nRCPT TO:<ann@x>\r\nDATA\r\nSubject: Hi\r\n.\r\n" * 500)
             assert [app.getreply()[0] for _ in range(2000)] == [250, 250, 354, 250] * 500
     assert len(inspector.ask("WAIT 0 100000 ann@x")) == 100_000
+    assert len(found_by(inspector, headers={"subject": "Hi"}, count=100_000, wait=0)) == 100_000
 
 
 with running() as inspector:

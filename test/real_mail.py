@@ -3,6 +3,7 @@
 import concurrent.futures
 import email.message
 import email.policy
+import json
 import random
 import socket
 
@@ -62,6 +63,13 @@ def check_one_message(seed):
         for file in inspector.ask(f"FILES {id}")
     ]
     assert pulled == [("logo.png", logo)] + files, (seed, pulled[1:], files)
+    wanted = {
+        "subject": found["subject"],
+        "text": " ".join(text.splitlines()[-2:]),
+        "link": url,
+        "file": pulled[-1][0],
+    }
+    assert inspector.ask(f"FIND {json.dumps(wanted)}") == [found], seed
     inspector.close()
 
 
@@ -77,9 +85,9 @@ def check_bare_line_feeds(inspector):
     assert inspector.ask(f"FILE {found['id']} 1") == b"\n.\xff"
 
 
-def check_wait_after_half_close():
+def check_wait_after_half_close(request):
     with socket.create_connection(("127.0.0.1", PORT)) as test:
-        test.sendall(b"INSPECT\nWAIT 1 1 late@example.com\nWAIT 60 1 late@example.com\n")
+        test.sendall(b"INSPECT\n" + request % 1 + request % 60)
         test.shutdown(socket.SHUT_WR)
         answers = test.makefile("rb")
         assert [answers.readline()[:3] for _ in range(3)] == [b"220", b"250", b"ERR"]
@@ -94,4 +102,5 @@ with running() as inspector:
     assert [found["id"] for found in inspector.ask("LIST all@example.com")] == list(range(1, 301))
     assert inspector.ask("LIST nobody@example.com") == []
     check_bare_line_feeds(inspector)
-    check_wait_after_half_close()
+    check_wait_after_half_close(b"WAIT %d 1 late@example.com\n")
+    check_wait_after_half_close(b'FIND {"to":"late@example.com","count":2,"wait":%d}\n')
