@@ -115,12 +115,17 @@ An unknown or repeated key, a value of the wrong type or out of range, an empty 
 - `LIST` and `WAIT` go through each message of the inbox that was asked for, once and in order, and `WAIT` only does so after seeing enough messages there. Parsing the request and writing the JSON are only tested, and so is what happens when a `CLEAR` comes at the same moment.
 - A request about a message is answered from the one with that id, and is only refused if there's no such message or taking it apart fails. `RAW` sends exactly the kept bytes. `FILE` sends exactly what the strict decoder of Stet's MIME library made of that file. It refuses a file that runs to the end of a message that lacks its closing boundary, or to the end of such a multipart at any depth, and one in which an ambiguous dot was noted. Finding the files and the boundaries, noting where those dots are, noticing other damage, and decoding a file to the original bytes are only tested.
 
+*Searching*
+- A search can't add or remove mail, and `FIND` never answers with fewer messages than it waited for.
+- Each look for mail begins where the last one ended, and is given just the newer messages of the inbox that was asked for, oldest first. Of those, `FIND` only lists ones that passed its test of the conditions. Unless mail is cleared meanwhile, it lists each one that passes and was accepted by its deadline, once and in order, and only times out if they're too few after a last look.
+- Parsing the request and that test of the conditions are only tested. So are `MARK`'s answer, working out the deadline, answering promptly, leaving out cleared mail, and which message is named as too complex.
+
 **Checked as it runs:** taking a message apart is stopped at 1 GiB or 30 seconds, and new mail is refused when the process is short of memory.
 
-**Only tested:** that files match their originals byte for byte, and that one with a reused boundary, a faulty header or a short uuencoded line is refused; `SHOW`, `PART`, `FILES`, `TEXT`, `HTML` and `LINKS`; timeouts and shutdown. The tests use generated files, generated bodies in small packets, messages cut at every line, broken headers and reused boundaries, a plain model of the whole server, mail written by Python's own libraries, clients that act at once, and messages of the largest size.
+**Only tested:** that files match their originals byte for byte, and that one with a reused boundary, a faulty header or a short uuencoded line is refused; `SHOW`, `PART`, `FILES`, `TEXT`, `HTML` and `LINKS`; timeouts and shutdown. The tests use generated files, generated bodies in small packets, messages cut at every line, broken headers and reused boundaries, a plain model of the whole server, mail written by Python's own libraries, clients that act at once, searches of 20,000 orders, and messages of the largest size.
 
 **Can't be noticed:** damage that leaves a well-formed message. A file comes back short, with no warning, if a line of it is the boundary that opens the next part, if it's all of a forwarded message that was cut off between two lines, or if it has lost the whole of an encoded line.
 
 ## The code
 
-In src/, **talk** handles an SMTP connection, using **commands**, **envelope**, **session**, **sign_in** and **body**, and hands each message to the **mailroom**. **inspect** handles inspection mode, using **requests** and **views**. **letter** takes a message apart with Stet's MIME library, **framing** finds the parts whose edges are in doubt, **uuencode** finds lines that were cut short, and **reading**, **tables** and **urls** find its words and links.
+In src/, **talk** handles an SMTP connection, using **commands**, **envelope**, **session**, **sign_in** and **body**, and hands each message to the **mailroom**. **inspect** handles inspection mode, using **requests** and **views**. **search** carries out a `FIND`, using **conditions** and **phrases**, and **limited** keeps slow reading from holding up other clients. **letter** takes a message apart with Stet's MIME library, **framing** finds the parts whose edges are in doubt, **uuencode** finds lines that were cut short, and **reading**, **tables** and **urls** find its words and links.

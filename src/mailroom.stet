@@ -19,6 +19,7 @@ pub shared port Kept = Mailroom {
   inbox_size,
   all,
   newer_than,
+  has_newer_than,
   mark,
   clear,
 }
@@ -81,6 +82,10 @@ spec fn goes_to(mailbox: Str, mail: Mail) -> Bool {
 }
 
 spec fn is_recipient(address: Str, mail: Mail) -> Bool { goes_to(address.lower_ascii(), mail) }
+
+spec fn is_oldest_first(messages: [Message]) -> Bool {
+  every later in 0..messages.size, earlier in 0..later { messages[earlier].id < messages[later].id }
+}
 
 pub fn Mailroom.new(capacity: Size) -> Mailroom {
   claim result.messages.is_empty() and result.room == capacity and result.last_id == 0
@@ -166,7 +171,11 @@ pub fn Mailroom.find(self, id: Int) -> Message? {
   @messages.get(@messages.size - 1 - newer_count)
 }
 
-pub fn Mailroom.has(self, id: Int) -> Bool { @last_id - @messages.size < id <= @last_id }
+pub fn Mailroom.has(self, id: Int) -> Bool {
+  claim result == (@find(id) is not none)
+
+  @last_id - @messages.size < id <= @last_id
+}
 
 pub fn Mailroom.inbox(self, address: Str) -> List<Message> {
   claim result == @received_by(address)
@@ -190,11 +199,32 @@ pub fn Mailroom.all(self) -> List<Message> {
 // Returns the messages whose ids are greater than `id`, in that address's inbox or else in all
 // mail.
 pub fn Mailroom.newer_than(self, id: Int, address: Text?) -> List<Message> {
+  claim result == match address {
+    some(asked) => @received_by(asked).filter(message => message.id > id)
+    none => @messages.filter(message => message.id > id)
+  }
+
+  claim is_oldest_first(result)
+
   recipient = address else return newer_in(@messages, id)
   newer_in(@inboxes.get(mailbox_of(recipient)) else return [], id)
 }
 
+pub fn Mailroom.has_newer_than(self, id: Int, address: Text?) -> Bool {
+  claim result == not @newer_than(id, address).is_empty()
+
+  recipient = address else return ends_after(@messages, id)
+  @inboxes.get(mailbox_of(recipient)) is some(messages) and ends_after(messages, id)
+}
+
+fn ends_after(messages: [Message], id: Int) -> Bool {
+  messages.last() is some(newest) and newest.id > id
+}
+
 fn newer_in(messages: [Message], id: Int) -> List<Message> {
+  proved require is_oldest_first(messages)
+  claim result == messages.filter(message => message.id > id)
+
   messages[messages.partition_point(message => message.id <= id)..]
 }
 

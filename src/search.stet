@@ -11,15 +11,70 @@ const batch_cost = 1 << 20
 // A kept message that may match is too complex to take apart.
 pub data TooComplex { id: Int }
 
-// Returns the kept messages that match, oldest first, once there are enough. Each is searched once.
+spec fn is_match(query: Query, message: Message) -> Bool {
+  opaque
+  conditions.are_met(query, message.mail.value) returns true
+}
+
+spec fn matches_in(query: Query, messages: [Message]) -> [Message] {
+  messages.filter(message => is_match(query, message))
+}
+
+// Whether `select_batch`, which only returns matches, has returned this message.
+spec fn was_picked(query: Query, message: Message) -> Bool {
+  any select_batch(_, asked) returned some(matching) { asked == query and matching.has(message) }
+}
+
+// All that the mailroom has handed to this search so far, in order.
+spec fn mail_seen() -> [Message] { Kept.newer_than.calls.flat_map(call => call.result else []) }
+
+spec fn matches_by(query: Query, deadline: MonotonicTime) -> [Message] {
+  matches_in(query, mail_seen().filter(message => message.mail.accepted <= deadline))
+}
+
+spec fn has_seen_clear() -> Bool { Kept.has returned false }
+
+// Returns the kept messages that match, oldest first, once there are enough.
 pub fn run(edit connection: Connection, query: Query) -> List<Message> {
-  deadline = Clock.monotonic() + Duration.from_seconds(query.wait)
+  // Searching never changes anyone's mail.
+  claim never uses Kept except [Kept.newer_than, Kept.has_newer_than, Kept.has]
+
+  // A test never gets too few messages, or one that it didn't mean.
+  claim if succeeds { result.size >= query.count }
+  claim if succeeds {
+    every message in result { was_picked(query, message) }
+  }
+
   connection.flush()
+  run_until(edit connection, query, Clock.monotonic() + Duration.from_seconds(query.wait))
+}
+
+fn run_until(edit connection: Connection, query: Query, deadline: MonotonicTime) -> List<Message> {
+  // Each look is at the inbox that was asked for, and begins where the one before it ended.
+  claim before Kept.newer_than(id, address) {
+    address == query.to and id == (mail_seen().last()?.id else query.after)
+  }
+
+  // Unless mail is cleared, it lists each match that came in time, once and in order.
+  claim if succeeds and not has_seen_clear() { result == matches_by(query, deadline) }
+
+  // It only times out if those are too few, after a look that began once the time was up.
+  claim if fails Refusal(_) {
+    has_passed(deadline) returned true
+      and (has_seen_clear() or matches_by(query, deadline).size < query.count)
+  }
+
+  claim after has_passed returned true { Kept.newer_than called }
+
   var found = List<Message>(), last_seen = query.after
   loop {
+    invariant last_seen == (mail_seen().last()?.id else query.after)
+    invariant has_seen_clear() or found == matches_by(query, deadline)
+    invariant every message in found { was_picked(query, message) }
+
     // Mail can arrive in time during a search that ends late, so the last look begins once the time
     // is up.
-    is_last_look = Clock.monotonic() >= deadline
+    is_last_look = has_passed(deadline)
     unseen = Kept.newer_than(last_seen, query.to)
     if unseen.last() is some(newest) { last_seen = newest.id }
     in_time = unseen.filter(message => message.mail.accepted <= deadline)
@@ -31,6 +86,8 @@ pub fn run(edit connection: Connection, query: Query) -> List<Message> {
     wait_for_newer(edit connection, last_seen, query.to, deadline)
   }
 }
+
+fn has_passed(deadline: MonotonicTime) -> Bool { Clock.monotonic() >= deadline }
 
 // If the oldest is still kept then they all are, so a long list isn't gone through for each
 // arrival.
@@ -51,14 +108,23 @@ fn wait_for_newer(edit connection: Connection, id: Int, address: Text?, deadline
   _ = connection.wait_for(
     mailroom.mail_arrived,
     min(time_left, 1s),
-    () => not Kept.newer_than(id, address).is_empty(),
+    () => Kept.has_newer_than(id, address),
   )
 }
 
 // Returns those that match. Other clients run meanwhile, and it stops if one clears the messages.
 fn select(edit connection: Connection, query: Query, messages: [Message]) -> List<Message> {
+  claim if succeeds {
+    every message in result { was_picked(query, message) }
+  }
+
+  claim if succeeds and not has_seen_clear() { result == matches_in(query, messages) }
+
   var found = List<Message>(), start: Size = 0, shares_batches_from: Size = 0
   while start < messages.size and Kept.has(messages[start].id) {
+    invariant start <= messages.size and found == matches_in(query, messages[..start])
+    invariant every message in found { was_picked(query, message) }
+
     if listener.is_draining() { fail listener.EndReason.draining }
     size = if start < shares_batches_from { 1 } else { batch_size(messages[start..]) }
     if select_batch(edit connection, query, messages[start..start + size]) is some(matching) {
@@ -88,6 +154,8 @@ fn batch_size(messages: [Message]) -> Size {
 
 // Returns none if one of the messages is too complex, or they all are together.
 fn select_batch(edit connection: Connection, query: Query, batch: [Message]) -> List<Message>? {
+  claim if succeeds and result is some(found) { found == matches_in(query, batch) }
+
   if query.needs_opening() { connection.reserve_memory(4 * batch[0].mail.content.size) }
   matching: List<Message>? = limited.compute(
     () => batch.filter(message => conditions.are_met(query, message.mail.value))
