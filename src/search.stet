@@ -157,12 +157,16 @@ fn select_batch(edit connection: Connection, query: Query, batch: [Message]) -> 
   claim if succeeds and result is some(found) { found == matches_in(query, batch) }
 
   if query.needs_opening() { connection.reserve_memory(4 * batch[0].mail.content.size) }
-  matching: List<Message>? = limited.compute(
-    () => batch.filter(message => conditions.are_met(query, message.mail.value))
-  ) catch Refusal(_) {
+  matching: List<Message>? = limited.compute(() => filter_matches(query, batch)) catch Refusal(_) {
     none
   }
 
   connection.send("")  // This gives back the memory that was reserved.
   matching
+}
+
+fn filter_matches(query: Query, messages: [Message]) -> List<Message> fails Refusal {
+  claim if succeeds { identical(result, matches_in(query, messages)) }
+
+  messages.filter(message => conditions.are_met(query, message.mail.value))
 }
