@@ -9,12 +9,14 @@ None.
 3. A reset leaves no recipients behind for the next message, and nor does the message before it.
 4. The envelope decides who received a message, whatever the headers say.
 5. A file that I pull out matches the original byte for byte. If it can't, I'm told so.
-6. Once the server has accepted a message, each of its recipients has it exactly once, until I clear it.
+6. Once the server has accepted a message, each of its recipients has it exactly once, until I clear that recipient's mail or everyone's.
 7. Nothing in a body or a sign-in is run as a command.
 8. Signing in never changes who receives a message, and a password is never kept, shown or printed.
 9. `FIND` lists each kept message that meets all my conditions, once, and no other, or tells me that it can't.
 10. A wait never misses a match that's accepted in time, and never answers with fewer than I asked for.
 11. Searching never changes anyone's mail.
+12. After I clear an address, its inbox has only mail that was accepted since.
+13. Mail that the server no longer keeps takes up no room.
 
 ## Other rules
 Sending:
@@ -51,6 +53,10 @@ Inspecting:
 - A link is the href of an `<a>` or `<area>`, or an http or https URL that's written in the text, less any punctuation after it. A last `/`, `-`, `_`, `=` or the like is kept. Most punctuation from outside ASCII ends a written URL even with no space after it, unless the URL is in angle brackets. A link that's in both versions is listed twice. Files and forwarded messages aren't searched.
 - A link's text ends at its `</a>` or the next `<a>`. One that begins in a table's cell or caption ends with that at the latest, whether or not its end tag is written. One around a whole table isn't ended by the table's cells.
 
+Clearing:
+- `CLEAR address` leaves a message in its other recipients' inboxes, by rule 6. The server keeps it until the last of those is cleared.
+- Until then it can be read by its id, `LIST` with no address and `FIND` with no `to` have it, its envelope names all its recipients, and it takes up as much room as it did.
+
 Searching:
 - A request is one line, so a `FIND` can have 2,048 bytes, as any other can.
 - A number is written in digits, so `1.0` and `1e2` are refused, and so is a null. `after` and `count` can be of any size. A string can't have half of a surrogate pair.
@@ -60,5 +66,5 @@ Searching:
 - `headers` looks at the message's own headers, and any one of a repeated header will do. Two names that differ only in case are two conditions, and `{}` is none.
 - A message that's `too_complex` for `TEXT` is so for `headers` too, though `SHOW` gives what was read. One with over 100,000 links is only so for `link`, and only if it meets every other condition. `FIND` names the oldest such message, and that ends a wait at once.
 - The 1 GiB and 30 seconds are for each message, and not for the whole search.
-- An answer covers the mail that had been accepted when the search last looked for more. Mail that's cleared before the answer begins isn't listed or named, even without `wait`.
+- An answer covers the mail that had been accepted when the search last looked for more. Mail that's cleared before the answer begins isn't listed or named, even without `wait`. With `to`, that means cleared from that inbox, even if another recipient still has it.
 - Mail that's accepted before a wait's time is up is searched even if that takes longer, and mail that comes later isn't.
