@@ -3,6 +3,7 @@
 must only panic explicitly
 
 import bitset { BitSet }
+import sorted { SortedMap }
 import tasks
 import ./envelope { Envelope }
 
@@ -38,30 +39,34 @@ pub data Mail {
 pub data Message { id: Int, mail: Frozen<Mail> }
 pub data Full {}
 
-// Messages are in order of arrival, and their ids count up to `last_id`. An inbox is stored
-// under its `mailbox_of`.
+// A message is stored under its id, and an inbox under its `mailbox_of`.
 pub type Mailroom {
   room: Size,
   capacity: Size,
   last_id: Size = 0,
-  messages: List<Message> = [],
+  messages: SortedMap<Int, Message> = SortedMap.new(),
   inboxes: Map<Text, List<Message>> = Map(),
 }
-  // Ids have no gaps, so each one names one message.
-  claim @messages.size <= @last_id
-  claim every at in 0..@messages.size { @messages[at].id == @last_id - (@messages.size - 1 - at) }
+  // Each id names one message.
+  claim @messages.is_valid()
+  claim every entry in @messages.entries() {
+    entry.key == entry.value.id and 1 <= entry.key <= @last_id
+  }
 
   // An inbox has each kept message whose envelope names it, once and in order, and no others.
   claim every mailbox: Text {
-    filed(@inboxes, mailbox) == @messages.filter(message => goes_to(mailbox, message.mail.value))
+    filed(@inboxes, mailbox) == @kept().filter(message => goes_to(mailbox, message.mail.value))
   }
 
   // Nothing but clearing removes or changes a message.
-  claim every method except [clear] { (old @messages).is_prefix_of(@messages) }
+  claim every method except [clear] { (old self).kept().is_prefix_of(@kept()) }
 
   // The room that's left is exactly what the kept messages don't take up.
-  claim @room + @messages.sum(message => charge_for(message.mail.value)) == @capacity
+  claim @room + @kept().sum(message => charge_for(message.mail.value)) == @capacity
   claim every method { @capacity == old @capacity }
+
+// The kept messages, in order of arrival.
+spec fn Mailroom.kept(self) -> [Message] { @messages.entries().map(entry => entry.value) }
 
 // A message counts its bytes, its subject, 1 KiB, and 1 KiB for each recipient.
 spec fn charge_for(mail: Mail) -> Int {
@@ -88,7 +93,7 @@ spec fn is_oldest_first(messages: [Message]) -> Bool {
 }
 
 pub fn Mailroom.new(capacity: Size) -> Mailroom {
-  claim result.messages.is_empty() and result.room == capacity and result.last_id == 0
+  claim result.kept().is_empty() and result.room == capacity and result.last_id == 0
   claim every address: Text { result.received_by(address).is_empty() }
 
   Mailroom { room: capacity, capacity }
@@ -119,7 +124,10 @@ pub fn Mailroom.deliver(edit self, take mail: Frozen<Mail>) -> Int fails Full {
   }
 
   // The message is kept as it came, under an id that has never been used.
-  claim if succeeds { @messages == old @messages + [Message { id: result, mail }] }
+  claim if succeeds {
+    @kept() == (old self).kept() + [Message { id: result, mail }]
+  }
+
   claim if succeeds { result == @last_id and result == old @last_id + 1 }
 
   cost = mail.cost()
@@ -129,7 +137,7 @@ pub fn Mailroom.deliver(edit self, take mail: Frozen<Mail>) -> Int fails Full {
   @last_id += 1
   message = Message { id: @last_id, mail }
   file_under(edit @inboxes, mailboxes_of(mail.envelope), message)
-  @messages.push(message)
+  _ = @messages.put(message.id, message)
   mail_arrived.wake_all()
   message.id
 }
@@ -161,25 +169,23 @@ fn file_under(edit inboxes: Map<Text, List<Message>>, mailboxes: Set<Text>, mess
 }
 
 pub fn Mailroom.find(self, id: Int) -> Message? {
-  claim if result is some(found) { found.id == id and @messages.has(found) }
+  claim if result is some(found) { found.id == id and @kept().has(found) }
   claim if result is none {
-    every message in @messages { message.id != id }
+    every message in @kept() { message.id != id }
   }
 
-  if not (1 <= id <= @last_id) { return none }
-  newer_count = @last_id - id
-  @messages.get(@messages.size - 1 - newer_count)
+  @messages.get(id)
 }
 
 pub fn Mailroom.has(self, id: Int) -> Bool {
   claim result == (@find(id) is not none)
 
-  @last_id - @messages.size < id <= @last_id
+  @messages.has(id)
 }
 
 pub fn Mailroom.inbox(self, address: Str) -> List<Message> {
   claim result == @received_by(address)
-  claim result == @messages.filter(message => is_recipient(address, message.mail.value))
+  claim result == @kept().filter(message => is_recipient(address, message.mail.value))
 
   @inboxes.get(mailbox_of(address)) else []
 }
@@ -191,9 +197,9 @@ pub fn Mailroom.inbox_size(self, address: Str) -> Size {
 }
 
 pub fn Mailroom.all(self) -> List<Message> {
-  claim result == @messages
+  claim result == @kept()
 
-  @messages
+  @messages.values()
 }
 
 // Returns the messages whose ids are greater than `id`, in that address's inbox or else in all
@@ -201,19 +207,19 @@ pub fn Mailroom.all(self) -> List<Message> {
 pub fn Mailroom.newer_than(self, id: Int, address: Text?) -> List<Message> {
   claim result == match address {
     some(asked) => @received_by(asked).filter(message => message.id > id)
-    none => @messages.filter(message => message.id > id)
+    none => @kept().filter(message => message.id > id)
   }
 
   claim is_oldest_first(result)
 
-  recipient = address else return newer_in(@messages, id)
+  recipient = address else return @messages.iter().greater_than(id).map((_, message) => message)
   newer_in(@inboxes.get(mailbox_of(recipient)) else return [], id)
 }
 
 pub fn Mailroom.has_newer_than(self, id: Int, address: Text?) -> Bool {
   claim result == not @newer_than(id, address).is_empty()
 
-  recipient = address else return ends_after(@messages, id)
+  recipient = address else return @messages.last() is some(newest) and newest.key > id
   @inboxes.get(mailbox_of(recipient)) is some(messages) and ends_after(messages, id)
 }
 
@@ -232,7 +238,7 @@ fn newer_in(messages: [Message], id: Int) -> List<Message> {
 pub fn Mailroom.mark(self) -> Size {
   // No kept message is after the mark, and `deliver` gives the next one the id that follows it.
   claim result == @last_id
-  claim every message in @messages { message.id <= result }
+  claim every message in @kept() { message.id <= result }
 
   @last_id
 }
@@ -240,12 +246,12 @@ pub fn Mailroom.mark(self) -> Size {
 // Returns how many messages there were. Their ids aren't used again, so a test that still holds one
 // can't read someone else's mail by it.
 pub fn Mailroom.clear(edit self) -> Size {
-  claim result == old @messages.size
-  claim @messages.is_empty() and @last_id == old @last_id and @room == @capacity
+  claim result == (old self).kept().size
+  claim @kept().is_empty() and @last_id == old @last_id and @room == @capacity
   claim every address: Text { @received_by(address).is_empty() }
 
   count = @messages.size
-  @messages = []
+  @messages = SortedMap.new()
   @inboxes = Map()
   @room = @capacity
   count
