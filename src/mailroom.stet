@@ -46,6 +46,7 @@ pub type Mailroom {
   last_id: Size = 0,
   messages: SortedMap<Int, Message> = SortedMap.new(),
   inboxes: Map<Text, List<Message>> = Map(),
+  holders: Map<Int, Set<Text>> = Map(),  // The mailboxes that still have each message.
 }
   // Each id names one message.
   claim @messages.is_valid()
@@ -53,13 +54,26 @@ pub type Mailroom {
     entry.key == entry.value.id and 1 <= entry.key <= @last_id
   }
 
-  // An inbox has each kept message whose envelope names it, once and in order, and no others.
+  // An inbox has each kept message that it's a holder of, once and in order, and no others.
   claim every mailbox: Text {
-    filed(@inboxes, mailbox) == @kept().filter(message => goes_to(mailbox, message.mail.value))
+    filed(@inboxes, mailbox) == @kept().filter(message => holds(@holders, mailbox, message.id))
   }
 
-  // Nothing but clearing removes or changes a message.
-  claim every method except [clear] { (old self).kept().is_prefix_of(@kept()) }
+  // Only the envelope's recipients hold a message, and it's only kept while one of them does.
+  claim every message in @kept(), mailbox: Text {
+    if holds(@holders, mailbox, message.id) { goes_to(mailbox, message.mail.value) }
+  }
+
+  claim every id: Int { @holders.has(id) == @messages.has(id) }
+  claim every _, mailboxes in @holders { not mailboxes.is_empty() }
+
+  // Nothing but clearing removes or changes a message, or takes it from an inbox.
+  claim every method except [clear, clear_inbox] { (old self).kept().is_prefix_of(@kept()) }
+  claim every method except [clear, clear_inbox] {
+    every address: Text {
+      (old self).received_by(address).is_prefix_of(@received_by(address))
+    }
+  }
 
   // The room that's left is exactly what the kept messages don't take up.
   claim @room + @kept().sum(message => charge_for(message.mail.value)) == @capacity
@@ -76,6 +90,10 @@ spec fn charge_for(mail: Mail) -> Int {
 
 spec fn filed(inboxes: Map<Text, List<Message>>, mailbox: Str) -> [Message] {
   if inboxes.get(mailbox) is some(messages) { messages } else { [] }
+}
+
+spec fn holds(holders: Map<Int, Set<Text>>, mailbox: Str, id: Int) -> Bool {
+  holders.get(id) is some(mailboxes) and mailboxes.has(mailbox)
 }
 
 spec fn Mailroom.received_by(self, address: Str) -> [Message] {
@@ -108,6 +126,7 @@ pub fn Mail.cost(self) -> Int {
 
 // Returns the message's id. Older mail is never dropped to make room.
 pub fn Mailroom.deliver(edit self, take mail: Frozen<Mail>) -> Int fails Full {
+  proved require not mail.envelope.recipients.is_empty()
   claim fails == (charge_for(mail.value) > old @room)
   claim if succeeds { @room == old @room - charge_for(mail.value) }
   claim if fails { identical(self, old self) }
@@ -136,7 +155,9 @@ pub fn Mailroom.deliver(edit self, take mail: Frozen<Mail>) -> Int fails Full {
 
   @last_id += 1
   message = Message { id: @last_id, mail }
-  file_under(edit @inboxes, mailboxes_of(mail.envelope), message)
+  mailboxes = mailboxes_of(mail.envelope)
+  file_under(edit @inboxes, mailboxes, message)
+  @holders[message.id] = mailboxes
   _ = @messages.put(message.id, message)
   mail_arrived.wake_all()
   message.id
@@ -185,7 +206,11 @@ pub fn Mailroom.has(self, id: Int) -> Bool {
 
 pub fn Mailroom.inbox(self, address: Str) -> List<Message> {
   claim result == @received_by(address)
-  claim result == @kept().filter(message => is_recipient(address, message.mail.value))
+  claim every message in result {
+    @kept().has(message) and is_recipient(address, message.mail.value)
+  }
+
+  claim is_oldest_first(result)
 
   @inboxes.get(mailbox_of(address)) else []
 }
@@ -253,6 +278,40 @@ pub fn Mailroom.clear(edit self) -> Size {
   count = @messages.size
   @messages = SortedMap.new()
   @inboxes = Map()
+  @holders = Map()
   @room = @capacity
   count
+}
+
+// Returns how many messages that inbox had.
+pub fn Mailroom.clear_inbox(edit self, address: Str) -> Size {
+  claim result == (old self).received_by(address).size
+  claim @received_by(address).is_empty() and @last_id == old @last_id
+
+  // Nobody else loses any mail, even a message that they shared with this address.
+  claim every other: Text {
+    if other.lower_ascii() != address.lower_ascii() {
+      @received_by(other) == (old self).received_by(other)
+    }
+  }
+
+  mailbox = mailbox_of(address)
+  cleared = @inboxes.swap_remove(mailbox) else return 0
+  for message in cleared {
+    if release(edit @holders, mailbox, message.id) {
+      _ = @messages.remove(message.id)
+      @room += message.mail.cost()
+    }
+  }
+
+  cleared.size
+}
+
+// Takes the mailbox off a message's holders, and returns true if it was the last.
+fn release(edit holders: Map<Int, Set<Text>>, mailbox: Str, id: Int) -> Bool {
+  edit mailboxes = holders.get(id) else panic("a message in an inbox has holders")
+  mailboxes.swap_remove(mailbox)
+  if not mailboxes.is_empty() { return false }
+  holders.swap_remove(id)
+  true
 }
