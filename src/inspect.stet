@@ -9,9 +9,14 @@ import ./search
 import ./views { Answer }
 
 pub fn handle_connection(edit connection: Connection) {
-  // Mail is only removed when the line that was just read says CLEAR, and nothing else.
+  // Everyone's mail is only removed when the line that was just read says CLEAR, and nothing else.
   claim before Kept.clear {
     last lines.read_command returned some(line) and requests.says_clear(line)
+  }
+
+  // An inbox is only emptied when that line says CLEAR and its address.
+  claim before Kept.clear_inbox(address) {
+    last lines.read_command returned some(line) and requests.says_clear_inbox(line, address)
   }
 
   // The request that's run is the one that was just read.
@@ -73,7 +78,8 @@ fn run_request(edit connection: Connection, request: Request) {
     last Kept.find(id) returned none or read_message failed _
   }
 
-  claim if succeeds and request is :clear { Kept.clear called }
+  claim if succeeds and request is :clear(none) { Kept.clear called }
+  claim if succeeds and request is :clear(some(address)) { Kept.clear_inbox(address) called }
 
   match request {
     :list(none) => send_list(edit connection, Kept.all())
@@ -89,7 +95,8 @@ fn run_request(edit connection: Connection, request: Request) {
     }
     :mark => send_answer(edit connection, :json("{Kept.mark()}"))
     :find(query) => send_list(edit connection, search.run(edit connection, query))
-    :clear => send_answer(edit connection, :json("{Kept.clear()}"))
+    :clear(none) => send_answer(edit connection, :json("{Kept.clear()}"))
+    :clear(some(address)) => send_answer(edit connection, :json("{Kept.clear_inbox(address)}"))
     :quit => send_answer(edit connection, :json("null"))
   }
 }

@@ -23,6 +23,7 @@ pub shared port Kept = Mailroom {
   has_newer_than,
   mark,
   clear,
+  clear_inbox,
 }
 
 // A message's content is exactly what the application wrote, except that it may have meant two dots

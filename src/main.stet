@@ -11,6 +11,7 @@ claim never uses Kept.deliver except [talk.receive_mail]
 
 // And only one way for it to be removed.
 claim never uses Kept.clear except [inspect.handle_connection]
+claim never uses Kept.clear_inbox except [inspect.handle_connection]
 
 // Traps an application's outgoing mail, for tests to inspect.
 data Options is cli.Cli {

@@ -6,10 +6,10 @@ import ./samples
 
 with scenarios
 
-fn with_server(scenario: fn(), max_size: Str = "5000") {
+fn with_server(scenario: fn(), max_size: Str = "5000", total_size: Str = "100000") {
   scenarios.run(
     main,
-    settings: ["--port", "8090", "--max-message-size", max_size, "--max-total-size", "100000"],
+    settings: ["--port", "8090", "--max-message-size", max_size, "--max-total-size", total_size],
     scenario,
   )
 }
@@ -47,12 +47,12 @@ fn send_mail(connection: Str, recipients: [Str], content: Str) {
 fn begin_inspecting(connection: Str) { expect codes(connection, "INSPECT\r\n") == "220 250" }
 
 // Starts the server with one connection that has greeted, "app", and one that's inspecting, "test".
-fn with_clients(scenario: fn(), max_size: Str = "5000") {
+fn with_clients(scenario: fn(), max_size: Str = "5000", total_size: Str = "100000") {
   with_server(() => {
     greet("app")
     begin_inspecting("test")
     scenario()
-  }, max_size)
+  }, max_size, total_size)
 }
 
 fn ask(request: Str) -> Text { send("test", "{request}\r\n") }
@@ -456,7 +456,7 @@ test "a list that's sent in several pieces has each message once" {
 test "a bad request is refused, and the connection stays open until QUIT" {
   with_clients(() => {
     send_mail("app", ["ann@x"], "")
-    for request in ["", "RAW", "RAW one", "RAW 1 2", "CLEAR ann@x", "EHLO app", "x".repeat(5000)] {
+    for request in ["", "RAW", "RAW one", "RAW 1 2", "CLEAR<ann@x>", "EHLO app", "x".repeat(5000)] {
       expect ask(request) == "ERR bad_request That isn't a request\r\n"
     }
 
@@ -953,6 +953,97 @@ test "a wait ends just when a plain list has enough matches" (
   })
 }
 
+// ## Clearing one recipient's mail
+
+const hello_mail = "Subject: Hi\r\n\r\nHello\r\n"
+
+// Returns the message's id, or none if there's no room.
+fn send_hello(recipients: [Str]) -> Int? {
+  named = recipients.map(recipient => "RCPT TO:<{recipient}>\r\n").join("")
+  expect codes("app", "MAIL FROM:<app@x.test>\r\n{named}DATA\r\n").ends_with("354")
+  reply = send("app", "{hello_mail}.\r\n")
+  if reply.starts_with("452 ") { return none }
+  reply.trim_prefix("250 Kept as ").trim().to_int() else panic("that isn't an id")
+}
+
+test "CLEAR with an address removes just that recipient's mail, and frees its room" {
+  with_clients(() => {
+    expect ask("CLEAR ann@x.test") == "OK 0\r\n"
+    for at, recipient in ["bob@x.test", "ann@x.test", "ann+tag@x.test", "Ann@X.test"] {
+      expect send_hello([recipient]) == at + 1
+    }
+
+    expect send_hello(["cy@x.test"]) is none
+
+    expect ask("clear <ANN@x.test>") == "OK 2\r\n"
+    expect ids("LIST ann@x.test") == []
+    expect ids("LIST") == [1, 3] and found_by(`{"text":"hello"}`) == [1, 3]
+    for request in ["RAW 2", "SHOW 4"] { expect ask(request).starts_with("ERR no_message ") }
+    for id in [1, 3] { expect ask("RAW {id}") == "BYTES 22\r\n{hello_mail}" }
+    expect ask("MARK") == "OK 4\r\n"
+
+    for address in ["ann@x.test", "*", "1", "<>"] { expect ask("CLEAR {address}") == "OK 0\r\n" }
+    expect ids("LIST") == [1, 3]
+
+    expect send_hello(["ann@x.test"]) == 5 and send_hello([`"a b"@x.test`]) == 6
+    expect send_hello(["cy@x.test"]) is none
+    expect ask(`CLEAR "a b"@x.test`) == "OK 1\r\n"
+    expect ids("LIST ann@x.test") == [5] and found_by(`{"after":1}`) == [3, 5]
+
+    for name in ["finder", "waiter"] { begin_inspecting(name) }
+    request = `FIND {"to":"ann@x.test","count":2,"wait":2}`
+    expect write_bytes("finder", "{request}\r\n", 100ms).bytes() == ""
+    expect write_bytes("waiter", "WAIT 2 2 ann@x.test\r\n", 100ms).bytes() == ""
+    expect ask("CLEAR ann@x.test") == "OK 1\r\n"
+    expect send_hello(["ann@x.test"]) == 7
+    wait(2s)
+    expect receive("finder") == timed_out and receive("waiter") == timed_out
+
+    expect ask("CLEAR") == "OK 3\r\n" and ids("LIST") == []
+    for id in 8..=11 { expect send_hello(["cy@x.test"]) == id }
+    expect send_hello(["cy@x.test"]) is none
+  }, total_size: "9000")
+}
+
+test "a message's other recipients keep it, with its whole envelope, until they're cleared too" {
+  with_clients(() => {
+    expect send_hello(["ann@x", "bob@x"]) == 1
+    listed = ask("LIST")
+
+    expect ask("CLEAR ann@x") == "OK 1\r\n"
+    expect ids("LIST ann@x") == [] and found_by(`{"to":"ann@x"}`) == []
+    for request in ["LIST", "LIST bob@x", `FIND {}`, `FIND {"to":"bob@x"}`] {
+      expect ask(request) == listed
+    }
+
+    expect ask("RAW 1") == "BYTES 22\r\n{hello_mail}"
+    expect send_hello(["ann@x"]) is none
+
+    expect ask("CLEAR bob@x") == "OK 1\r\n"
+    expect ids("LIST") == [] and ask("RAW 1").starts_with("ERR no_message ")
+    expect send_hello(["ann@x"]) == 2 and send_hello(["bob@x"]) == 3
+  }, total_size: "4144")
+}
+
+test "tests that clear as shared mail arrives each either count it or keep it" {
+  with_clients(() => {
+    for name in ["ann", "bob"] { begin_inspecting(name) }
+    send_mail("app", ["ann@x", "bob@x"], "")
+    begin_body("app", ["ann@x", "bob@x"])
+    answers = simulate(only: [], () => tasks.map(["ann", "bob", "app"], name => {
+      send(name, if name == "app" { ".\r\n" } else { "CLEAR {name}@x\r\n" })
+    }))
+
+    expect answers[2] == "250 Kept as 2\r\n"
+    for at, name in ["ann", "bob"] {
+      left = ids("LIST {name}@x")
+      expect left is ([] | [2]) and answers[at] == "OK {2 - left.size}\r\n"
+    }
+
+    expect ids("LIST") == (ids("LIST ann@x") + ids("LIST bob@x")).first_items(1)
+  })
+}
+
 // ## The whole server against a plain model
 
 type App = first | second
@@ -1004,12 +1095,18 @@ type Action =
   | sign_in(App, Line, Line)
   | reconnect(App)
   | clear
+  | clear_inbox(Person)
 
 type Actions = List<Action> where it.size <= 24
 
 type ModelClient { recipients: List<Person>? = none, body: Text? = none, answers_due: Int = 0 }
-data ModelMail { id: Int, recipients: List<Person>, content: Text }
+data ModelMail { id: Int, recipients: List<Person>, content: Text, cleared_by: List<Person> = [] }
 type Model { clients: List<ModelClient>, kept: List<ModelMail> = [], last_id: Int = 0 }
+
+fn ModelMail.is_in_inbox_of(self, reader: Person) -> Bool {
+  @recipients.any(person => person.inbox == reader.inbox)
+    and not @cleared_by.any(person => person.inbox == reader.inbox)
+}
 
 // Returns the code that the server should reply with, or "" if it should stay silent.
 fn Model.hear(edit self, app: App, line: Line) -> Str {
@@ -1077,7 +1174,7 @@ fn Model.check_inboxes(self) {
   })
 
   for reader in Person.all {
-    theirs = @kept.filter(mail => mail.recipients.any(person => person.inbox == reader.inbox))
+    theirs = @kept.filter(mail => mail.is_in_inbox_of(reader))
     expect ids("LIST {reader.address}") == theirs.map(mail => mail.id)
     expect found_by("\{\"to\":\"{reader.address}\"}") == theirs.map(mail => mail.id)
     expect ids("WAIT 0 {theirs.size} {reader.address}") == theirs.map(mail => mail.id)
@@ -1112,6 +1209,12 @@ test "two applications and a test see what a plain list of mail says" (actions: 
         :clear => {
           expect ask("CLEAR") == "OK {model.kept.size}\r\n"
           model.kept.clear()
+        }
+        :clear_inbox(reader) => {
+          count = model.kept.count(mail => mail.is_in_inbox_of(reader))
+          expect ask("CLEAR {reader.address}") == "OK {count}\r\n"
+          for edit mail in model.kept { mail.cleared_by.push(reader) }
+          model.kept.retain(mail => mail.recipients.any(person => mail.is_in_inbox_of(person)))
         }
       }
 

@@ -11,7 +11,7 @@ pub type Request =
   | read(id: Int, view: View)
   | mark
   | find(Query)
-  | clear
+  | clear(address: Text?)
   | quit
 
 // What to show of one message.
@@ -51,8 +51,15 @@ pub spec fn says_clear(line: [u8]) -> Bool {
   line.utf8() is some(text) and text.trim().upper_ascii() == "CLEAR"
 }
 
+pub spec fn says_clear_inbox(line: [u8], address: Str) -> Bool {
+  line.utf8() is some(text)
+    and cut_word(text).0.upper_ascii() == "CLEAR"
+    and address_in(cut_word(text).1) == address
+}
+
 pub fn parse(line: [u8]) -> Request? {
-  claim if result is some(:clear) { says_clear(line) }
+  claim if result is some(:clear(none)) { says_clear(line) }
+  claim if result is some(:clear(some(address))) { says_clear_inbox(line, address) }
 
   (verb, arguments) = cut_word(try line.utf8())
   match (verb.upper_ascii()[..], arguments.words().list()) {
@@ -73,7 +80,8 @@ pub fn parse(line: [u8]) -> Request? {
     ("FILE", [id, number]) => :read(try id.to_int(), :file(try number.to_int()))
     ("MARK", []) => :mark
     ("FIND", _) => :find(try parse_query(arguments))
-    ("CLEAR", []) => :clear
+    ("CLEAR", []) => :clear(none)
+    ("CLEAR", _) => :clear(address_in(arguments))
     ("QUIT", []) => :quit
     else => none
   }

@@ -30,6 +30,7 @@ test "any recipient that's accepted can be asked about" (chunks: List<Chunk>) {
   spellings: List<Text> = if address == path { ["<{address}>", path] } else { ["<{address}>"] }
   for spelling in spellings {
     expect parse("LIST {spelling}") is some(:list(some(listed))) and listed == address
+    expect parse("CLEAR {spelling}") is some(:clear(some(cleared))) and cleared == address
     expect parse("wait  5  2  {spelling} ") is some(:wait(5, 2, awaited)) and awaited == address
   }
 }
@@ -47,6 +48,7 @@ test "each request about a message names its id and its view" {
 
 // An empty address mustn't be taken for everyone's.
 expect parse("LIST <>") == :list("")
+expect parse("CLEAR <>") == :clear("")
 
 expect parse("WAIT 5 1\tann@x") == :wait(5, 1, "ann@x")
 
@@ -54,8 +56,13 @@ type Blank = u8 where it is (' ' | '\t')
 type Gap = List<Blank> where 1 <= it.size <= 3
 
 test "a request means the same whatever blanks are between its words" (gaps: [Gap; 4]) {
-  words: List<Text> =
-    each(["WAIT", "5", "1", `"a b"@x`], ["LIST", "<ann@x>"], ["FILE", "7", "2"], ["CLEAR"])
+  words: List<Text> = each(
+    ["WAIT", "5", "1", `"a b"@x`],
+    ["LIST", "<ann@x>"],
+    ["FILE", "7", "2"],
+    ["CLEAR"],
+    ["CLEAR", `"a b"@x`],
+  )
   var line = List<u8>()
   for at, word in words {
     line.extend(concat([word, gaps[at].map(blank => u8(blank))]))
