@@ -199,10 +199,16 @@ pub fn Mailroom.find(self, id: Int) -> Message? {
   @messages.get(id)
 }
 
-pub fn Mailroom.has(self, id: Int) -> Bool {
-  claim result == (@find(id) is not none)
+// Whether the message is in that address's inbox, or else is kept at all.
+pub fn Mailroom.has(self, id: Int, address: Text?) -> Bool {
+  claim result == match address {
+    some(asked) => any message in @received_by(asked) { message.id == id }
+    none => @find(id) is not none
+  }
 
-  @messages.has(id)
+  mailboxes = @holders.get(id) else return false
+  recipient = address else return true
+  mailboxes.has(mailbox_of(recipient))
 }
 
 pub fn Mailroom.inbox(self, address: Str) -> List<Message> {

@@ -96,6 +96,7 @@ test "inboxes agree with a plain list of what was sent" (steps: List<Step>) {
 
   for mark in 0..=last_id {
     expect (mailroom.find(mark) is not none) == ids.has(mark)
+    expect mailroom.has(mark, none) == ids.has(mark)
     expect mailroom.newer_than(mark, none).map(message => message.id) == ids.filter(id => id > mark)
   }
 
@@ -104,6 +105,7 @@ test "inboxes agree with a plain list of what was sent" (steps: List<Step>) {
     expect mailroom.inbox_size(reader.address) == theirs.size
     expect mailroom.ids_for(reader.address) == theirs
     for mark in 0..=last_id {
+      expect mailroom.has(mark, reader.address) == theirs.has(mark)
       expect mailroom.newer_than(mark, reader.address).map(message => message.id)
         == theirs.filter(id => id > mark)
     }

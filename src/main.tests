@@ -900,26 +900,38 @@ test "a search that races with CLEAR never counts mail from both sides of it" {
   })
 }
 
-type Event = reset(Person) | welcome(Person) | clear
+type Event = reset(Person, Person) | welcome(Person, Person) | clear | clear_inbox(Person)
 type Events = List<Event> where it.size <= 6
 type Mark = Int where 0 <= it <= 4
 type Count = Int where 1 <= it <= 3
 
-// A plain list of the kept resets that Ann has had since `mark`.
-type Resets { mark: Mark, last_id: Int = 0, ids: List<Int> = [] }
+// A plain list of the resets since `mark`, by their ids and the inboxes that still have them.
+type Resets { mark: Mark, last_id: Int = 0, copies: List<(Int, Person)> = [] }
+
+fn Resets.ids(self, is_for_ann: Bool) -> List<Int> {
+  wanted = @copies.filter(((_, person)) => not is_for_ann or person.inbox == "ann@x")
+  Set.of(wanted.map(((id, _)) => id)).keys()
+}
 
 // Makes the event happen to both the server and the list.
 fn Resets.play(edit self, event: Event) {
   match event {
-    :reset(person) | :welcome(person) => {
-      is_reset = event is :reset(_)
-      deliver(if is_reset { reset_mail("a") } else { welcome_mail }, recipients: [person.address])
+    :reset(first, second) | :welcome(first, second) => {
+      is_reset = event is :reset(_, _)
+      deliver(if is_reset { reset_mail("a") } else { welcome_mail }, recipients: [
+        first.address,
+        second.address,
+      ])
       @last_id += 1
-      if is_reset and person.inbox == "ann@x" and @last_id > @mark { @ids.push(@last_id) }
+      if is_reset and @last_id > @mark { @copies += [(@last_id, first), (@last_id, second)] }
     }
     :clear => {
       expect send("other", "CLEAR\r\n").starts_with("OK ")
-      @ids.clear()
+      @copies.clear()
+    }
+    :clear_inbox(cleared) => {
+      expect send("other", "CLEAR {cleared.address}\r\n").starts_with("OK ")
+      @copies.retain(((_, person)) => person.inbox != cleared.inbox)
     }
   }
 }
@@ -930,22 +942,23 @@ test "a wait ends just when a plain list has enough matches" (
   mark: Mark,
   count: Count,
 ) {
+  is_for_ann = each(true, false)
   with_clients(() => {
     begin_inspecting("other")
     var resets = Resets { mark }
     for event in earlier { resets.play(event) }
 
-    conditions = `"to":"ann@x","link":"/reset","wait":60`
+    conditions = `"link":"/reset","wait":60` + if is_for_ann { `,"to":"ann@x"` } else { "" }
     var answer = ask("FIND \{{conditions},\"after\":{mark},\"count\":{count}}")
     for event in later {
-      if resets.ids.size >= count { break }
+      if resets.ids(is_for_ann).size >= count { break }
       expect answer == ""
       resets.play(event)
       answer = receive("test")
     }
 
-    if resets.ids.size >= count {
-      expect listed_in(answer).map(listed => listed.id) == resets.ids
+    if resets.ids(is_for_ann).size >= count {
+      expect listed_in(answer).map(listed => listed.id) == resets.ids(is_for_ann)
     } else {
       wait(60s)
       expect answer == "" and receive("test") == timed_out
@@ -1023,6 +1036,34 @@ test "a message's other recipients keep it, with its whole envelope, until they'
     expect ids("LIST") == [] and ask("RAW 1").starts_with("ERR no_message ")
     expect send_hello(["ann@x"]) == 2 and send_hello(["bob@x"]) == 3
   }, total_size: "4144")
+}
+
+test "a wait stops counting a cleared match, even if an older one is still kept" {
+  with_clients(() => {
+    begin_inspecting("other")
+    for recipient in ["bob@x", "ann@x"] { deliver(hello_mail, recipients: [recipient]) }
+    expect ask(`FIND {"count":3,"wait":9}`) == ""
+    expect send("other", "CLEAR ann@x\r\n") == "OK 1\r\n"
+    for _ in 0..2 { deliver(hello_mail) }
+    expect awaited_ids() == [1, 3, 4]
+  })
+}
+
+test "a wait on an inbox stops counting a shared message only if that inbox is cleared" {
+  request = each("WAIT 9 2 ann@x", `FIND {"to":"ANN@x","count":2,"wait":9}`)
+  (cleared, expected): (Str, List<Int>) = each(("ann@x", [2, 3]), ("bob@x", [1, 2]))
+  with_clients(() => {
+    begin_inspecting("other")
+    deliver(hello_mail, recipients: ["ann@x", "bob@x"])
+    expect ask(request) == ""
+    expect send("other", "CLEAR {cleared}\r\n") == "OK 1\r\n"
+    for _ in 0..2 {
+      deliver(hello_mail, recipients: ["ann@x"])
+      wait(100ms)
+    }
+
+    expect awaited_ids() == expected
+  })
 }
 
 test "tests that clear as shared mail arrives each either count it or keep it" {

@@ -8,6 +8,9 @@ import ./requests { Query, Refusal }
 // Going to another thread costs more than searching a small message, so several go together.
 const batch_cost = 1 << 20
 
+// How often a wait lets go of cleared mail, and looks for a shutdown.
+const sweep_interval = 1s
+
 // A kept message that may match is too complex to take apart.
 pub data TooComplex { id: Int }
 
@@ -67,6 +70,7 @@ fn run_until(edit connection: Connection, query: Query, deadline: MonotonicTime)
   claim after has_passed returned true { Kept.newer_than called }
 
   var found = List<Message>(), last_seen = query.after
+  var next_sweep = Clock.monotonic() + sweep_interval
   loop {
     invariant last_seen == (mail_seen().last()?.id else query.after)
     invariant has_seen_clear() or found == matches_by(query, deadline)
@@ -79,40 +83,36 @@ fn run_until(edit connection: Connection, query: Query, deadline: MonotonicTime)
     if unseen.last() is some(newest) { last_seen = newest.id }
     in_time = unseen.filter(message => message.mail.accepted <= deadline)
     found += select(edit connection, query, in_time)
-    drop_cleared(edit found)
+
+    // The matches are always checked before an answer, but a long list of them isn't gone through
+    // for each arrival.
+    if found.size >= query.count or Clock.monotonic() >= next_sweep {
+      drop_cleared(edit found, query.to)
+      next_sweep = Clock.monotonic() + sweep_interval
+    }
 
     if found.size >= query.count { return found }
     if is_last_look { fail Refusal.timed_out }
-    wait_for_newer(edit connection, last_seen, query.to, deadline)
+    wait_for_newer(edit connection, last_seen, query.to, min(deadline, next_sweep))
   }
 }
 
 fn has_passed(deadline: MonotonicTime) -> Bool { Clock.monotonic() >= deadline }
 
-// If the oldest is still kept then they all are, so a long list isn't gone through for each
-// arrival.
-fn drop_cleared(edit messages: List<Message>) {
-  if messages.first() is some(oldest) and not Kept.has(oldest.id) {
-    messages.retain(message => Kept.has(message.id))
-  }
+fn drop_cleared(edit messages: List<Message>, address: Text?) {
+  messages.retain(message => Kept.has(message.id, address))
 }
 
-// This returns within a second in any case, so that a wait notices a shutdown and lets go of
-// cleared mail.
 fn wait_for_newer(edit connection: Connection, id: Int, address: Text?, deadline: MonotonicTime) {
   if listener.is_draining() { fail listener.EndReason.draining }
   time_left = deadline - Clock.monotonic()
   if time_left <= 0s { return }
 
   // A client that has closed its sending side may still be waiting for the answer.
-  _ = connection.wait_for(
-    mailroom.mail_arrived,
-    min(time_left, 1s),
-    () => Kept.has_newer_than(id, address),
-  )
+  _ = connection.wait_for(mailroom.mail_arrived, time_left, () => Kept.has_newer_than(id, address))
 }
 
-// Returns those that match. Other clients run meanwhile, and it stops if one clears the messages.
+// Returns those that match. Other clients run meanwhile, and it may skip the messages they clear.
 fn select(edit connection: Connection, query: Query, messages: [Message]) -> List<Message> {
   claim if succeeds {
     every message in result { was_picked(query, message) }
@@ -121,11 +121,16 @@ fn select(edit connection: Connection, query: Query, messages: [Message]) -> Lis
   claim if succeeds and not has_seen_clear() { result == matches_in(query, messages) }
 
   var found = List<Message>(), start: Size = 0, shares_batches_from: Size = 0
-  while start < messages.size and Kept.has(messages[start].id) {
+  while start < messages.size {
     invariant start <= messages.size and found == matches_in(query, messages[..start])
     invariant every message in found { was_picked(query, message) }
 
     if listener.is_draining() { fail listener.EndReason.draining }
+    if not Kept.has(messages[start].id, query.to) {
+      start += 1
+      continue
+    }
+
     size = if start < shares_batches_from { 1 } else { batch_size(messages[start..]) }
     if select_batch(edit connection, query, messages[start..start + size]) is some(matching) {
       found += matching
@@ -133,7 +138,7 @@ fn select(edit connection: Connection, query: Query, messages: [Message]) -> Lis
     } else if size > 1 {
       // The limits are for each message, so these are tried again one at a time.
       shares_batches_from = start + size
-    } else if Kept.has(messages[start].id) {
+    } else if Kept.has(messages[start].id, query.to) {
       fail TooComplex { id: messages[start].id }
     }
   }

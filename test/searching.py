@@ -101,12 +101,26 @@ def check_clear_during_search(inspector, pool):
     assert waiting.result() == ids
 
 
+def check_one_inbox_cleared_during_search(inspector, pool):
+    """Bob has a match on each side of the slow mail, and Ann's last is beyond them all."""
+    refund = b"\r\nRefund\r\n"
+    ids = send("ann@x", [refund])
+    send("bob@x", [refund] + [SLOW_MAIL] * 4 + [refund])
+    ids += send("ann@x", [refund])
+    at_once, waiting = start_finding(pool, text="refund"), start_finding(pool, text="refund", count=3, wait=60)
+    assert inspector.ask("CLEAR bob@x") == 6
+    assert at_once.result() == ids
+    ids += send("bob@x", [refund])
+    assert waiting.result() == ids
+
+
 with concurrent.futures.ThreadPoolExecutor(5) as pool, running() as inspector:
     for check in [
         check_many_orders,
         check_others_go_on,
         check_search_that_ends_late,
         check_clear_during_search,
+        check_one_inbox_cleared_during_search,
     ]:
         check(inspector, pool)
         inspector.ask("CLEAR")
