@@ -3,7 +3,7 @@
 must only panic explicitly
 
 import bitset { BitSet }
-import sorted { SortedMap }
+import sorted { Entry, SortedMap }
 import tasks
 import ./envelope { Envelope }
 
@@ -35,7 +35,7 @@ pub data Mail {
   subject: Text?,
   content: List<u8>,
   ambiguous_dots: BitSet,
-}
+} where not envelope.recipients.is_empty()
 
 pub data Message { id: Int, mail: Frozen<Mail> }
 pub data Full {}
@@ -50,10 +50,8 @@ pub type Mailroom {
   holders: Map<Int, Set<Text>> = Map(),  // The mailboxes that still have each message.
 }
   // Each id names one message.
-  claim @messages.is_valid()
-  claim every entry in @messages.entries() {
-    entry.key == entry.value.id and 1 <= entry.key <= @last_id
-  }
+  claim are_stored_by_id(@messages) and is_oldest_first(@kept())
+  claim every message in @kept() { 1 <= message.id <= @last_id }
 
   // An inbox has each kept message that it's a holder of, once and in order, and no others.
   claim every mailbox: Text {
@@ -71,8 +69,8 @@ pub type Mailroom {
   // Nothing but clearing removes or changes a message, or takes it from an inbox.
   claim every method except [clear, clear_inbox] { (old self).kept().is_prefix_of(@kept()) }
   claim every method except [clear, clear_inbox] {
-    every address: Text {
-      (old self).received_by(address).is_prefix_of(@received_by(address))
+    every mailbox: Text {
+      filed(old @inboxes, mailbox).is_prefix_of(filed(@inboxes, mailbox))
     }
   }
 
@@ -81,7 +79,15 @@ pub type Mailroom {
   claim every method { @capacity == old @capacity }
 
 // The kept messages, in order of arrival.
-spec fn Mailroom.kept(self) -> [Message] { @messages.entries().map(entry => entry.value) }
+spec fn Mailroom.kept(self) -> [Message] { values_of(@messages) }
+
+spec fn values_of(messages: SortedMap<Int, Message>) -> [Message] {
+  messages.entries().map(entry => entry.value)
+}
+
+spec fn are_stored_by_id(messages: SortedMap<Int, Message>) -> Bool {
+  messages.is_valid() and every entry in messages.entries() { entry.key == entry.value.id }
+}
 
 // A message counts its bytes, its subject, 1 KiB, and 1 KiB for each recipient.
 spec fn charge_for(mail: Mail) -> Int {
@@ -127,7 +133,6 @@ pub fn Mail.cost(self) -> Int {
 
 // Returns the message's id. Older mail is never dropped to make room.
 pub fn Mailroom.deliver(edit self, take mail: Frozen<Mail>) -> Int fails Full {
-  proved require not mail.envelope.recipients.is_empty()
   claim fails == (charge_for(mail.value) > old @room)
   claim if succeeds { @room == old @room - charge_for(mail.value) }
   claim if fails { identical(self, old self) }
@@ -159,9 +164,67 @@ pub fn Mailroom.deliver(edit self, take mail: Frozen<Mail>) -> Int fails Full {
   mailboxes = mailboxes_of(mail.envelope)
   file_under(edit @inboxes, mailboxes, message)
   @holders[message.id] = mailboxes
-  _ = @messages.put(message.id, message)
+  store(edit @messages, message)
+  prove every name: Text {
+    filed(@inboxes, name) == values_of(@messages).filter(other => holds(@holders, name, other.id))
+  } by {
+    joins_inbox((old self).kept(), message, old @holders, @holders, name)
+  }
+
   mail_arrived.wake_all()
   message.id
+}
+
+proof fn joins_inbox(
+  older: [Message],
+  message: Message,
+  before: Map<Int, Set<Text>>,
+  after: Map<Int, Set<Text>>,
+  mailbox: Str,
+) {
+  require every other in older {
+    holds(after, mailbox, other.id) == holds(before, mailbox, other.id)
+  }
+
+  claim identical(
+    (older + [message]).filter(other => holds(after, mailbox, other.id)),
+    older.filter(other => holds(before, mailbox, other.id))
+      + if holds(after, mailbox, message.id) { [message] } else { [] },
+  )
+
+  filter_same(
+    older,
+    other => holds(after, mailbox, other.id),
+    other => holds(before, mailbox, other.id),
+  )
+}
+
+fn store(edit messages: SortedMap<Int, Message>, message: Message) {
+  proved require are_stored_by_id(messages)
+  proved require every older in values_of(messages) { older.id < message.id }
+  claim are_stored_by_id(messages) and values_of(messages) == values_of(old messages) + [message]
+  claim values_of(old messages).is_prefix_of(values_of(messages))
+  claim every id: Int {
+    messages.has(id) == (id == message.id or (old messages).has(id))
+  }
+
+  prove every entry in messages.entries() { entry.key < message.id }
+  proof counts_below(messages.entries(), message.id, messages.entries().size)
+  _ = messages.put(message.id, message)
+  prove identical(
+    messages.entries(),
+    (old messages).entries() + [Entry { key: message.id, value: message }],
+  )
+}
+
+// The map's claims give a key's place as `count_below`.
+proof fn counts_below(entries: [Entry<Int, Message>], id: Int, place: Int) {
+  require 0 <= place <= entries.size
+  require every at in 0..place { entries[at].key < id }
+  require place == entries.size or entries[place].key >= id
+  claim sorted.count_below(entries, id) == place
+
+  if place > 0 { counts_below(entries[1..], id, place - 1) }
 }
 
 fn mailboxes_of(addressed: Envelope) -> Set<Text> {
@@ -178,6 +241,8 @@ fn file_under(edit inboxes: Map<Text, List<Message>>, mailboxes: Set<Text>, mess
     filed(inboxes, name)
       == filed(old inboxes, name) + if mailboxes.has(name) { [message] } else { [] }
   }
+
+  claim every name: Text { filed(old inboxes, name).is_prefix_of(filed(inboxes, name)) }
 
   for mailbox in mailboxes {
     invariant every name: Text {
@@ -244,7 +309,7 @@ pub fn Mailroom.newer_than(self, id: Int, address: Text?) -> List<Message> {
 
   claim is_oldest_first(result)
 
-  recipient = address else return @messages.iter().greater_than(id).map((_, message) => message)
+  recipient = address else return stored_after(@messages, id)
   newer_in(@inboxes.get(mailbox_of(recipient)) else return [], id)
 }
 
@@ -253,6 +318,30 @@ pub fn Mailroom.has_newer_than(self, id: Int, address: Text?) -> Bool {
 
   recipient = address else return @messages.last() is some(newest) and newest.key > id
   @inboxes.get(mailbox_of(recipient)) is some(messages) and ends_after(messages, id)
+}
+
+fn stored_after(messages: SortedMap<Int, Message>, id: Int) -> List<Message> {
+  proved require are_stored_by_id(messages)
+  claim result == values_of(messages).filter(message => message.id > id)
+
+  proof messages.is_ascending_when_valid()
+  proof splits_at(messages.entries(), id)
+  messages.iter().greater_than(id).map((_, message) => message)
+}
+
+proof fn splits_at(entries: [Entry<Int, Message>], id: Int) {
+  require sorted.is_ascending(entries)
+  require every entry in entries { entry.key == entry.value.id }
+  claim sorted.entries_above(entries, id).map(entry => entry.value)
+    == entries.map(entry => entry.value).filter(message => message.id > id)
+
+  sorted.ranges_split_at_key(entries, sorted.WrappedKey { key: id })
+  older = sorted.entries_up_to(entries, id).map(entry => entry.value)
+  newer = sorted.entries_above(entries, id).map(entry => entry.value)
+  prove identical(entries.map(entry => entry.value), older + newer)
+  filter_none(older, message => message.id > id)
+  filter_all(newer, message => message.id > id)
+  filter_join(older, newer, message => message.id > id)
 }
 
 fn ends_after(messages: [Message], id: Int) -> Bool {
@@ -304,18 +393,126 @@ pub fn Mailroom.clear_inbox(edit self, address: Str) -> Size {
 
   mailbox = mailbox_of(address)
   cleared = @inboxes.swap_remove(mailbox) else return 0
-  for message in cleared {
+  for at, message in cleared {
+    invariant are_stored_by_id(@messages) and is_oldest_first(values_of(@messages))
+    invariant every other in values_of(@messages) { (old self).kept().has(other) }
+    invariant every later in at..cleared.size { values_of(@messages).has(cleared[later]) }
+    invariant @room + values_of(@messages).sum(other => charge_for(other.mail.value)) == @capacity
+    invariant every id: Int { @holders.has(id) == @messages.has(id) }
+    invariant every _, mailboxes in @holders { not mailboxes.is_empty() }
+    invariant every done in 0..at { not holds(@holders, mailbox, cleared[done].id) }
+    invariant every name: Text, id: Int {
+      if holds(@holders, name, id) {
+        holds(old @holders, name, id)
+      } else {
+        name == mailbox or not holds(old @holders, name, id)
+      }
+    }
+
+    invariant every name: Text {
+      name == mailbox
+        or filed(old @inboxes, name)
+          == values_of(@messages).filter(other => holds(old @holders, name, other.id))
+    }
+
     if release(edit @holders, mailbox, message.id) {
-      _ = @messages.remove(message.id)
+      spec before = values_of(@messages)
+      discard(edit @messages, message)
+      prove every name: Text {
+        if name != mailbox {
+          before
+              .filter(other => other.id != message.id)
+              .filter(other => holds(old @holders, name, other.id))
+            == before.filter(other => holds(old @holders, name, other.id))
+        }
+      } by {
+        leaves_inbox(before, old @holders, name, message.id)
+      }
+
       @room += message.mail.cost()
     }
+  }
+
+  prove every other in values_of(@messages) { not holds(@holders, mailbox, other.id) }
+  proof filter_none(values_of(@messages), other => holds(@holders, mailbox, other.id))
+  prove every name: Text {
+    if name != mailbox {
+      values_of(@messages).filter(other => holds(@holders, name, other.id))
+        == values_of(@messages).filter(other => holds(old @holders, name, other.id))
+    }
+  } by {
+    filter_same(
+      values_of(@messages),
+      other => holds(@holders, name, other.id),
+      other => holds(old @holders, name, other.id),
+    )
   }
 
   cleared.size
 }
 
+proof fn leaves_inbox(messages: [Message], holders: Map<Int, Set<Text>>, mailbox: Str, id: Int) {
+  claim if not holds(holders, mailbox, id) {
+    messages.filter(other => other.id != id).filter(other => holds(holders, mailbox, other.id))
+      == messages.filter(other => holds(holders, mailbox, other.id))
+  }
+}
+
+fn discard(edit messages: SortedMap<Int, Message>, message: Message) {
+  proved require are_stored_by_id(messages) and is_oldest_first(values_of(messages))
+  proved require values_of(messages).has(message)
+  claim are_stored_by_id(messages) and is_oldest_first(values_of(messages))
+  claim identical(
+    values_of(messages),
+    values_of(old messages).filter(other => other.id != message.id),
+  )
+  claim every id: Int {
+    messages.has(id) == (id != message.id and (old messages).has(id))
+  }
+
+  claim values_of(messages).sum(other => charge_for(other.mail.value))
+      + charge_for(message.mail.value)
+    == values_of(old messages).sum(other => charge_for(other.mail.value))
+
+  spec before = values_of(messages)
+  spec place = before.find(message) else 0
+  prove messages.entries()[place].key == message.id
+  proof messages.is_ascending_when_valid()
+  proof counts_below(messages.entries(), message.id, place)
+  _ = messages.remove(message.id)
+  prove identical(
+    messages.entries(),
+    (old messages).entries()[..place] + (old messages).entries()[place + 1..],
+  )
+  prove identical(values_of(messages), before[..place] + before[place + 1..])
+  proof leaves_rest(before, place)
+}
+
+proof fn leaves_rest(messages: [Message], place: Int) {
+  require is_oldest_first(messages) and 0 <= place < messages.size
+  claim identical(
+    messages.filter(other => other.id != messages[place].id),
+    messages[..place] + messages[place + 1..],
+  )
+
+  filter_all(messages[..place], other => other.id != messages[place].id)
+  filter_all(messages[place + 1..], other => other.id != messages[place].id)
+  prove identical(messages, messages[..place] + [messages[place]] + messages[place + 1..])
+}
+
 // Takes the mailbox off a message's holders, and returns true if it was the last.
 fn release(edit holders: Map<Int, Set<Text>>, mailbox: Str, id: Int) -> Bool {
+  proved require every _, mailboxes in holders { not mailboxes.is_empty() }
+  claim every _, mailboxes in holders { not mailboxes.is_empty() }
+  claim every other: Int {
+    holders.has(other) == ((old holders).has(other) and not (result and other == id))
+  }
+
+  claim every name: Text, other: Int {
+    holds(holders, name, other)
+      == (holds(old holders, name, other) and not (name == mailbox and other == id))
+  }
+
   edit mailboxes = holders.get(id) else panic("a message in an inbox has holders")
   mailboxes.swap_remove(mailbox)
   if not mailboxes.is_empty() { return false }

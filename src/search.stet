@@ -37,6 +37,11 @@ spec fn matches_by(query: Query, deadline: MonotonicTime) -> [Message] {
 
 spec fn has_seen_clear() -> Bool { Kept.has returned false }
 
+// Whether the search has found this message gone from the mail that it asked for.
+spec fn was_cleared(address: Text?, message: Message) -> Bool {
+  any Kept.has(id, asked) returned false { id == message.id and asked == address }
+}
+
 // Returns the kept messages that match, oldest first, once there are enough.
 pub fn run(edit connection: Connection, query: Query) -> List<Message> {
   // Searching never changes anyone's mail.
@@ -61,6 +66,13 @@ fn run_until(edit connection: Connection, query: Query, deadline: MonotonicTime)
   // Unless mail is cleared, it lists each match that came in time, once and in order.
   claim if succeeds and not has_seen_clear() { result == matches_by(query, deadline) }
 
+  // Whatever else is cleared, a match is only left out if it was cleared itself.
+  claim if succeeds {
+    every message in matches_by(query, deadline) {
+      result.has(message) or was_cleared(query.to, message)
+    }
+  }
+
   // It only times out if those are too few, after a look that began once the time was up.
   claim if fails Refusal(_) {
     has_passed(deadline) returned true
@@ -74,21 +86,46 @@ fn run_until(edit connection: Connection, query: Query, deadline: MonotonicTime)
   loop {
     invariant last_seen == (mail_seen().last()?.id else query.after)
     invariant has_seen_clear() or found == matches_by(query, deadline)
+    invariant every message in matches_by(query, deadline) {
+      found.has(message) or was_cleared(query.to, message)
+    }
+
     invariant every message in found { was_picked(query, message) }
 
     // Mail can arrive in time during a search that ends late, so the last look begins once the time
     // is up.
     is_last_look = has_passed(deadline)
+    spec earlier = matches_by(query, deadline)
     unseen = Kept.newer_than(last_seen, query.to)
     if unseen.last() is some(newest) { last_seen = newest.id }
     in_time = unseen.filter(message => message.mail.accepted <= deadline)
+    spec matches = matches_by(query, deadline)
+    prove identical(matches, earlier + matches_in(query, in_time))
     found += select(edit connection, query, in_time)
+    prove every message in earlier { found.has(message) or was_cleared(query.to, message) }
+    prove every message in matches_in(query, in_time) {
+      found.has(message) or was_cleared(query.to, message)
+    }
+
+    prove every message in matches_by(query, deadline) {
+      found.has(message) or was_cleared(query.to, message)
+    }
 
     // The matches are always checked before an answer, but a long list of them isn't gone through
     // for each arrival.
     if found.size >= query.count or Clock.monotonic() >= next_sweep {
-      drop_cleared(edit found, query.to)
+      spec unswept = found
+      found = without_cleared(found, query.to)
+      prove every message in unswept { found.has(message) or was_cleared(query.to, message) }
+      prove every message in matches { unswept.has(message) or was_cleared(query.to, message) }
+      prove every message in matches { found.has(message) or was_cleared(query.to, message) }
       next_sweep = Clock.monotonic() + sweep_interval
+    }
+
+    prove identical(matches, matches_by(query, deadline))
+    prove every message in matches { found.has(message) or was_cleared(query.to, message) }
+    prove every message in matches_by(query, deadline) {
+      found.has(message) or was_cleared(query.to, message)
     }
 
     if found.size >= query.count { return found }
@@ -99,8 +136,21 @@ fn run_until(edit connection: Connection, query: Query, deadline: MonotonicTime)
 
 fn has_passed(deadline: MonotonicTime) -> Bool { Clock.monotonic() >= deadline }
 
-fn drop_cleared(edit messages: List<Message>, address: Text?) {
-  messages.retain(message => Kept.has(message.id, address))
+fn without_cleared(messages: [Message], address: Text?) -> List<Message> {
+  claim has_seen_clear() or identical(result, messages)
+  claim every message in messages { result.has(message) or was_cleared(address, message) }
+  claim every message in result { messages.has(message) }
+
+  var kept = List<Message>()
+  for at, message in messages {
+    invariant has_seen_clear() or identical(kept, messages[..at])
+    invariant every done in messages[..at] { kept.has(done) or was_cleared(address, done) }
+    invariant every done in kept { messages.has(done) }
+
+    if Kept.has(message.id, address) { kept.push(message) }
+  }
+
+  kept
 }
 
 fn wait_for_newer(edit connection: Connection, id: Int, address: Text?, deadline: MonotonicTime) {
@@ -119,10 +169,20 @@ fn select(edit connection: Connection, query: Query, messages: [Message]) -> Lis
   }
 
   claim if succeeds and not has_seen_clear() { result == matches_in(query, messages) }
+  claim if succeeds {
+    every message in matches_in(query, messages) {
+      result.has(message) or was_cleared(query.to, message)
+    }
+  }
 
   var found = List<Message>(), start: Size = 0, shares_batches_from: Size = 0
   while start < messages.size {
-    invariant start <= messages.size and found == matches_in(query, messages[..start])
+    invariant start <= messages.size
+    invariant has_seen_clear() or found == matches_in(query, messages[..start])
+    invariant every message in matches_in(query, messages[..start]) {
+      found.has(message) or was_cleared(query.to, message)
+    }
+
     invariant every message in found { was_picked(query, message) }
 
     if listener.is_draining() { fail listener.EndReason.draining }
