@@ -97,6 +97,8 @@ def check_full_of_large_messages(inspector):
     assert codes == [250] * 20 + [452] * 4, codes
     assert len(inspector.ask("LIST ann@x")) == 20
     assert len(found_by(inspector, text="x x")) == 20
+    assert inspector.ask("CLEAR ann@x") == 20
+    keep(content)
 
 
 def check_many_messages(inspector):
@@ -110,6 +112,8 @@ def check_many_messages(inspector):
             assert [app.getreply()[0] for _ in range(2000)] == [250, 250, 354, 250] * 500
     assert len(inspector.ask("WAIT 0 100000 ann@x")) == 100_000
     assert len(found_by(inspector, headers={"subject": "Hi"}, count=100_000, wait=0)) == 100_000
+    assert inspector.ask("CLEAR ann@x") == 100_000
+    assert len(inspector.ask("LIST")) == 1
 
 
 with running() as inspector:
