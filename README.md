@@ -39,6 +39,8 @@ wanted = {"to": "ann@example.com", "subject": "Welcome", "after": mark, "wait": 
 [found] = mail.ask(f"FIND {json.dumps(wanted)}")
 assert mail.ask(f"LINKS {found['id']}")[0]["url"] == "https://example.com/confirm?token=abc"
 assert mail.ask(f"FILE {found['id']} 1") == b"%PDF\x00\xff"
+
+mail.ask("CLEAR ann@example.com")
 ```
 
 ## Inspection mode
@@ -65,8 +67,11 @@ If the server has to close the connection, as after five idle minutes, it sends 
 | `FILE id number` | That file's decoded bytes. |
 | `PART id number` | The decoded bytes of any part that `SHOW` lists, even one inside a forwarded message. |
 | `RAW id` | The whole message's bytes, as the application wrote them, apart from the dots described below. |
-| `CLEAR` | Removes everyone's mail, and says how many messages there were. Tests that share a server should use `MARK` and `FIND` instead. |
+| `CLEAR address` | Empties that recipient's inbox, and says how many messages it had. The address is written and compared as `LIST`'s is, and no character is a wildcard. |
+| `CLEAR` | Removes everyone's mail, and says how many messages there were. Tests that share a server should each clear their own address instead. |
 | `QUIT` | `null`, and the connection closes. |
+
+A message with several recipients stays in the others' inboxes when one is cleared, with its envelope unchanged. Once the last is cleared, it's gone and its room is free, so a test should clear every address that it sent to, including any Bcc. Mail that's cleared from an inbox no longer counts toward a wait on that inbox.
 
 `FIND` takes these conditions:
 
@@ -107,9 +112,10 @@ An unknown or repeated key, a value of the wrong type or out of range, an empty 
 - The reply to a body is a 250 if the message was kept, and a 4xx or a 5xx if it wasn't. If the connection ends just then, the message may be kept with no reply. The id in the reply is only tested.
 
 *Keeping*
-- An inbox always has each kept message whose envelope names it, once and in order of arrival, and no others. A message that there's no room for changes nothing.
-- The room that's left is always the total size less what the kept messages count for, as NOTES.md gives it. Clearing removes all the mail and frees all the room, and no id is used twice.
-- Mail is only removed by a line that says `CLEAR`, from a client that hasn't greeted.
+- A message goes to the inbox of each recipient that its envelope names, once and in order of arrival, and to no others. It stays there until that inbox or all the mail is cleared. A message that there's no room for changes nothing.
+- Clearing an address empties its inbox and changes no other. A message is kept just as long as some inbox has it.
+- The room that's left is always the total size less what the kept messages count for, as NOTES.md gives it. `CLEAR` with no address removes all the mail and frees all the room, and no id is used twice.
+- Mail is only removed by a line that says `CLEAR`, from a client that hasn't greeted, and everyone's only by a line that says nothing else. Reading the address from the line is only tested.
 
 *Inspecting*
 - `LIST` and `WAIT` go through each message of the inbox that was asked for, once and in order, and `WAIT` only does so after seeing enough messages there. Parsing the request and writing the JSON are only tested, and so is what happens when a `CLEAR` comes at the same moment.
@@ -117,12 +123,12 @@ An unknown or repeated key, a value of the wrong type or out of range, an empty 
 
 *Searching*
 - A search can't add or remove mail, and `FIND` never answers with fewer messages than it waited for.
-- Each look for mail begins where the last one ended, and is given just the newer messages of the inbox that was asked for, oldest first. Of those, `FIND` only lists ones that passed its test of the conditions. Unless mail is cleared meanwhile, it lists each one that passes and was accepted by its deadline, once and in order, and only times out if they're too few after a last look.
-- Parsing the request and that test of the conditions are only tested. So are `MARK`'s answer, working out the deadline, answering promptly, leaving out cleared mail, and which message is named as too complex.
+- Each look for mail begins where the last one ended, and is given just the newer messages of the inbox that was asked for, oldest first. Of those, `FIND` only lists ones that passed its test of the conditions. Unless mail is cleared meanwhile, it lists each one that passes and was accepted by its deadline, once and in order, and only times out if they're too few after a last look. Whatever is cleared, a list only leaves out such a match if that message was itself cleared.
+- Parsing the request and that test of the conditions are only tested. So are `MARK`'s answer, working out the deadline, answering promptly, leaving out cleared mail, the order of a list and timing out when mail is cleared meanwhile, and which message is named as too complex.
 
 **Checked as it runs:** taking a message apart is stopped at 1 GiB or 30 seconds, and new mail is refused when the process is short of memory.
 
-**Only tested:** that files match their originals byte for byte, and that one with a reused boundary, a faulty header or a short uuencoded line is refused; `SHOW`, `PART`, `FILES`, `TEXT`, `HTML` and `LINKS`; timeouts and shutdown. The tests use generated files, generated bodies in small packets, messages cut at every line, broken headers and reused boundaries, a plain model of the whole server, mail written by Python's own libraries, clients that act at once, searches of 20,000 orders, and messages of the largest size.
+**Only tested:** that files match their originals byte for byte, and that one with a reused boundary, a faulty header or a short uuencoded line is refused; `SHOW`, `PART`, `FILES`, `TEXT`, `HTML` and `LINKS`; timeouts and shutdown. The tests use generated files, generated bodies in small packets, messages cut at every line, broken headers and reused boundaries, a plain model of the whole server, mail written by Python's own libraries, clients that act at once, searches of 20,000 orders, 20,000 addresses cleared one by one, and messages of the largest size.
 
 **Can't be noticed:** damage that leaves a well-formed message. A file comes back short, with no warning, if a line of it is the boundary that opens the next part, if it's all of a forwarded message that was cut off between two lines, or if it has lost the whole of an encoded line.
 
