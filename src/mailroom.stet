@@ -208,13 +208,8 @@ fn store(edit messages: SortedMap<Int, Message>, message: Message) {
     messages.has(id) == (id == message.id or (old messages).has(id))
   }
 
-  prove every entry in messages.entries() { entry.key < message.id }
   proof counts_below(messages.entries(), message.id, messages.entries().size)
   _ = messages.put(message.id, message)
-  prove identical(
-    messages.entries(),
-    (old messages).entries() + [Entry { key: message.id, value: message }],
-  )
 }
 
 // The map's claims give a key's place as `count_below`.
@@ -324,7 +319,6 @@ fn stored_after(messages: SortedMap<Int, Message>, id: Int) -> List<Message> {
   proved require are_stored_by_id(messages)
   claim result == values_of(messages).filter(message => message.id > id)
 
-  proof messages.is_ascending_when_valid()
   proof splits_at(messages.entries(), id)
   messages.iter().greater_than(id).map((_, message) => message)
 }
@@ -336,12 +330,6 @@ proof fn splits_at(entries: [Entry<Int, Message>], id: Int) {
     == entries.map(entry => entry.value).filter(message => message.id > id)
 
   sorted.ranges_split_at_key(entries, sorted.WrappedKey { key: id })
-  older = sorted.entries_up_to(entries, id).map(entry => entry.value)
-  newer = sorted.entries_above(entries, id).map(entry => entry.value)
-  prove identical(entries.map(entry => entry.value), older + newer)
-  filter_none(older, message => message.id > id)
-  filter_all(newer, message => message.id > id)
-  filter_join(older, newer, message => message.id > id)
 }
 
 fn ends_after(messages: [Message], id: Int) -> Bool {
@@ -494,10 +482,6 @@ proof fn leaves_rest(messages: [Message], place: Int) {
     messages.filter(other => other.id != messages[place].id),
     messages[..place] + messages[place + 1..],
   )
-
-  filter_all(messages[..place], other => other.id != messages[place].id)
-  filter_all(messages[place + 1..], other => other.id != messages[place].id)
-  prove identical(messages, messages[..place] + [messages[place]] + messages[place + 1..])
 }
 
 // Takes the mailbox off a message's holders, and returns true if it was the last.

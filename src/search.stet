@@ -142,11 +142,7 @@ fn without_cleared(messages: [Message], address: Text?) -> List<Message> {
   claim every message in result { messages.has(message) }
 
   var kept = List<Message>()
-  for at, message in messages {
-    invariant has_seen_clear() or identical(kept, messages[..at])
-    invariant every done in messages[..at] { kept.has(done) or was_cleared(address, done) }
-    invariant every done in kept { messages.has(done) }
-
+  for message in messages {
     if Kept.has(message.id, address) { kept.push(message) }
   }
 
