@@ -381,7 +381,9 @@ pub fn Mailroom.clear_inbox(edit self, address: Str) -> Size {
 
   mailbox = mailbox_of(address)
   cleared = @inboxes.swap_remove(mailbox) else return 0
+  prove is_oldest_first(cleared)  // So discarding one leaves the later ones.
   for at, message in cleared {
+    // The mailroom's claims hold throughout, except that this mailbox still holds the later ones.
     invariant are_stored_by_id(@messages) and is_oldest_first(values_of(@messages))
     invariant every other in values_of(@messages) { (old self).kept().has(other) }
     invariant every later in at..cleared.size { values_of(@messages).has(cleared[later]) }
@@ -406,6 +408,13 @@ pub fn Mailroom.clear_inbox(edit self, address: Str) -> Size {
     if release(edit @holders, mailbox, message.id) {
       spec before = values_of(@messages)
       discard(edit @messages, message)
+
+      // The rest of this inbox is still kept, and no other inbox had this message.
+      prove every later in at + 1..cleared.size {
+        cleared[later].id != message.id and before.has(cleared[later])
+      }
+
+      prove every later in at + 1..cleared.size { values_of(@messages).has(cleared[later]) }
       prove every name: Text {
         if name != mailbox {
           before
