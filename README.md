@@ -100,11 +100,13 @@ An unknown or repeated key, a value of the wrong type or out of range, an empty 
 
 **No mail can leave.** The compiler checks that the program only listens, and never connects out, writes a file or runs another program. It also checks that the code for a connection never prints or logs, so no password is printed.
 
-**Proved,** each with the place where its proof stops.
+**Proved,** each with the place where its proof stops. For all of them, it's only tested that a line is understood as the right command or request, with the right address or conditions, that it's then passed on to be run, and that an answer's JSON is written correctly.
 
 *Sending*
-- A reset, a new greeting and a message all leave no recipients behind. An accepted MAIL begins an empty envelope, and an accepted RCPT adds its own address. NOOP, VRFY and a command that's refused leave the envelope as it was, and a well-formed command is only refused if it's out of order or over a limit, unless it's for what a body or a sign-in holds. Parsing a line into a command and its address is only tested.
-- A well-formed command gets its reply unless the connection ends first, and a refusal is a 4xx or a 5xx. That an accepted command's code is the right one is only tested.
+- A reset, a new greeting and a message, whether it's kept or refused, all leave no recipients behind.
+- An accepted MAIL begins an empty envelope, and an accepted RCPT adds its own address. NOOP, VRFY and a refused command leave the envelope as it was.
+- A command that's run is only refused if it's out of order or over a limit. The body or sign-in that follows it may still be refused.
+- A command that's run gets its reply unless the connection ends first, and a refusal is a 4xx or a 5xx. That an accepted command's code is the right one is only tested.
 - AUTH never changes the envelope, and a sign-in only begins after a greeting and between messages. It reads one line after each 334, so that line isn't left to be run as a command, and it sends only fixed prompts. Which answers get a 235, a 500, a 501 or a 504 is only tested.
 - A command is never the end of a line that was too long. That one of 2,048 bytes is accepted is only tested.
 - A kept message is every line between DATA and the first lone dot, in order, each less its leading dot and the first of two after a bare LF, under the envelope that its commands built. Stet's listener splits the input into lines. That it ends them only at CR LF is only tested, and given that, no byte of a kept message is skipped.
@@ -115,15 +117,19 @@ An unknown or repeated key, a value of the wrong type or out of range, an empty 
 - A message goes to the inbox of each recipient that its envelope names, once and in order of arrival, and to no others. It stays there until that inbox or all the mail is cleared. A message that there's no room for changes nothing.
 - Clearing an address empties its inbox and changes no other. A message is kept just as long as some inbox has it.
 - The room that's left is always the total size less what the kept messages count for, as NOTES.md gives it. `CLEAR` with no address removes all the mail and frees all the room, and no id is used twice.
-- Mail is only removed by a line that says `CLEAR`, from a client that hasn't greeted, and everyone's only by a line that says nothing else. Reading the address from the line is only tested.
+- Mail is only removed by a line that says `CLEAR`, from a client that hasn't greeted, and everyone's only by a line that says nothing else.
 
 *Inspecting*
-- `LIST` and `WAIT` go through each message of the inbox that was asked for, once and in order, and `WAIT` only does so after seeing enough messages there. Parsing the request and writing the JSON are only tested, and so is what happens when a `CLEAR` comes at the same moment.
-- A request about a message is answered from the one with that id, and is only refused if there's no such message or taking it apart fails. `RAW` sends exactly the kept bytes. `FILE` sends exactly what the strict decoder of Stet's MIME library made of that file. It refuses a file that runs to the end of a message that lacks its closing boundary, or to the end of such a multipart at any depth, and one in which an ambiguous dot was noted. Finding the files and the boundaries, noting where those dots are, noticing other damage, and decoding a file to the original bytes are only tested.
+- `LIST` and `WAIT` list each message of the inbox that was asked for, once and in order, and `WAIT` only does so after seeing enough messages there. When `WAIT` times out is only tested, and so is what happens when a `CLEAR` comes at the same moment.
+- A request about a message is answered from the one with that id. That a sound message or file isn't refused, as `damaged`, `no_part` or `too_complex`, is only tested.
+- `RAW` sends exactly the kept bytes. `FILE` sends exactly what the strict decoder of Stet's MIME library made of that file. Finding the file, and that those bytes are the original's, are only tested.
+- `FILE` refuses a file that runs to the end of a multipart with no closing boundary, at any depth, and one that has an ambiguous dot. Finding the boundaries and those dots, and noticing other damage, are only tested.
 
 *Searching*
 - A search can't add or remove mail, and `FIND` never answers with fewer messages than it waited for.
-- Each look for mail begins where the last one ended, and is given just the newer messages of the inbox that was asked for, oldest first. Of those, `FIND` only lists ones that passed its test of the conditions. Unless mail is cleared meanwhile, it lists each one that passes and was accepted by its deadline, once and in order, and only times out if they're too few after a last look. Whatever is cleared, a list only leaves out such a match if that message was itself cleared.
+- `FIND` only lists messages that it judged to match, from the inbox that `to` names and with ids above `after`. Judging whether a message meets the other conditions is only tested.
+- The search finds each match that was accepted in time, unless that message is itself cleared. If no mail is cleared meanwhile, it finds them once each and oldest first, and only times out if they're too few. That the answer then has all that the search found, in that order, is only tested.
+- It's also only tested that `FIND` leaves out mail that's cleared while it runs, waits for the right time, and answers `too_complex` just when it should, and that `MARK` sends the right id.
 - Parsing the request and that test of the conditions are only tested. So are `MARK`'s answer, working out the deadline, answering promptly, leaving out cleared mail, the order of a list and timing out when mail is cleared meanwhile, and which message is named as too complex.
 
 **Checked as it runs:** taking a message apart is stopped at 1 GiB or 30 seconds, and new mail is refused when the process is short of memory.
