@@ -21,6 +21,9 @@ pub const options: listener.Options = listener.Options {
   crlf: true,        // A dot between bare LFs must not end a message.
   shutdown_timeout: 4s,
   files_per_connection: 0,
+
+  // A few slow searches can look like overload, which would hold up a new client's greeting.
+  queues_new_callers: false,
 }
 
 // What a connection does after a command.

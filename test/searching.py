@@ -81,6 +81,19 @@ def check_others_go_on(inspector, pool):
     assert [search.result() for search in searches] == [[]] * 5
 
 
+def check_new_clients_are_greeted(inspector, pool):
+    """A read among slow searches can look like overload, but nobody waits for a search to end."""
+    send("slow@x", [b"Content-Type: text/html\r\n\r\n" + (b"<p>a" * 20 + b"\r\n") * 600_000])
+    searches = [pool.submit(find, to="slow@x", text="missing") for _ in range(5)]
+    time.sleep(0.3)
+    for _ in range(20):
+        [id] = send("bob@x", [b"\r\nHi\r\n"])
+        assert inspector.ask(f"TEXT {id}") == "Hi\n"
+        time.sleep(0.01)
+    assert not any(search.done() for search in searches)
+    assert [search.result() for search in searches] == [[]] * 5
+
+
 def check_search_that_ends_late(inspector, pool):
     """Both messages arrive while the slow mail is being searched, but only one comes in time."""
     send("slow@x", [SLOW_MAIL] * 5)
@@ -118,6 +131,7 @@ with concurrent.futures.ThreadPoolExecutor(5) as pool, running() as inspector:
     for check in [
         check_many_orders,
         check_others_go_on,
+        check_new_clients_are_greeted,
         check_search_that_ends_late,
         check_clear_during_search,
         check_one_inbox_cleared_during_search,
