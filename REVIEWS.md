@@ -2,14 +2,14 @@
 
 ## 2027-01-06, at 888d355
 
-**No bug found.**
+**No bug found by the review, but the gate then caught a stall that it had missed.** With five slow searches running, a client that connected just after a small `TEXT` could wait seconds for its greeting. That's now fixed, and `check_new_clients_are_greeted` in test/searching.py tests it.
 
 ### What I tried, on the built program
 - 40,000 random sends, clears, lists and searches on a small server, against a model of its inboxes and its room, with shared and repeated recipients.
 - `CLEAR` with quoted, non-ASCII, overlong and malformed addresses; during waits and slow searches; and while eleven clients sent, cleared and waited at once.
 - Filling the 1 GiB with invoices and clearing them by address, four times, with no growth in memory. Clearing 20,000 addresses took 0.6 s.
 - 4,000 random messages from Python's libraries, comparing subjects, names, text and files. By hand: odd MIME trees, charsets and HTML, broken encodings, and prose that looks like uuencode or a boundary.
-- Nine large or crafted messages of up to 49 MiB, where no request took 3 s, and both sides of the 50 MiB limit. With 16 searches of 45 MiB mail running, other clients waited 0.05 s at most.
+- Nine large or crafted messages of up to 49 MiB, where no request took 3 s, and both sides of the 50 MiB limit. With 16 searches of 45 MiB mail running, other clients waited 0.05 s at most, so that trial missed the stall.
 - Pipelined commands, a reset, commands inside a body and a sign-in, a body cut off at its dot, and a shutdown during waits.
 
 ### For the owner to decide
