@@ -1018,6 +1018,19 @@ test "CLEAR with an address removes just that recipient's mail, and frees its ro
   }, total_size: "9000")
 }
 
+test "a blank address is refused, and isn't taken for everyone's" {
+  with_clients(() => {
+    expect send_hello(["ann@x.test"]) == 1 and send_hello(["bob@x.test"]) == 2
+    for request in ["CLEAR ", "clear\t", "LIST  "] {
+      expect ask(request) == "ERR bad_request That isn't a request\r\n"
+    }
+
+    expect ask("CLEAR <>") == "OK 0\r\n" and ids("LIST") == [1, 2]
+    expect ask("CLEAR ann@x.test ") == "OK 1\r\n"
+    expect ask("CLEAR") == "OK 1\r\n"
+  })
+}
+
 test "a message's other recipients keep it, with its whole envelope, until they're cleared too" {
   with_clients(() => {
     expect send_hello(["ann@x", "bob@x"]) == 1
