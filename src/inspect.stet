@@ -11,7 +11,7 @@ import ./views { Answer }
 pub fn handle_connection(edit connection: Connection) {
   // Everyone's mail is only removed when the line that was just read says CLEAR, and nothing else.
   claim before Kept.clear {
-    last lines.read_command returned some(line) and requests.says_clear(line)
+    last lines.read_command returned some(line) and requests.says_only(line, "CLEAR")
   }
 
   // An inbox is only emptied when that line says CLEAR and its address.

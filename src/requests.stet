@@ -47,8 +47,9 @@ pub table Refusal | message: Str {
   timed_out       | "That many messages didn't arrive in time"
 }
 
-pub spec fn says_clear(line: [u8]) -> Bool {
-  line.utf8() is some(text) and text.trim().upper_ascii() == "CLEAR"
+// Whether the line is that word, with nothing at all after it.
+pub spec fn says_only(line: [u8], word: Str) -> Bool {
+  line.utf8() is some(text) and text.trim_start().upper_ascii() == word
 }
 
 pub spec fn says_clear_inbox(line: [u8], address: Str) -> Bool {
@@ -58,7 +59,8 @@ pub spec fn says_clear_inbox(line: [u8], address: Str) -> Bool {
 }
 
 pub fn parse(line: [u8]) -> Request? {
-  claim if result is some(:clear(none)) { says_clear(line) }
+  claim if result is some(:list(none)) { says_only(line, "LIST") }
+  claim if result is some(:clear(none)) { says_only(line, "CLEAR") }
   claim if result is some(:clear(some(address))) { says_clear_inbox(line, address) }
 
   (verb, arguments) = cut_word(try line.utf8())
