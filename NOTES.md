@@ -17,6 +17,7 @@ None.
 11. Searching never changes anyone's mail.
 12. After I clear an address, its inbox has only mail that was accepted since.
 13. Mail that the server no longer keeps takes up no room.
+14. Everyone's mail is only removed by a line that's the word `CLEAR`, with nothing after it.
 
 ## Other rules
 Sending:
@@ -54,6 +55,7 @@ Inspecting:
 - A link's text ends at its `</a>` or the next `<a>`. One that begins in a table's cell or caption ends with that at the latest, whether or not its end tag is written. One around a whole table isn't ended by the table's cells.
 
 Clearing:
+- An address is blank if it's all whitespace, as Unicode has it. Blanks before a request's first word are ignored, even before a bare `CLEAR`.
 - `CLEAR address` leaves a message in its other recipients' inboxes, by rule 6. The server keeps it until the last of those is cleared.
 - Until then it can be read by its id, `LIST` with no address and `FIND` with no `to` have it, its envelope names all its recipients, and it takes up as much room as it did.
 

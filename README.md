@@ -55,7 +55,7 @@ If the server has to close the connection, as after five idle minutes, it sends 
 
 | Request | Answer |
 |-|-|
-| `LIST address` | That recipient's messages, oldest first: `[{id, sender, recipients, subject, received, size}]`. The sender and recipients are the envelope's. With no address, it lists all the mail. |
+| `LIST address` | That recipient's messages, oldest first: `[{id, sender, recipients, subject, received, size}]`. The sender and recipients are the envelope's. The word alone lists all the mail. |
 | `WAIT seconds count address` | The same, once that recipient has at least `count` messages. It can wait up to 600 seconds. |
 | `MARK` | The id of the last message that was accepted, or 0 if there's been none. `CLEAR` doesn't change it. |
 | `FIND {…}` | As `LIST`, with the messages that meet every condition in that JSON object. `FIND {}` lists them all. |
@@ -70,6 +70,8 @@ If the server has to close the connection, as after five idle minutes, it sends 
 | `CLEAR address` | Empties that recipient's inbox, and says how many messages it had. The address is written and compared as `LIST`'s is, and no character is a wildcard. |
 | `CLEAR` | Removes everyone's mail, and says how many messages there were. Tests that share a server should each clear their own address instead. |
 | `QUIT` | `null`, and the connection closes. |
+
+`LIST` or `CLEAR` with only whitespace after it is a `bad_request`, so an empty address is never taken for everyone's.
 
 A message with several recipients stays in the others' inboxes when one is cleared, with its envelope unchanged. Once the last is cleared, it's gone and its room is free, so a test should clear every address that it sent to, including any Bcc. Mail that's cleared from an inbox no longer counts toward a wait on that inbox.
 
@@ -117,7 +119,7 @@ An unknown or repeated key, a value of the wrong type or out of range, an empty 
 - A message goes to the inbox of each recipient that its envelope names, once and in order of arrival, and to no others. It stays there until that inbox or all the mail is cleared. A message that there's no room for changes nothing.
 - Clearing an address empties its inbox and changes no other. A message is kept just as long as some inbox has it.
 - The room that's left is always the total size less what the kept messages count for, as NOTES.md gives it. `CLEAR` with no address removes all the mail and frees all the room, and no id is used twice.
-- Mail is only removed by a line that says `CLEAR`, from a client that hasn't greeted, and everyone's only by a line that says nothing else.
+- Mail is only removed by a line that says `CLEAR`, from a client that hasn't greeted, and everyone's only by a line that has nothing after that word, not even a space.
 
 *Inspecting*
 - `LIST` and `WAIT` list each message of the inbox that was asked for, once and in order, and `WAIT` only does so after seeing enough messages there. When `WAIT` times out is only tested, and so is what happens when a `CLEAR` comes at the same moment.

@@ -1,5 +1,6 @@
 // Parses a line from a connection that's in inspection mode.
 import json
+import unicode
 import ./phrases { Phrase }
 
 // A client that leaves during a wait keeps its connection's slot until the wait ends.
@@ -63,10 +64,15 @@ pub fn parse(line: [u8]) -> Request? {
   claim if result is some(:clear(none)) { says_only(line, "CLEAR") }
   claim if result is some(:clear(some(address))) { says_clear_inbox(line, address) }
 
-  (verb, arguments) = cut_word(try line.utf8())
+  text = try line.utf8()
+  (verb, arguments) = cut_word(text)
+
+  // A word with only blanks after it is neither of these, so an empty address isn't everyone's.
+  is_bare = text.trim_start() == verb
+  has_arguments = not unicode.trim(arguments).is_empty()
   match (verb.upper_ascii()[..], arguments.words().list()) {
-    ("LIST", []) => :list(none)
-    ("LIST", _) => :list(address_in(arguments))
+    ("LIST", _) if is_bare => :list(none)
+    ("LIST", _) if has_arguments => :list(address_in(arguments))
     ("WAIT", [seconds, count, _, ..]) => :wait(
       try Seconds.of(try seconds.to_int()),
       try Size.of(try count.to_int()),
@@ -82,8 +88,8 @@ pub fn parse(line: [u8]) -> Request? {
     ("FILE", [id, number]) => :read(try id.to_int(), :file(try number.to_int()))
     ("MARK", []) => :mark
     ("FIND", _) => :find(try parse_query(arguments))
-    ("CLEAR", []) => :clear(none)
-    ("CLEAR", _) => :clear(address_in(arguments))
+    ("CLEAR", _) if is_bare => :clear(none)
+    ("CLEAR", _) if has_arguments => :clear(address_in(arguments))
     ("QUIT", []) => :quit
     else => none
   }

@@ -50,6 +50,15 @@ test "each request about a message names its id and its view" {
 expect parse("LIST <>") == :list("")
 expect parse("CLEAR <>") == :clear("")
 
+test "LIST and CLEAR mean everyone's mail by themselves, and nothing before a blank" {
+  (verb, everyone): (Str, Request) = each(("LIST", :list(none)), ("clear", :clear(none)))
+  expect parse(verb) == everyone and parse(" {verb}") == everyone
+  blanks = [" ", "\t", "\r", "\u{B}", "\u{C}", "\u{A0}", "\u{3000}"]
+  for first in blanks {
+    for second in blanks[..] + [""] { expect parse("{verb}{first}{second}") is none }
+  }
+}
+
 expect parse("WAIT 5 1\tann@x") == :wait(5, 1, "ann@x")
 
 type Blank = u8 where it is (' ' | '\t')
@@ -60,7 +69,7 @@ test "a request means the same whatever blanks are between its words" (gaps: [Ga
     ["WAIT", "5", "1", `"a b"@x`],
     ["LIST", "<ann@x>"],
     ["FILE", "7", "2"],
-    ["CLEAR"],
+    ["MARK"],
     ["CLEAR", `"a b"@x`],
   )
   var line = List<u8>()
