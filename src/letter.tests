@@ -219,10 +219,11 @@ test "a forwarded message isn't searched for links" {
 
 // ## Files
 
-test "a uuencoded block in the text is a file, which is refused if it has no end" {
+test "a uuencoded block in the text is a file, unless it has no end" {
   start = plain("Hi\r\nbegin 644 a.txt\r\n#86)C\r\n")
   expect open("{start}`\r\nend\r\n").file_bytes(1) == "abc"
-  expect open(start).file_bytes(1) fails :damaged
+  expect open(start).file_bytes(1) fails :no_part
+  expect open(start).text() == "Hi\nbegin 644 a.txt\n#86)C\n"
 }
 
 test "a uuencoded file with a line that's too short is refused" {

@@ -622,6 +622,39 @@ test "LINKS says where each link goes and what it looks like" {
   })
 }
 
+fn deliver_lines(lines: [Str]) { deliver("\r\n{lines.join("\r\n")}\r\n") }
+
+test "prose that begins like a uuencoded file keeps its words and its links" {
+  with_clients(() => {
+    deliver_lines(["Here is a way to", "begin 2027 with a saving:", "$20 OFF", "Use it."])
+    expect ask("TEXT 1\r\nFILES 1").lines()
+      == [`OK "Here is a way to\nbegin 2027 with a saving:\n$20 OFF\nUse it.\n"`, "OK []"]
+    expect found_by(`{"text":"begin 2027"}`) == [1]
+
+    url = "https://x.test/plan?t=1"
+    deliver_lines(["You can", "begin 2027 at {url}", "-".repeat(20)])
+    expect ask("LINKS 2\r\nFILES 2").lines()
+      == [`OK [{"url":"URL","text":"URL","version":"plain"}]`.replace("URL", url), "OK []"]
+  })
+}
+
+test "only a block that has its end is a file, even beside one that hasn't" {
+  prose = "begin 2027 with a saving:\r\n$20 OFF\r\nUse it."
+  with_clients(() => {
+    for line in ["#86)C", "#86)"] {
+      deliver_lines([prose, "begin 644 a.txt", line, "`", "end", "Bye"])
+    }
+
+    expect ask("TEXT 1").lines() == [`OK "begin 2027 with a saving:\n$20 OFF\nUse it.\n\nBye\n"`]
+    expect ask("FILES 1").starts_with(`OK [{"number":1,"name":"a.txt",`)
+    expect ask("FILES 1").count(`"number"`) == 1 and ask("FILE 1 1") == "BYTES 3\r\nabc"
+    expect ask("FILE 2 1").starts_with("ERR damaged ")
+
+    deliver_lines(["Hi", "begin 644 a.txt", "#86)C"])
+    expect ask("TEXT 3\r\nFILES 3").lines() == [`OK "Hi\nbegin 644 a.txt\n#86)C\n"`, "OK []"]
+  })
+}
+
 // ## Searching
 
 test "MARK is the id of the last message that was accepted, even after CLEAR" {
