@@ -226,6 +226,41 @@ test "a uuencoded block in the text is a file, unless it has no end" {
   expect open(start).text() == "Hi\nbegin 644 a.txt\n#86)C\n"
 }
 
+table Passage | lines: Str {
+  prose       | "See https://x/prose\n"
+  blank       | "\n"
+  offer       | "begin 2027 with a saving:\n$20 OFF\n"
+  ruled_off   | "begin 100 days at https://x/plan\n--------------------\n"
+  only_begun  | "begin 644 a\n"
+  cut_off     | "begin 644 a\n#86)C\n`\n"
+  almost_file | "begin 644 a\n#86)C\nend of it\n"
+  file        | "begin 644 a\n#86)C\n`\nend\n"
+}
+
+test "every line of a text is read as it was written, unless it's in a block that has its end" (
+  passages: List<Passage>,
+) {
+  ending = each("\r\n", "\n")
+  text = plain(passages.map(passage => passage.lines).join("").replace("\n", ending))
+  (content, other_files) = each(
+    (text, 0),
+    (multipart("mixed", [text, attachment("b", "x-uuencode", Passage.cut_off.lines)]), 1),
+    (multipart("alternative", [text, page("")]), 0),
+  )
+
+  // A file parts the text around it, and what's only blank there isn't shown.
+  file_count = passages.count(passage => passage is :file)
+  written = passages.map(passage => passage.lines).join("")
+  pieces = written.split_text(Passage.file.lines).list()
+  shown = if file_count == 0 { pieces } else { pieces.filter(piece => not piece.is_blank()) }
+
+  letter = open(content)
+  expect letter.text() == shown.join("\n") and letter.text_versions()[0] == letter.text()
+  expect letter.links().size == written.count("https://")
+  expect letter.files().size == file_count + other_files
+  for number in 1..=file_count { expect letter.file_bytes(number) == "abc" }
+}
+
 test "a uuencoded file with a line that's too short is refused" {
   block = "begin 644 a.txt\r\n#86)\r\n`\r\nend\r\n"
   letter = open(each(plain(block), attachment("a.txt", "x-uuencode", block)))
