@@ -49,7 +49,8 @@ Inspecting:
 - A message is `too_complex` past 100 levels, 10,000 parts, 1 MiB of headers in one part or 998 bytes in a boundary, and `SHOW` then gives what was read and names the problem. So is a request that would list over 100,000 links, or take over 1 GiB or 30 seconds of work. `RAW` still has the message.
 - A header that's neither encoded nor UTF-8 is read in the first charset that the message names. For the `subject` that `LIST` gives, that has to be in its first MiB. `SHOW` may be slow on a crafted header, up to its 30 seconds.
 - `TEXT` and `HTML` end lines with LF, and show bytes that are invalid in their charset as U+FFFD. Files keep their own line endings and charset.
-- A file's name has its folders removed. A uuencoded block in the plain text counts as a file.
+- A file's name has its folders removed.
+- Where a uuencoded file parts a text, `TEXT` joins the pieces with a line break, and leaves out any that's blank. Blocks aren't looked for in a text that's in Base64 or quoted-printable.
 - CSS isn't applied, so text and links that it would hide are included. Images are read as their alt text.
 - A link is the href of an `<a>` or `<area>`, or an http or https URL that's written in the text, less any punctuation after it. A last `/`, `-`, `_`, `=` or the like is kept. Most punctuation from outside ASCII ends a written URL even with no space after it, unless the URL is in angle brackets. A link that's in both versions is listed twice. Files and forwarded messages aren't searched.
 - A link's text ends at its `</a>` or the next `<a>`. One that begins in a table's cell or caption ends with that at the latest, whether or not its end tag is written. One around a whole table isn't ended by the table's cells.

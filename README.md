@@ -96,6 +96,8 @@ To wait for mail, add `wait`, in whole seconds from 0 to 600, and perhaps `count
 
 An unknown or repeated key, a value of the wrong type or out of range, an empty string for any key but `sender`, and `count` without `wait` are a `bad_request`.
 
+**A uuencoded block in the plain text** is a file only if its `end` line comes before the next block begins and before that text ends. Otherwise it's text, exactly as written. Prose can't always be told from such a file, so the rule has a limit each way. A real file that was cut off is shown as text, with no warning. And prose that begins like a block, as `begin 2027 with a saving:` above `$20 OFF` does, is taken for a file as far as any later line that's just `end`.
+
 **Two dots after a bare LF** are kept as one, since senders such as Python's `sendmail` double a dot there. Another sender may have meant both, so `SHOW` names the problem `ambiguous_dots`, and a file or part that lost such a dot is `damaged`. `TEXT`, `HTML`, `LINKS` and `RAW` give no such warning, and answer with the dot removed. Mail whose lines all end with CR LF never has this problem.
 
 ## How sure it is
@@ -142,4 +144,4 @@ An unknown or repeated key, a value of the wrong type or out of range, an empty 
 
 ## The code
 
-In src/, **talk** handles an SMTP connection, using **commands**, **envelope**, **session**, **sign_in** and **body**, and hands each message to the **mailroom**. **inspect** handles inspection mode, using **requests** and **views**. **search** carries out a `FIND`, using **conditions** and **phrases**, and **limited** keeps slow reading from holding up other clients. **letter** takes a message apart with Stet's MIME library, **framing** finds the parts whose edges are in doubt, **uuencode** finds lines that were cut short, and **reading**, **tables** and **urls** find its words and links.
+In src/, **talk** handles an SMTP connection, using **commands**, **envelope**, **session**, **sign_in** and **body**, and hands each message to the **mailroom**. **inspect** handles inspection mode, using **requests** and **views**. **search** carries out a `FIND`, using **conditions** and **phrases**, and **limited** keeps slow reading from holding up other clients. **letter** takes a message apart with Stet's MIME library, **contents** sorts the parts into its text and its files, **framing** finds those whose edges are in doubt, **uuencode** finds blocks with no end and lines that were cut short, and **reading**, **tables** and **urls** find its words and links.

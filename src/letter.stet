@@ -2,6 +2,7 @@
 import bitset { BitSet }
 import json { Json }
 import extra/mime
+import ./contents
 import ./framing { Framing }
 import ./reading { Link }
 import ./requests { Refusal }
@@ -134,13 +135,13 @@ fn visit_parts<E>(part: mime.Part, depth: Size, visit: fn(mime.Part, Size) fails
 // What a reader who prefers plain text would see. Where there's only HTML, it's that HTML's words.
 pub fn Letter.text(self) -> Text fails Refusal {
   @check_fully_read()
-  words_of(@root.body_parts("text/plain"))
+  words_of(contents.texts(@root, "text/plain"))
 }
 
 // What `text` gives, and then what it would give with no plain version, unless that's the same.
 pub fn Letter.text_versions(self) -> List<Text> fails Refusal {
   @check_fully_read()
-  (plain, rich) = (@root.body_parts("text/plain"), @root.body_parts("text/html"))
+  (plain, rich) = (contents.texts(@root, "text/plain"), contents.texts(@root, "text/html"))
   is_same = plain.map(part => part.start) == rich.map(part => part.start)
   if is_same { [words_of(plain)] } else { [words_of(plain), words_of(rich)] }
 }
@@ -153,7 +154,7 @@ fn words_of(parts: [mime.Part]) -> Text {
 
 pub fn Letter.html(self) -> Text? fails Refusal {
   @check_fully_read()
-  pages = @root.body_parts("text/html")
+  pages = contents.texts(@root, "text/html")
     .filter_map(part => if is_html(part) { text_of(part) } else { none })
   if pages.is_empty() { none } else { pages.join("\n") }
 }
@@ -161,9 +162,9 @@ pub fn Letter.html(self) -> Text? fails Refusal {
 // The links in both versions of the text. One that's in both is listed for each.
 pub fn Letter.links(self) -> List<Link> fails Refusal {
   @check_fully_read()
-  plain_parts = @root.body_parts("text/plain")
+  plain_parts = contents.texts(@root, "text/plain")
   seen = Set.of(plain_parts.map(part => part.start))
-  other_parts = @root.body_parts("text/html").filter(part => not seen.has(part.start))
+  other_parts = contents.texts(@root, "text/html").filter(part => not seen.has(part.start))
 
   var links = List<Link>()
   for part in plain_parts + other_parts {
@@ -199,7 +200,7 @@ fn has_type_parameter(part: mime.Part, name: Str, value: Str) -> Bool {
 pub fn Letter.files(self) -> List<File> fails Refusal {
   @check_fully_read()
   var files = List<File>()
-  for at, part in @root.attachments() {
+  for at, part in contents.files(@root) {
     files.push(File {
       number: at + 1,
       name: part.headers.file_name(),
@@ -215,7 +216,7 @@ pub fn Letter.files(self) -> List<File> fails Refusal {
 // The names that `files` gives, without the work of decoding each file.
 pub fn Letter.file_names(self) -> List<Text> fails Refusal {
   @check_fully_read()
-  @root.attachments().filter_map(part => part.headers.file_name())
+  contents.files(@root).filter_map(part => part.headers.file_name())
 }
 
 // Applications often leave out the brackets, or put a file's name in them, so it isn't parsed as a
@@ -230,7 +231,7 @@ pub fn Letter.file_bytes(self, number: Int) -> List<u8> fails Refusal {
   // The bytes are what the strict decoder made of that file, after its edges were checked.
   claim if succeeds {
     1 <= number
-      and last mime.Part.attachments(@root) returned files
+      and last contents.files(@root) returned files
       and files.get(number - 1) is some(file)
       and last mime.Part.decoded_body_strict(file) returned result
       and last Framing.is_certain(@framing, file) returned true
@@ -240,7 +241,7 @@ pub fn Letter.file_bytes(self, number: Int) -> List<u8> fails Refusal {
   }
 
   @check_fully_read()
-  attachments = @root.attachments()
+  attachments = contents.files(@root)
   if not (1 <= number <= attachments.size) { fail Refusal.no_part }
   @exact_bytes(attachments[number - 1]) else fail Refusal.damaged
 }
