@@ -655,6 +655,49 @@ test "only a block that has its end is a file, even beside one that hasn't" {
   })
 }
 
+const earlier_body = "--b\r\n\r\nOld code 1111\r\n--b\r\nContent-Type: text/html\r\n\r\n"
+  + "<a href=\"https://x.test/old\">Old</a>\r\n--b--"
+
+fn deliver_with_earlier(disposition: Str) {
+  earlier = samples.leaf(
+    "Content-Type: multipart/alternative; boundary=b\nContent-Disposition: {disposition}",
+    earlier_body,
+  )
+  deliver(
+    samples.leaf(
+      "Content-Type: multipart/mixed; boundary=a",
+      "--a\r\n\r\nSee the attached.\r\n--a\r\n{earlier}\r\n--a--\r\n",
+    )
+  )
+}
+
+test "a multipart that's marked as an attachment is one file, and not the message's text" {
+  with_clients(() => {
+    deliver_with_earlier(`attachment; filename="earlier.eml"`)
+    expect ask("TEXT 1\r\nHTML 1\r\nLINKS 1\r\nFILES 1").lines() == [
+      `OK "See the attached."`,
+      "OK null",
+      "OK []",
+      `OK [{"number":1,"name":"earlier.eml","content_type":"multipart/alternative","content_id":null,"size":97}]`,
+    ]
+    for request in ["FILE 1 1", "PART 1 3"] { expect ask(request) == "BYTES 97\r\n{earlier_body}" }
+    expect ask("PART 1 4") == "BYTES 13\r\nOld code 1111"
+    expect found_by(`{"file":"earlier.eml"}`) == [1]
+    expect found_by(`{"text":"old code"}`) == [] and found_by(`{"link":"/old"}`) == []
+  })
+}
+
+test "a multipart that's marked as inline is part of the message's text" {
+  with_clients(() => {
+    deliver_with_earlier("inline")
+    expect ask("TEXT 1\r\nLINKS 1\r\nFILES 1").lines() == [
+      `OK "See the attached.\nOld code 1111"`,
+      `OK [{"url":"https://x.test/old","text":"Old","version":"html"}]`,
+      "OK []",
+    ]
+  })
+}
+
 // ## Searching
 
 test "MARK is the id of the last message that was accepted, even after CLEAR" {
