@@ -295,6 +295,64 @@ test "files are listed in order, with inline images and without the message's ow
   expect letter.file_bytes(each(0, 4)) fails :no_part
 }
 
+table Disposition | header: Str                           | is_attachment: Bool {
+  unmarked        | ""                                    | false
+  inline          | "Content-Disposition: inline; filename=attachment\r\n" | false
+  named           | "Content-Disposition: attachment; filename=a.eml\r\n" | true
+  unnamed         | "Content-Disposition: attachment\r\n" | true
+  oddly_written   | "content-disposition:\r\n (kept) ATTACHMENT\r\n" | true
+}
+
+type Subtype = mixed | alternative | related | signed
+type Shape = words | page | image | forward(Shape) | group(Disposition, Subtype, List<Shape>)
+
+// Has the numbers that SHOW will give to the multiparts that are attached to the message itself.
+type Composer { part_count: Int = 0, attached: List<Int> = [] }
+
+// Every word, link and name inside an attachment or a forward says "theirs".
+fn Composer.write(edit self, shape: Shape, owner: Str) -> Text {
+  @part_count += 1
+  number = @part_count
+  match shape {
+    :words => plain("https://{owner}")
+    :page => page("<a href=https://{owner}>{owner}</a>")
+    :image => leaf("Content-Type: image/png; name={owner}", "PNG")
+    :forward(inner) => leaf("Content-Type: message/rfc822", @write(inner, "theirs"))
+    :group(disposition, subtype, shapes) => {
+      is_attached = disposition.is_attachment and number > 1
+      if is_attached and owner == "ours" { @attached.push(number) }
+      var body = ""
+      for inner in shapes + [:words] {
+        body.add("--{number}x\r\n{@write(inner, if is_attached { "theirs" } else { owner })}\r\n")
+      }
+
+      header = "{disposition.header}Content-Type: multipart/{subtype.name}; boundary={number}x"
+      "{header}\r\n\r\n{body}--{number}x--"
+    }
+  }
+}
+
+test "nothing in an attachment is the message's text, link or file, wherever it's attached" (
+  disposition: Disposition,
+  shapes: List<Shape>,
+) {
+  var composer = Composer {}
+  letter = open(composer.write(:group(disposition, :mixed, [Shape.words] + shapes), "ours"))
+  expect letter.text().starts_with("https://ours")
+  shown = letter.text_versions() + [letter.html() else ""] + letter.links().map(link => link.url)
+  expect not (shown + letter.file_names()).any(text => text.contains("theirs"))
+
+  outline = letter.outline()
+  expect outline.size == composer.part_count
+  files = letter.files().filter(file => file.content_type.starts_with("multipart/"))
+  expect files.size == composer.attached.size
+  for at, number in composer.attached {
+    expect files[at].name == outline[number - 1].name
+    expect files[at].content_type == outline[number - 1].content_type
+    expect letter.file_bytes(files[at].number) == letter.part_bytes(number)
+  }
+}
+
 test "a file's content id is what its page's cid: URL would say" {
   (written, id): (Str, Text?) = each(
     ("<logo@app>", "logo@app"),
