@@ -18,6 +18,7 @@ None.
 12. After I clear an address, its inbox has only mail that was accepted since.
 13. Mail that the server no longer keeps takes up no room.
 14. Everyone's mail is only removed by a line that's the word `CLEAR`, with nothing after it.
+15. A message's text has its own words, and none of an attachment's.
 
 ## Other rules
 Sending:
@@ -50,6 +51,7 @@ Inspecting:
 - A header that's neither encoded nor UTF-8 is read in the first charset that the message names. For the `subject` that `LIST` gives, that has to be in its first MiB. `SHOW` may be slow on a crafted header, up to its 30 seconds.
 - `TEXT` and `HTML` end lines with LF, and show bytes that are invalid in their charset as U+FFFD. Files keep their own line endings and charset.
 - A file's name has its folders removed.
+- A message's own outermost multipart is read as its text even if it's marked `attachment`, and so is one that only has a name.
 - Where a uuencoded file parts a text, `TEXT` joins the pieces with a line break, and leaves out any that's blank. Blocks aren't looked for in a text that's in Base64 or quoted-printable.
 - CSS isn't applied, so text and links that it would hide are included. Images are read as their alt text.
 - A link is the href of an `<a>` or `<area>`, or an http or https URL that's written in the text, less any punctuation after it. A last `/`, `-`, `_`, `=` or the like is kept. Most punctuation from outside ASCII ends a written URL even with no space after it, unless the URL is in angle brackets. A link that's in both versions is listed twice. Files and forwarded messages aren't searched.

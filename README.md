@@ -63,9 +63,9 @@ If the server has to close the connection, as after five idle minutes, it sends 
 | `TEXT id` | The plain text. For a message that has only HTML, it's that HTML's words. |
 | `HTML id` | The HTML, or null. |
 | `LINKS id` | `[{url, text, version}]`, where `version` is `plain` or `html`. |
-| `FILES id` | Attachments, inline images and forwarded messages: `[{number, name, content_type, content_id, size}]`. |
+| `FILES id` | Attachments, inline images and forwarded messages: `[{number, name, content_type, content_id, size}]`. A multipart inside the message that's marked `attachment` is one file, and nothing in it is the message's own text, link or file. |
 | `FILE id number` | That file's decoded bytes. |
-| `PART id number` | The decoded bytes of any part that `SHOW` lists, even one inside a forwarded message. |
+| `PART id number` | The decoded bytes of any part that `SHOW` lists, even one inside a forwarded message or an attached multipart. |
 | `RAW id` | The whole message's bytes, as the application wrote them, apart from the dots described below. |
 | `CLEAR address` | Empties that recipient's inbox, and says how many messages it had. The address is written and compared as `LIST`'s is, and no character is a wildcard. |
 | `CLEAR` | Removes everyone's mail, and says how many messages there were. Tests that share a server should each clear their own address instead. |

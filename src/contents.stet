@@ -1,11 +1,13 @@
-// Sorts a message's parts into its own text and its files. The library does that, but it also takes
-// prose for a uuencoded file, so it's shown a tree that it can't misread.
+// Sorts a message's parts into its own text and its files. The library does that, but it reads an
+// attached multipart as text, and prose as a uuencoded file. So it's shown a tree that it can't
+// misread.
 import extra/mime { Part }
 import ./uuencode
 
 // The parts of the message's own text, in order. `prefer` is "text/plain" or "text/html".
 pub fn texts(root: Part, prefer: Str) -> List<Part> {
   var tree = copy root, texts = List<Part>()
+  close_attachments(edit tree)
   put_stand_ins(edit tree)
   for chosen in tree.body_parts(prefer) {
     text = with_real_body(chosen, root)
@@ -18,7 +20,32 @@ pub fn texts(root: Part, prefer: Str) -> List<Part> {
 
 // The attachments, inline images and forwarded messages, in order.
 pub fn files(root: Part) -> List<Part> {
-  root.attachments().filter(file => not uuencode.is_unended_block(file))
+  var tree = copy root, files = List<Part>()
+  close_attachments(edit tree)
+  for file in tree.attachments() {
+    if not uuencode.is_unended_block(file) { files.push(with_real_body(file, root)) }
+  }
+
+  files
+}
+
+// Makes each multipart inside `outer` that's marked as an attachment into a single part.
+fn close_attachments(edit outer: Part) {
+  for edit inner in outer.parts {
+    if inner.headers.content_type().starts_with("multipart/") and is_attachment(inner.headers) {
+      inner.is_multipart = false
+      inner.parts = []
+    } else if inner.is_multipart {
+      close_attachments(edit inner)
+    }
+  }
+}
+
+// The mark can have comments and quotes, so this asks the library about a text that's marked alike.
+fn is_attachment(headers: mime.Headers) -> Bool {
+  disposition = headers.get("content-disposition") else return false
+  marked_text = concat(["Content-Disposition: ", disposition, "\r\n\r\n-"])
+  mime.parse(marked_text, mime.Limits {}).0.body_parts("text/plain").is_empty()
 }
 
 // A text that has a block with no end gets a shorter stand-in for its body. The library would cut
@@ -31,15 +58,16 @@ fn put_stand_ins(edit part: Part) {
   }
 }
 
-fn with_real_body(text: Part, root: Part) -> Part {
+// Returns a part of the altered tree, with the bytes that the message has there.
+fn with_real_body(part: Part, root: Part) -> Part {
   from root
 
   Part {
-    headers: text.headers,
-    body: root.body[text.body_start - root.body_start..text.end - root.body_start],
-    start: text.start,
-    body_start: text.body_start,
-    end: text.end,
+    headers: part.headers,
+    body: root.body[part.body_start - root.body_start..part.end - root.body_start],
+    start: part.start,
+    body_start: part.body_start,
+    end: part.end,
     is_multipart: false,
     parts: [],
   }
