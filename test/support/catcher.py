@@ -13,9 +13,11 @@ PORT = int(os.environ["PORT"])
 
 
 @contextlib.contextmanager
-def running():
+def running(memory=None):
     """Yields an inspector, and then checks that the server stops cleanly."""
-    server = subprocess.Popen([os.environ["PROGRAM"], "--port", str(PORT)], stdout=subprocess.PIPE)
+    environment = {**os.environ, "STET_MEMORY": memory} if memory else None
+    command = [os.environ["PROGRAM"], "--port", str(PORT)]
+    server = subprocess.Popen(command, stdout=subprocess.PIPE, env=environment)
     try:
         assert server.stdout.readline() == f"listening on port {PORT}\n".encode()
         yield Inspector(port=PORT)
@@ -23,6 +25,7 @@ def running():
         assert server.wait(30) == 0
     finally:
         server.kill()
+        server.wait()
 
 
 def connect():
