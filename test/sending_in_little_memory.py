@@ -1,6 +1,7 @@
 #!/usr/bin/env python3
 """Sends more than fits under a memory limit. Each sender has to be told what became of its mail."""
 import concurrent.futures
+import random
 
 from support.catcher import connect, running
 from support.parcels import MB, listed, random_file, send, with_file
@@ -38,5 +39,39 @@ def check_eight_at_once():
         assert all(inspector.ask(f"FILE {id} 1") == original for id in ids)
 
 
+def check_crowds(megabytes):
+    """Any number of senders, with bodies of any size and any length of line."""
+    draw = random.Random(megabytes)
+    units = [b"x" * 76 + b"\r\n", b"x" * 100_000 + b"\r\n", b"x" * 76 + b"\n", b"x\r"]
+    with running(f"{megabytes}M") as inspector, concurrent.futures.ThreadPoolExecutor(100) as pool:
+        for senders in [1, 1, 1, 1, 4, 4, 20, 100]:
+            largest = min(50, 4 * megabytes // senders) * MB
+            drawn = [(draw.choice(units), draw.randrange(largest)) for _ in range(senders)]
+            contents = [unit * (size // len(unit)) + b"\r\n" for unit, size in drawn]
+            before = inspector.ask("LIST")
+            kept = sorted(
+                (id, len(content)) for id, content in zip(pool.map(send_alone, contents), contents) if id
+            )
+            since = inspector.ask("LIST")[len(before):]
+            assert [(message["id"], message["size"]) for message in since] == kept
+
+        # What was refused has left nothing behind.
+        inspector.ask("CLEAR")
+        assert send_alone(with_file(random_file(megabytes * MB // 13)))
+
+
+def check_too_large_as_well():
+    """A 452 would have the sender try again, though this message can never be kept."""
+    with running("64M"), connect() as app:
+        app.helo()
+        for unit in [b"x" * 62 + b"\r\n", b"x" * 64]:
+            app.send("MAIL FROM:<>\r\nRCPT TO:<ann@x>\r\nDATA\r\n")
+            app.send(unit * ((50 << 20) // 64) + b"\r\n.\r\n")
+            assert [app.getreply()[0] for _ in range(4)] == [250, 250, 354, 552]
+
+
 check_one_at_a_time()
 check_eight_at_once()
+for megabytes in [32, 100, 256]:
+    check_crowds(megabytes)
+check_too_large_as_well()
