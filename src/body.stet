@@ -8,74 +8,113 @@ import ./replies { Reply }
 // dot or for two. One is kept, and `ambiguous_dots` has its offset in `content`.
 pub data Written { content: List<u8>, ambiguous_dots: BitSet }
 
-// After a refusal, the remaining lines are dropped.
+// `written` is all that has been added. Once that's too large, it's dropped.
 pub type Body {
   pub readonly max_size: Size,
-  pub readonly content: List<u8> = [],
-  pub readonly ambiguous_dots: BitSet = BitSet.new(),
-  pub readonly refusal: Reply? = none,
+  pub readonly written: ProofOnly<List<u8>> = proof_only([]),
+  is_too_large: Bool = false,
+  content: List<u8> = [],
+  ambiguous_dots: BitSet = BitSet.new(),
 }
-  claim @content.size <= @max_size
-  claim if @refusal is some(refusal) { refusal.code >= 400 }
+  claim @is_too_large == (@written.size > @max_size)
+  claim @is_too_large or @content == @written
+  claim every method { @max_size == old @max_size }
+
+// Of two dots after a bare LF, the first is removed.
+pub spec fn undoubled(text: [u8]) -> [u8] { text.replace("\n..", "\n.") }
 
 // RFC 5321: "If the first character is a period and there are other characters on the line, the
-// first character is deleted." So is the first of two dots after a bare LF.
+// first character is deleted."
 pub spec fn as_written(line: [u8]) -> [u8] {
-  (if line.size > 1 and line[0] == '.' { line[1..] } else { line }).replace("\n..", "\n.")
+  undoubled(if line.size > 1 and line[0] == '.' { line[1..] } else { line })
 }
-
-// A line that's longer than this can't fit, even if every third byte is a dot that's removed.
-pub fn longest_line(max_size: Size) -> Int { max_size + max_size / 2 }
 
 // What the application wrote, given the lines that it sent before the closing dot.
 pub spec fn content_in(lines: [List<u8>]) -> [u8] {
   lines.flat_map(line => as_written(line) + ['\r', '\n'])
 }
 
+// Whether a line can be cut between these without parting a bare LF from the dots after it.
+pub spec fn is_safe_cut(start: [u8], rest: [u8]) -> Bool {
+  rest.first() == '\n' or not (start.ends_with("\n") or start.ends_with("\n."))
+}
+
+// How much of a line's start can be added before more of the line is known.
+pub fn last_safe_cut(start: [u8]) -> Size {
+  claim result <= start.size and is_safe_cut(start[..result], start[result..])
+
+  start.size - if start.ends_with("\n.") { 2 } else if start.ends_with("\n") { 1 } else { 0 }
+}
+
+pub proof fn undoubles_apart(start: [u8], rest: [u8]) {
+  require rest.is_empty() or is_safe_cut(start, rest)
+  claim undoubled(start + rest) == undoubled(start) + undoubled(rest)
+  decreases start.size
+
+  if start.find_bytes("\n..") is some(at) {
+    prove every before in 0..=at {
+      appears_at(start + rest, "\n..", before) == appears_at(start, "\n..", before)
+    }
+
+    prove (start + rest).find_bytes("\n..") == at
+    prove (start + rest)[at + 3..] == start[at + 3..] + rest
+    undoubles_apart(start[at + 3..], rest)
+  } else if rest.find_bytes("\n..") is some(at) {
+    prove every before in 0..start.size { not appears_at(start + rest, "\n..", before) }
+    prove every before in start.size..=start.size + at {
+      appears_at(start + rest, "\n..", before) == appears_at(rest, "\n..", before - start.size)
+    }
+
+    prove (start + rest).find_bytes("\n..") == start.size + at
+  } else {
+    prove (start + rest).find_bytes("\n..") is none
+  }
+}
+
 pub fn Body.new(max_size: Size) -> Body { Body { max_size } }
 
-// `line` is without its CR LF. The sender doubles a line's leading dot.
-pub fn Body.add_line(edit self, line: [u8]) {
-  proved require line != "."
+// Adds the last piece of a line, or all of it, less its leading dot and its CR LF.
+pub fn Body.end_line(edit self, piece: [u8]) {
+  claim @written == old @written + undoubled(piece) + ['\r', '\n']
 
-  // Either the whole line is added, or the whole message is refused for good.
-  claim if @refusal is none { @content == old @content + as_written(line) + ['\r', '\n'] }
-  claim (@refusal is none)
-    == (old @refusal is none and old @content.size + as_written(line).size + 2 <= @max_size)
+  @add(piece)
+  @append("\r\n")
+}
 
-  if @refusal is not none { return }
-  var rest = if line.first() == '.' { line[1..] } else { line }
+// Adds a piece of a line, up to a safe cut.
+pub fn Body.add(edit self, text: [u8]) {
+  claim @written == old @written + undoubled(text)
+
+  var rest = text
   while rest.find_bytes("\n..") is some(at) {
-    invariant @content + rest.replace("\n..", "\n.") == old @content + as_written(line)
+    invariant @written + undoubled(rest) == old @written + undoubled(text)
 
-    if @content.size + at + 2 > @max_size { return @refuse(:too_large) }
-    @content.extend(rest[..at + 2])
-    @ambiguous_dots.add(@content.size - 1)
+    @append(rest[..at + 2])
+    if not @is_too_large { @ambiguous_dots.add(@content.size - 1) }
     rest = rest[at + 3..]
   }
 
-  if @content.size + rest.size + 2 > @max_size { return @refuse(:too_large) }
-  @content.extend(rest)
-  @content.extend("\r\n")
+  @append(rest)
 }
 
-pub fn Body.refuse(edit self, refusal: Reply) {
-  proved require refusal.code >= 400
-  claim @refusal is not none
+fn Body.append(edit self, bytes: [u8]) {
+  claim @written == old @written + bytes
 
-  @refusal = @refusal else refusal
-  @content = []
-  @ambiguous_dots = BitSet.new()
+  @written = proof_only(@written + bytes)
+  if @is_too_large or @content.size + bytes.size > @max_size {
+    @is_too_large = true
+    @content = []
+    @ambiguous_dots = BitSet.new()
+  } else {
+    @content.extend(bytes)
+  }
 }
 
 pub fn Body.finish(take self) -> Written fails Reply {
-  claim fails == (old @refusal is not none)
-  claim if succeeds {
-    result.content == old @content and identical(result.ambiguous_dots, old @ambiguous_dots)
-  }
-
+  claim fails == (old @written.size > old @max_size)
+  claim if succeeds { result.content == old @written }
   claim if fails Reply(refusal) { refusal.code >= 400 }
 
-  if @refusal is some(refusal) { fail refusal }
+  if @is_too_large { fail Reply.too_large }
   Written { content: @content, ambiguous_dots: @ambiguous_dots }
 }

@@ -1,3 +1,15 @@
+// Adds a line as a connection would, in pieces of `piece_size`.
+fn Body.add_line(edit self, line: [u8], piece_size: Int = 1000) {
+  var pending = List<u8>()
+  for piece in (line.strip_prefix(".") else line).chunks(piece_size) {
+    cut = last_safe_cut(pending)
+    @add(pending[..cut])
+    pending = pending[cut..] + piece
+  }
+
+  @end_line(pending)
+}
+
 fn content_of(lines: [Str], max_size: Size = 1000) -> List<u8> {
   var body = Body.new(max_size)
   for line in lines { body.add_line(line) }
@@ -33,7 +45,11 @@ test "a dot is marked just where a sender that doubles them after a bare LF had 
     .join("")
 
   var body = Body.new(1 << 20)
-  for line in "\n{original}".replace("\n.", "\n..")[1..].split_text("\r\n") { body.add_line(line) }
+  piece_size = each(1, 2, 3, 1000)
+  for line in "\n{original}".replace("\n.", "\n..")[1..].split_text("\r\n") {
+    body.add_line(line, piece_size)
+  }
+
   written = body.finish()
   expect written.content == "{original}\r\n"
   for at in 0..written.content.size {

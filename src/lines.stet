@@ -29,3 +29,26 @@ pub fn read_command(edit connection: Connection) -> List<u8>? {
     return command
   }
 }
+
+// A body's line is read this much at a time, so that the connection never has to hold a long one.
+const max_piece_size = 4096
+
+// The last piece of a line is without its CR LF.
+pub data Piece { bytes: List<u8>, ends_line: Bool }
+
+pub fn read_piece(edit connection: Connection) -> Piece {
+  claim if succeeds {
+    connection.consumed
+      == old connection.consumed
+        + result.bytes
+        + if result.ends_line { listener.line_ending(connection.had_crlf) } else { [] }
+  }
+
+  claim if succeeds and not result.ends_line { result.bytes.size == max_piece_size }
+
+  bytes = connection.read_line(max_piece_size) catch :too_long {
+    return Piece { bytes: connection.read_exact(max_piece_size), ends_line: false }
+  }
+
+  Piece { bytes, ends_line: true }
+}

@@ -427,6 +427,28 @@ test "a line that's too long still ends at its CR LF, however that's split" {
   })
 }
 
+test "a long line comes back as it was written, wherever it's cut into pieces" {
+  start = "x".repeat(each(4090..4098))
+  (sent, kept) = each(
+    ("", ""),
+    (".", "."),
+    ("\r", "\r"),
+    ("\r\n..", "\r\n."),
+    ("\n.", "\n."),
+    ("\n\n...\n..", "\n\n..\n."),
+  )
+  with_clients(() => {
+    begin_body("app", ["ann@x"])
+    for packet in "..{start}{sent}\r\n.\r".bytes.chunks(each(4096, 4097, 4098, 9000)) {
+      expect send("app", packet) == ""
+    }
+
+    expect codes("app", "\n") == "250"
+    content = ".{start}{kept}\r\n"
+    expect ask("RAW 1") == "BYTES {content.size}\r\n{content}"
+  })
+}
+
 test "when there's no room, new mail is refused until a test clears the old" {
   with_clients(() => {
     for _ in 0..14 { send_mail("app", ["ann@x"], "{"x".repeat(4998)}\r\n") }

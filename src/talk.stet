@@ -248,63 +248,96 @@ fn receive_mail(
   Kept.deliver(Frozen.of(mail)) catch _ { fail Reply.mailroom_full }
 }
 
-// What each call of read_line has returned so far, in order.
-spec fn lines_read() -> [List<u8>] { Connection.read_line.calls.map(call => call.result else []) }
-
-spec fn are_lines_crlf() -> Bool {
-  every Connection.read_line(reader) returned _ { reader.had_crlf }
+// What each call of read_line has read so far, in order.
+spec fn lines_read() -> [List<u8>] {
+  read_line.calls.map(call => if call.result is some(line) { line.bytes } else { [] })
 }
 
-spec fn is_unfit(body_lines: [List<u8>], max_size: Int) -> Bool {
-  Connection.read_line failed :too_long or body.content_in(body_lines).size > max_size
+spec fn are_lines_crlf() -> Bool {
+  every read_line(reader) returned _ { reader.had_crlf }
 }
 
 // Even a message that's refused is read to its closing dot, so that none of it is run as commands.
 fn read_body(edit connection: Connection, max_size: MessageSize) -> Written {
-  claim if succeeds or fails Reply(_) { last Connection.read_line returned line and line == "." }
-  claim before Connection.read_line {
-    every Connection.read_line returned line { line != "." }
+  claim if succeeds or fails Reply(_) { last read_line returned line and line.bytes == "." }
+  claim before read_line {
+    every read_line returned line { line.bytes != "." }
   }
 
   // The content is every line before the dot, in order.
   claim if succeeds {
-    Connection.read_line never failed
-      and result.content == body.content_in(lines_read()[..lines_read().size - 1])
+    result.content == body.content_in(lines_read()[..lines_read().size - 1])
   }
 
   // Those lines are all of the input that it took. It's the listener that ends them only at CR LF.
-  claim if succeeds and are_lines_crlf() {
+  claim if (succeeds or fails Reply(_)) and are_lines_crlf() {
     connection.consumed
       == old connection.consumed + lines_read().flat_map(line => line + ['\r', '\n'])
   }
 
   // A body is only refused if it's too large.
-  claim before Connection.read_line(_, limit) { limit >= max_size * 3 / 2 }
-  claim if fails Reply(_) { is_unfit(lines_read()[..lines_read().size - 1], max_size) }
+  claim if fails Reply(_) {
+    body.content_in(lines_read()[..lines_read().size - 1]).size > max_size
+  }
 
   var collected = Body.new(max_size)
   loop {
-    invariant every Connection.read_line returned earlier { earlier != "." }
-    invariant if collected.refusal is none {
-      Connection.read_line never failed and collected.content == body.content_in(lines_read())
-    }
-
+    invariant every read_line returned earlier { earlier.bytes != "." }
+    invariant collected.written == body.content_in(lines_read())
     invariant collected.max_size == max_size
-    invariant collected.refusal is none or is_unfit(lines_read(), max_size)
-    invariant if collected.refusal is none and are_lines_crlf() {
+    invariant if are_lines_crlf() {
       connection.consumed
         == old connection.consumed + lines_read().flat_map(sent => sent + ['\r', '\n'])
     }
 
-    line = connection.read_line(body.longest_line(max_size)) catch :too_long {
-      collected.refuse(:too_large)
-      connection.skip_line()
-      continue
-    }
-
-    if line == "." { return collected.finish() }
-    collected.add_line(line)
+    if read_line(edit connection, edit collected).is_closing_dot { return collected.finish() }
   }
+}
+
+// `bytes` is the line as it was sent, without its ending.
+data Line { is_closing_dot: Bool, bytes: ProofOnly<List<u8>> }
+
+// Reads a line of any length, and adds it to the body unless it's the closing dot.
+fn read_line(edit connection: Connection, edit collected: Body) -> Line {
+  claim if succeeds {
+    connection.consumed
+      == old connection.consumed + result.bytes + listener.line_ending(connection.had_crlf)
+  }
+
+  claim if succeeds { result.is_closing_dot == (result.bytes == ".") }
+  claim if succeeds {
+    collected.written
+      == old collected.written
+        + if result.is_closing_dot { [] } else { body.as_written(result.bytes) + ['\r', '\n'] }
+  }
+
+  var piece = lines.read_piece(edit connection)
+  if piece.bytes == "." {
+    return Line { is_closing_dot: true, bytes: proof_only(piece.bytes) }
+  }
+
+  spec var line = piece.bytes
+  if piece.bytes.first() == '.' { _ = piece.bytes.remove(0) }  // The sender doubled it.
+  spec var added: List<u8> = []
+  while not piece.ends_line {
+    invariant piece.ends_line or (line.size > 1 and piece.bytes.size > 1)
+    invariant line != "."
+    invariant added + piece.bytes == if line.first() == '.' { line[1..] } else { line }
+    invariant collected.written == old collected.written + body.undoubled(added)
+    invariant body.is_safe_cut(added, piece.bytes)
+
+    cut = body.last_safe_cut(piece.bytes)
+    proof body.undoubles_apart(added, piece.bytes[..cut])
+    spec added += piece.bytes[..cut]
+    collected.add(piece.bytes[..cut])
+    next = lines.read_piece(edit connection)
+    spec line += next.bytes
+    piece = lines.Piece { bytes: piece.bytes[cut..] + next.bytes, ends_line: next.ends_line }
+  }
+
+  proof body.undoubles_apart(added, piece.bytes)
+  collected.end_line(piece.bytes)
+  Line { is_closing_dot: false, bytes: proof_only(line) }
 }
 
 // The listener calls this whenever a connection ends, unless handle_connection returned normally.
