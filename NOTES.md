@@ -19,6 +19,7 @@ None.
 13. Mail that the server no longer keeps takes up no room.
 14. Everyone's mail is only removed by a line that's the word `CLEAR`, with nothing after it.
 15. A message's text has its own words, and none of an attachment's.
+16. If the server accepted my message, I can read it. If it didn't, it told me so.
 
 ## Other rules
 Sending:
@@ -31,6 +32,7 @@ Sending:
 - Before a greeting, a line that isn't a command closes the connection. After one, `INSPECT` is refused.
 - No header is added or removed. So a Bcc header that an application leaks is there for a test to find.
 - Toward `--max-total-size`, a message counts its bytes, its subject, 1 KiB, and 1 KiB for each recipient. The record of its ambiguous dots, which takes up to a bit for each byte, isn't counted.
+- A body is dropped as soon as there's no memory for it, and gets its 452 even if there's enough by its dot. One that's also too large gets a 552.
 - Ids count up from 1, and don't start again after `CLEAR`.
 
 Signing in:

@@ -2,23 +2,32 @@
 must not panic
 
 import bitset { BitSet }
-import ./replies { Reply }
 
-// Senders disagree about whether a bare LF begins a line, so two dots after one may stand for one
-// dot or for two. One is kept, and `ambiguous_dots` has its offset in `content`.
-pub data Written { content: List<u8>, ambiguous_dots: BitSet }
+// The content is set aside in chunks of about this size. Those count as the server's memory and not
+// the connection's, so every sender sees them, and the runtime has no cause to stop this one.
+const chunk_size = 60 << 10
 
-// `written` is all that has been added. Once that's too large, it's dropped.
+// `written` is all that has been added. A body that's dropped is still measured, since it may turn
+// out to be too large as well.
 pub type Body {
   pub readonly max_size: Size,
   pub readonly written: ProofOnly<List<u8>> = proof_only([]),
-  is_too_large: Bool = false,
-  content: List<u8> = [],
-  ambiguous_dots: BitSet = BitSet.new(),
+  pub readonly size: Size = 0,
+  pub readonly is_too_large: Bool = false,
+  pub readonly is_dropped: Bool = false,
+  chunks: List<Frozen<List<u8>>> = [],
+  last_chunk: List<u8> = [],
+
+  // Senders disagree about whether a bare LF begins a line, so two dots after one may stand for one
+  // dot or for two. One is kept, and this has its offset.
+  pub readonly ambiguous_dots: BitSet = BitSet.new(),
 }
   claim @is_too_large == (@written.size > @max_size)
-  claim @is_too_large or @content == @written
+  claim if @is_too_large { @is_dropped } else { @size == @written.size }
+  claim @is_dropped or joined(@chunks) + @last_chunk == @written
   claim every method { @max_size == old @max_size }
+
+spec fn joined(chunks: [Frozen<List<u8>>]) -> [u8] { chunks.flat_map(chunk => chunk.value) }
 
 // Of two dots after a bare LF, the first is removed.
 pub spec fn undoubled(text: [u8]) -> [u8] { text.replace("\n..", "\n.") }
@@ -76,6 +85,7 @@ pub fn Body.new(max_size: Size) -> Body { Body { max_size } }
 // Adds the last piece of a line, or all of it, less its leading dot and its CR LF.
 pub fn Body.end_line(edit self, piece: [u8]) {
   claim @written == old @written + undoubled(piece) + ['\r', '\n']
+  claim @is_dropped == (old @is_dropped or @is_too_large)
 
   @add(piece)
   @append("\r\n")
@@ -84,13 +94,14 @@ pub fn Body.end_line(edit self, piece: [u8]) {
 // Adds a piece of a line, up to a safe cut.
 pub fn Body.add(edit self, text: [u8]) {
   claim @written == old @written + undoubled(text)
+  claim @is_dropped == (old @is_dropped or @is_too_large)
 
   var rest = text
   while rest.find_bytes("\n..") is some(at) {
     invariant @written + undoubled(rest) == old @written + undoubled(text)
 
     @append(rest[..at + 2])
-    if not @is_too_large { @ambiguous_dots.add(@content.size - 1) }
+    if not @is_dropped { @ambiguous_dots.add(@size - 1) }
     rest = rest[at + 3..]
   }
 
@@ -99,22 +110,49 @@ pub fn Body.add(edit self, text: [u8]) {
 
 fn Body.append(edit self, bytes: [u8]) {
   claim @written == old @written + bytes
+  claim @is_dropped == (old @is_dropped or @is_too_large)
+
+  if @is_too_large or @size + bytes.size > @max_size {
+    @drop()
+    @is_too_large = true
+  } else {
+    @size += bytes.size
+    if not @is_dropped { @last_chunk.extend(bytes) }
+  }
 
   @written = proof_only(@written + bytes)
-  if @is_too_large or @content.size + bytes.size > @max_size {
-    @is_too_large = true
-    @content = []
-    @ambiguous_dots = BitSet.new()
-  } else {
-    @content.extend(bytes)
-  }
 }
 
-pub fn Body.finish(take self) -> Written fails Reply {
-  claim fails == (old @written.size > old @max_size)
-  claim if succeeds { result.content == old @written }
-  claim if fails Reply(refusal) { refusal.code >= 400 }
+pub fn Body.has_full_chunk(self) -> Bool { @last_chunk.size >= chunk_size }
 
-  if @is_too_large { fail Reply.too_large }
-  Written { content: @content, ambiguous_dots: @ambiguous_dots }
+pub fn Body.set_chunk_aside(edit self) {
+  claim @written == old @written and @is_dropped == old @is_dropped
+
+  @chunks.push(Frozen.of(replace(edit @last_chunk, [])))
+}
+
+// Frees the content, and keeps none that's added later.
+pub fn Body.drop(edit self) {
+  claim @written == old @written and @is_dropped
+
+  @is_dropped = true
+  @chunks = []
+  @last_chunk = []
+  @ambiguous_dots = BitSet.new()
+}
+
+pub fn Body.content(self) -> List<u8> {
+  proved require not @is_dropped
+  claim result == @written
+
+  var content = List<u8>()
+  content.reserve_exact(@size)
+  for at, chunk in @chunks {
+    invariant content == joined(@chunks[..at])
+
+    content.extend(chunk.value)
+  }
+
+  content.extend(@last_chunk)
+  content
 }

@@ -10,10 +10,10 @@ fn Body.add_line(edit self, line: [u8], piece_size: Int = 1000) {
   @end_line(pending)
 }
 
-fn content_of(lines: [Str], max_size: Size = 1000) -> List<u8> {
+fn content_of(lines: [Str], max_size: Size = 1000) -> List<u8>? {
   var body = Body.new(max_size)
   for line in lines { body.add_line(line) }
-  body.finish().content
+  if body.is_too_large { none } else { body.content() }
 }
 
 expect content_of([]) == ""
@@ -24,10 +24,10 @@ expect content_of([".\n...\n..\n.", "\r..a"]) == "\n..\n.\n.\r\n\r..a\r\n"
 
 test "the size counts line endings, but not a dot that the sender added" {
   expect content_of(["..a", "b"], max_size: 7) == ".a\r\nb\r\n"
-  expect content_of(["..a", "b"], max_size: 6) fails :too_large
+  expect content_of(["..a", "b"], max_size: 6) is none
   expect content_of(["\n..\n..a"], max_size: 7) == "\n.\n.a\r\n"
-  expect content_of(["\n..\n..a"], max_size: each(1, 3, 4, 6)) fails :too_large
-  expect content_of(["too long", "b"], max_size: 6) fails :too_large
+  expect content_of(["\n..\n..a"], max_size: each(1, 3, 4, 6)) is none
+  expect content_of(["too long", "b"], max_size: 6) is none
 }
 
 type Piece = text | dot | bare_lf | crlf
@@ -48,13 +48,13 @@ test "a dot is marked just where a sender that doubles them after a bare LF had 
   piece_size = each(1, 2, 3, 1000)
   for line in "\n{original}".replace("\n.", "\n..")[1..].split_text("\r\n") {
     body.add_line(line, piece_size)
+    if line.size % 2 == 0 { body.set_chunk_aside() }
   }
 
-  written = body.finish()
-  expect written.content == "{original}\r\n"
-  for at in 0..written.content.size {
-    start = written.content[..at + 1]
-    expect written.ambiguous_dots.has(at)
-      == (start.ends_with("\n.") and not start.ends_with("\r\n."))
+  content = body.content()
+  expect content == "{original}\r\n"
+  for at in 0..content.size {
+    start = content[..at + 1]
+    expect body.ambiguous_dots.has(at) == (start.ends_with("\n.") and not start.ends_with("\r\n."))
   }
 }

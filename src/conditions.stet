@@ -7,7 +7,7 @@ import ./requests { Query, Refusal }
 pub fn are_met(query: Query, mail: Mail) -> Bool fails Refusal {
   if not are_met_unopened(query, mail) { return false }
   if not query.needs_opening() { return true }
-  are_met_inside(query, letter.open(mail.content, mail.ambiguous_dots))
+  are_met_inside(query, letter.open(mail.content.value, mail.ambiguous_dots))
 }
 
 fn are_met_unopened(query: Query, mail: Mail) -> Bool {

@@ -9,7 +9,7 @@ fn meets(content: Str, conditions: Str) -> Bool {
     received: Moment.epoch(),
     accepted: Clock.monotonic(),
     subject: letter.subject_of(content),
-    content: copy content.bytes,
+    content: Frozen.of(copy content.bytes),
     ambiguous_dots: BitSet.new(),
   })
 }

@@ -33,7 +33,7 @@ pub data Mail {
   received: Moment,
   accepted: MonotonicTime,  // A wait goes by this, since the time of day can be changed.
   subject: Text?,
-  content: List<u8>,
+  content: Frozen<List<u8>>,
   ambiguous_dots: BitSet,
 } where not envelope.recipients.is_empty()
 

@@ -4,7 +4,7 @@ fn mail_for(recipients: List<envelope.Address>, content: Str = "") -> Frozen<Mai
     received: Moment.epoch(),
     accepted: Clock.monotonic(),
     subject: none,
-    content: copy content.bytes,
+    content: Frozen.of(copy content.bytes),
     ambiguous_dots: BitSet.new(),
   })
 }
@@ -91,7 +91,7 @@ test "inboxes agree with a plain list of what was sent" (steps: List<Step>) {
   expect mailroom.all().map(message => message.id) == ids and mailroom.mark() == last_id
   expect mailroom.room == (1 << 40) - sent.sum(mail => mail.cost)
   for id in ids {
-    expect mailroom.find(id) is some(found) and found.mail.content == "{id}"
+    expect mailroom.find(id) is some(found) and found.mail.content.value == "{id}"
   }
 
   for mark in 0..=last_id {

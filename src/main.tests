@@ -1,5 +1,6 @@
 // These tests run the real main on a simulated network and clock.
 import json
+import runtime
 import tasks
 import server/scenarios { checkpoint, close, send_sigterm, wait, write_bytes }
 import ./samples
@@ -461,6 +462,25 @@ test "when there's no room, new mail is refused until a test clears the old" {
     expect ids("LIST") == [15] and ids("LIST ann@x") == [15]
     expect ask("RAW 1").starts_with("ERR no_message ")
   })
+}
+
+test "a message that memory runs short for gets a 452 at its dot, even if there's enough by then" {
+  text = each("{"x".repeat(98)}\r\n", "x".repeat(100)).repeat(1000)
+  (rest, code): (Text, Str) = each(("QUIT", "452"), (text + text, "552"))
+  with_clients(
+    () => {
+      begin_body("app", ["ann@x"])
+      runtime.simulate_memory_shortage(true)
+      expect send("app", text) == ""
+      runtime.simulate_memory_shortage(false)
+      expect codes("app", "\r\n{rest}\r\n.\r\nNOOP\r\n") == "{code} 250" and ids("LIST") == []
+
+      send_mail("app", ["bob@x"], "{text}\r\n")
+      expect ids("LIST") == [1] and ids("LIST ann@x") == []
+    },
+    max_size: "200000",
+    total_size: "500000",
+  )
 }
 
 test "a list that's sent in several pieces has each message once" {

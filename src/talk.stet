@@ -1,14 +1,16 @@
 // Handles one connection: it reads each SMTP command, and sends the reply.
+import bitset { BitSet }
 import net
-import server/config
+import tasks
 import server/listener { Connection }
-import ./body { Body, Written }
+import ./body { Body }
 import ./commands { Command }
 import ./envelope { Envelope }
 import ./inspect
 import ./letter
 import ./lines
 import ./mailroom { Kept, Mail }
+import ./memory
 import ./replies { Reply }
 import ./session { Session }
 import ./sign_in
@@ -230,23 +232,25 @@ fn receive_mail(
 
   // A whole body is only refused for lack of room.
   claim if fails Reply(_) {
-    read_body failed _ or config.has_memory_for_growth returned false or Kept.deliver failed _
+    read_body failed _ or memory.has_spare returned false or Kept.deliver failed _
   }
 
   connection.send(Reply.send_body.line())
-  Written { content, ambiguous_dots } = read_body(edit connection, max_size)
-  if not config.has_memory_for_growth(content.size) { fail Reply.mailroom_full }
-  mail = Mail {
+  Written { content, ambiguous_dots, subject } = read_body(edit connection, max_size)
+  mail = Frozen.of(Mail {
     envelope: addressed,
     received: Clock.now(),
     accepted: Clock.monotonic(),
-    subject: letter.subject_of(content),
+    subject,
     content,
     ambiguous_dots,
-  }
+  })
 
-  Kept.deliver(Frozen.of(mail)) catch _ { fail Reply.mailroom_full }
+  if not memory.has_spare(memory.to_copy(mail.content.size)) { fail Reply.mailroom_full }
+  Kept.deliver(mail) catch _ { fail Reply.mailroom_full }
 }
+
+data Written { content: Frozen<List<u8>>, ambiguous_dots: BitSet, subject: Text? }
 
 // What each call of read_line has read so far, in order.
 spec fn lines_read() -> [List<u8>] {
@@ -266,7 +270,7 @@ fn read_body(edit connection: Connection, max_size: MessageSize) -> Written {
 
   // The content is every line before the dot, in order.
   claim if succeeds {
-    result.content == body.content_in(lines_read()[..lines_read().size - 1])
+    result.content.value == body.content_in(lines_read()[..lines_read().size - 1])
   }
 
   // Those lines are all of the input that it took. It's the listener that ends them only at CR LF.
@@ -275,9 +279,14 @@ fn read_body(edit connection: Connection, max_size: MessageSize) -> Written {
       == old connection.consumed + lines_read().flat_map(line => line + ['\r', '\n'])
   }
 
-  // A body is only refused if it's too large.
-  claim if fails Reply(_) {
-    body.content_in(lines_read()[..lines_read().size - 1]).size > max_size
+  // A body gets a 552 just if it's too large, and is otherwise only refused for lack of memory.
+  claim if succeeds or fails Reply(_) {
+    (fails :too_large) == (body.content_in(lines_read()[..lines_read().size - 1]).size > max_size)
+  }
+
+  claim if fails Reply(refusal) {
+    refusal is :too_large
+      or (refusal.code == 452 and (memory.has_spare returned false or put_together failed _))
   }
 
   var collected = Body.new(max_size)
@@ -285,12 +294,36 @@ fn read_body(edit connection: Connection, max_size: MessageSize) -> Written {
     invariant every read_line returned earlier { earlier.bytes != "." }
     invariant collected.written == body.content_in(lines_read())
     invariant collected.max_size == max_size
+    invariant if collected.is_dropped { collected.is_too_large or memory.has_spare returned false }
     invariant if are_lines_crlf() {
       connection.consumed
         == old connection.consumed + lines_read().flat_map(sent => sent + ['\r', '\n'])
     }
 
-    if read_line(edit connection, edit collected).is_closing_dot { return collected.finish() }
+    if read_line(edit connection, edit collected).is_closing_dot { break }
+  }
+
+  if collected.is_too_large { fail Reply.too_large }
+  if collected.is_dropped { fail Reply.mailroom_full }
+  put_together(collected)
+}
+
+// This runs in a task of its own, so that if memory runs out the connection goes on.
+fn put_together(collected: Body) -> Written {
+  proved require not collected.is_dropped
+  claim if succeeds { result.content.value == collected.written }
+  claim if fails Reply(refusal) { refusal is :mailroom_full }
+
+  tasks.isolated(() => {
+    content = Frozen.of(collected.content())
+    Written {
+      subject: letter.subject_of(content.value),
+      content,
+      ambiguous_dots: collected.ambiguous_dots,
+    }
+  }) catch tasks.StopReport(stop) {
+    if stop.reason is :memory { fail Reply.mailroom_full }
+    fail listener.EndReason.stopped(stop.reason)
   }
 }
 
@@ -330,6 +363,7 @@ fn read_line(edit connection: Connection, edit collected: Body) -> Line {
     proof body.undoubles_apart(added, piece.bytes[..cut])
     spec added += piece.bytes[..cut]
     collected.add(piece.bytes[..cut])
+    keep_or_drop(edit collected)
     next = lines.read_piece(edit connection)
     spec line += next.bytes
     piece = lines.Piece { bytes: piece.bytes[cut..] + next.bytes, ends_line: next.ends_line }
@@ -337,7 +371,18 @@ fn read_line(edit connection: Connection, edit collected: Body) -> Line {
 
   proof body.undoubles_apart(added, piece.bytes)
   collected.end_line(piece.bytes)
+  keep_or_drop(edit collected)
   Line { is_closing_dot: false, bytes: proof_only(line) }
+}
+
+// A body is dropped as soon as there's no memory for it, which leaves more for the other senders.
+fn keep_or_drop(edit collected: Body) {
+  if not collected.has_full_chunk() { return }
+  if memory.has_spare(memory.to_copy(collected.size)) {
+    collected.set_chunk_aside()
+  } else {
+    collected.drop()
+  }
 }
 
 // The listener calls this whenever a connection ends, unless handle_connection returned normally.

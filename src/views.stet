@@ -40,16 +40,16 @@ pub fn summarize(message: Message) -> Summary {
 
 pub fn show(message: Message, view: View) -> Answer {
   // Nothing is added to a message's bytes or a file's, or taken from them.
-  claim if view is :raw { succeeds and result == :bytes(message.mail.content) }
+  claim if view is :raw { succeeds and result == :bytes(message.mail.content.value) }
   claim if succeeds and view is :file(number) {
-    last letter.open(message.mail.content, message.mail.ambiguous_dots) returned opened
+    last letter.open(message.mail.content.value, message.mail.ambiguous_dots) returned opened
       and last letter.Letter.file_bytes(source, number) returned bytes
       and identical(source, opened)
       and result == :bytes(bytes)
   }
 
   match view {
-    :raw => :bytes(message.mail.content)
+    :raw => :bytes(message.mail.content.value)
     :details => :json(json.encode(details_of(message)))
     :part(number) => :bytes(open(message).part_bytes(number))
     :text => :json(json.encode(open(message).text()))
@@ -61,7 +61,7 @@ pub fn show(message: Message, view: View) -> Answer {
 }
 
 fn open(message: Message) -> letter.Letter {
-  letter.open(message.mail.content, message.mail.ambiguous_dots)
+  letter.open(message.mail.content.value, message.mail.ambiguous_dots)
 }
 
 fn details_of(message: Message) -> Details {
