@@ -36,6 +36,7 @@ fn close_attachments(edit outer: Part) {
       inner.is_multipart = false
       inner.parts = []
     } else if inner.is_multipart {
+      // allow(may-not-terminate): it goes down a tree that has at most 100 levels.
       close_attachments(edit inner)
     }
   }
@@ -52,6 +53,7 @@ fn is_attachment(headers: mime.Headers) -> Bool {
 // that block out, and pass over a version that had nothing else.
 fn put_stand_ins(edit part: Part) {
   if part.is_multipart {
+    // allow(may-not-terminate): it goes down a tree that has at most 100 levels.
     for edit inner in part.parts { put_stand_ins(edit inner) }
   } else if uuencode.has_unended_block(part) {
     part.body = "-"

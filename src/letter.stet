@@ -255,6 +255,10 @@ pub fn Letter.check_fully_read(self) fails Refusal {
 
 // Returns none where a mail program would guess at the bytes.
 fn Letter.exact_bytes(self, part: mime.Part) -> List<u8>? {
+  claim if result is not none {
+    every at in part.start..part.end { not @has_ambiguous_dot_at(at) }
+  }
+
   if not @framing.is_certain(part) or @has_ambiguous_dot_in(part) { return none }
   if part.headers.transfer_encoding() is :uuencode and uuencode.has_short_line(part.body) {
     return none

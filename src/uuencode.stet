@@ -15,7 +15,7 @@ pub fn is_unended_block(file: Part) -> Bool {
 }
 
 pub fn has_unended_block(text: Part) -> Bool {
-  text.attachments().any(file => is_unended_block(file))
+  text.body.contains("begin ") and text.attachments().any(file => is_unended_block(file))
 }
 
 // The pieces of a text between the blocks that have their end. As in the library, none is blank.
