@@ -33,6 +33,7 @@ Sending:
 - No header is added or removed. So a Bcc header that an application leaks is there for a test to find.
 - Toward `--max-total-size`, a message counts its bytes, its subject, 1 KiB, and 1 KiB for each recipient. The record of its ambiguous dots, which takes up to a bit for each byte, isn't counted.
 - A body is dropped as soon as there's no memory for it, and gets its 452 even if there's enough by its dot. One that's also too large gets a 552.
+- Under a memory limit, one large message leaves less room for all other mail until it's cleared, since the memory to read it is kept free. That's four times its size, or five times its text's, with more for its links and parts.
 - Ids count up from 1, and don't start again after `CLEAR`.
 
 Signing in:
@@ -49,7 +50,7 @@ Inspecting:
   - its own header has a line that isn't a field, or no blank line before its content,
   - it runs to the end of a multipart, at any depth, that lacks its closing boundary. A forward of such a multipart is itself whole, unless it runs to the end of the message too, or
   - its multipart's boundary appears again after that has closed, and it isn't in Base64.
-- A message is `too_complex` past 100 levels, 10,000 parts, 1 MiB of headers in one part or 998 bytes in a boundary, and `SHOW` then gives what was read and names the problem. So is a request that would list over 100,000 links, or take over 1 GiB or 30 seconds of work. `RAW` still has the message.
+- A message is `too_complex` past 100 levels, 10,000 parts, 1 MiB of headers in one part or 998 bytes in a boundary, and `SHOW` then gives what was read and names the problem. So is a request that would list over 100,000 links, or take over 1 GiB or 30 seconds of work. Under a memory limit, so is one about a crafted message that takes more than was kept free for it. `RAW` still has the message.
 - A header that's neither encoded nor UTF-8 is read in the first charset that the message names. For the `subject` that `LIST` gives, that has to be in its first MiB. `SHOW` may be slow on a crafted header, up to its 30 seconds.
 - `TEXT` and `HTML` end lines with LF, and show bytes that are invalid in their charset as U+FFFD. Files keep their own line endings and charset.
 - A file's name has its folders removed.

@@ -14,6 +14,21 @@ Point your application at 127.0.0.1:1025, with no TLS. It needn't sign in, but i
 | `--max-message-size` | 52428800 (50 MiB) | You can lower this. A larger message gets a 552. |
 | `--max-total-size` | 1073741824 (1 GiB) | Past this, new mail gets a 452. Old mail is never dropped. |
 
+### Under a memory limit
+
+The limit is `STET_MEMORY`, as in `STET_MEMORY=512M`, or else the container's or the machine's memory. The server keeps enough of it free to read and search every message that it has accepted. A message that wouldn't leave that much gets a 452 after its dot, and the connection goes on. While other clients are busy, a request may have to wait for memory, or get a 421.
+
+Mail can fill about half of the limit, or less if some of it is very large. These sizes are as sent, so a 10 MB file in Base64 is about 14 MB.
+
+| Limit | Mail with 100 KB files | Messages with a 10 MB file | The largest message with a file |
+|-|-|-|-|
+| 256M | 120 MB | 8 | 33 MB |
+| 512M | 240 MB | 20 | 50 MiB |
+| 1G | 490 MB | 41 | 50 MiB |
+| 2G | 990 MB | 78, which is the default total size | 50 MiB |
+
+A text takes more to read than a file does. So the largest is a little smaller, or about a third of the size if it's in a charset such as Windows-874, and smaller too if it has tens of thousands of links or parts.
+
 ## A test
 
 This uses [client/inspector.py](client/inspector.py). Run it from the project's top while the server is running.
@@ -120,6 +135,7 @@ An unknown or repeated key, a value of the wrong type or out of range, an empty 
 *Keeping*
 - A message goes to the inbox of each recipient that its envelope names, once and in order of arrival, and to no others. It stays there until that inbox or all the mail is cleared. A message that there's no room for changes nothing.
 - Clearing an address empties its inbox and changes no other. A message is kept just as long as some inbox has it.
+- A message is only kept after a check that memory is free for reading it, and for the kept message that takes the most. That those estimates are enough is only tested.
 - The room that's left is always the total size less what the kept messages count for, as NOTES.md gives it. `CLEAR` with no address removes all the mail and frees all the room, and no id is used twice.
 - Mail is only removed by a line that says `CLEAR`, from a client that hasn't greeted, and everyone's only by a line that has nothing after that word, not even a space.
 
@@ -136,9 +152,9 @@ An unknown or repeated key, a value of the wrong type or out of range, an empty 
 - It's also only tested that `FIND` leaves out mail that's cleared while it runs, waits for the right time, and answers `too_complex` just when it should, and that `MARK` sends the right id.
 - Parsing the request and that test of the conditions are only tested. So are `MARK`'s answer, working out the deadline, answering promptly, leaving out cleared mail, the order of a list and timing out when mail is cleared meanwhile, and which message is named as too complex.
 
-**Checked as it runs:** taking a message apart is stopped at 1 GiB or 30 seconds, and new mail is refused when the process is short of memory.
+**Checked as it runs:** taking a message apart is stopped at 1 GiB or 30 seconds, or sooner if memory runs out.
 
-**Only tested:** that files match their originals byte for byte, and that one with a reused boundary, a faulty header or a short uuencoded line is refused; `SHOW`, `PART`, `FILES`, `TEXT`, `HTML` and `LINKS`; timeouts and shutdown. The tests use generated files, generated bodies in small packets, messages cut at every line, broken headers and reused boundaries, a plain model of the whole server, mail written by Python's own libraries, clients that act at once, searches of 20,000 orders, 20,000 addresses cleared one by one, and messages of the largest size.
+**Only tested:** that files match their originals byte for byte, and that one with a reused boundary, a faulty header or a short uuencoded line is refused; `SHOW`, `PART`, `FILES`, `TEXT`, `HTML` and `LINKS`; timeouts and shutdown. The tests use generated files, generated bodies in small packets, messages cut at every line, broken headers and reused boundaries, a plain model of the whole server, mail written by Python's own libraries, clients that act at once, searches of 20,000 orders, 20,000 addresses cleared one by one, messages of the largest size, and servers that are filled under a memory limit.
 
 **Can't be noticed:** damage that leaves a well-formed message. A file comes back short, with no warning, if a line of it is the boundary that opens the next part, if it's all of a forwarded message that was cut off between two lines, or if it has lost the whole of an encoded line.
 

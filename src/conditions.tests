@@ -10,6 +10,7 @@ fn meets(content: Str, conditions: Str) -> Bool {
     accepted: Clock.monotonic(),
     subject: letter.subject_of(content),
     content: Frozen.of(copy content.bytes),
+    memory_to_read: 0,
     ambiguous_dots: BitSet.new(),
   })
 }

@@ -90,7 +90,7 @@ fn run_request(edit connection: Connection, request: Request) {
     }
     :read(id, view) => {
       message = Kept.find(id) else fail Refusal.no_message
-      connection.reserve_memory(4 * message.mail.content.size)
+      connection.reserve_memory(message.mail.memory_to_read)
       send_answer(edit connection, read_message(message, view).value)
     }
     :mark => send_answer(edit connection, :json("{Kept.mark()}"))

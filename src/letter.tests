@@ -693,7 +693,11 @@ test "any message can be taken apart" (pieces: List<Piece>) {
     return
   }
 
-  _ = (letter.text(), letter.html(), letter.links())
+  (bulk, worst) = (letter.bulk(), Bulk.at_worst(content.size))
+  expect letter.links().size <= bulk.link_count <= worst.link_count
+  expect bulk.text_size <= worst.text_size and bulk.part_count <= worst.part_count
+
+  _ = (letter.text(), letter.html())
   for file in letter.files() {
     if file.size is some(size) { expect letter.file_bytes(file.number).size == size }
   }

@@ -22,6 +22,8 @@ pub shared port Kept = Mailroom {
   newer_than,
   has_newer_than,
   mark,
+  most_to_read,
+  recount_most_to_read,
   clear,
   clear_inbox,
 }
@@ -35,6 +37,7 @@ pub data Mail {
   subject: Text?,
   content: Frozen<List<u8>>,
   ambiguous_dots: BitSet,
+  memory_to_read: Size,
 } where not envelope.recipients.is_empty()
 
 pub data Message { id: Int, mail: Frozen<Mail> }
@@ -48,6 +51,7 @@ pub type Mailroom {
   messages: SortedMap<Int, Message> = SortedMap.new(),
   inboxes: Map<Text, List<Message>> = Map(),
   holders: Map<Int, Set<Text>> = Map(),  // The mailboxes that still have each message.
+  reading_ceiling: Size = 0,
 }
   // Each id names one message.
   claim are_stored_by_id(@messages) and is_oldest_first(@kept())
@@ -77,6 +81,8 @@ pub type Mailroom {
   // The room that's left is exactly what the kept messages don't take up.
   claim @room + @kept().sum(message => charge_for(message.mail.value)) == @capacity
   claim every method { @capacity == old @capacity }
+
+  claim every message in @kept() { message.mail.memory_to_read <= @reading_ceiling }
 
 // The kept messages, in order of arrival.
 spec fn Mailroom.kept(self) -> [Message] { values_of(@messages) }
@@ -158,6 +164,7 @@ pub fn Mailroom.deliver(edit self, take mail: Frozen<Mail>) -> Int fails Full {
   cost = mail.cost()
   if cost > @room { fail Full {} }
   @room -= cost
+  @reading_ceiling = max(@reading_ceiling, mail.memory_to_read)
 
   @last_id += 1
   message = Message { id: @last_id, mail }
@@ -352,6 +359,22 @@ pub fn Mailroom.mark(self) -> Size {
   @last_id
 }
 
+// No kept message takes more memory than this to read. Clearing an inbox doesn't lower it, since
+// that would mean going through all the other mail.
+pub fn Mailroom.most_to_read(self) -> Size {
+  claim every message in @kept() { message.mail.memory_to_read <= result }
+
+  @reading_ceiling
+}
+
+// Makes `most_to_read` exact.
+pub fn Mailroom.recount_most_to_read(edit self) {
+  claim @reading_ceiling == 0
+    or any message in @kept() { message.mail.memory_to_read == @reading_ceiling }
+
+  @reading_ceiling = @all().map(message => message.mail.memory_to_read).max() else 0
+}
+
 // Returns how many messages there were. Their ids aren't used again, so a test that still holds one
 // can't read someone else's mail by it.
 pub fn Mailroom.clear(edit self) -> Size {
@@ -364,6 +387,7 @@ pub fn Mailroom.clear(edit self) -> Size {
   @inboxes = Map()
   @holders = Map()
   @room = @capacity
+  @reading_ceiling = 0
   count
 }
 

@@ -6,6 +6,7 @@ fn mail_for(recipients: List<envelope.Address>, content: Str = "") -> Frozen<Mai
     subject: none,
     content: Frozen.of(copy content.bytes),
     ambiguous_dots: BitSet.new(),
+    memory_to_read: 4 * content.size,
   })
 }
 
@@ -48,6 +49,19 @@ test "a shared message stays as it is, and takes its room, until its last recipi
   expect mailroom.clear_inbox(last) == 1
   expect mailroom.find(1) is none and mailroom.room == 4096
   expect mailroom.inboxes.is_empty() and mailroom.holders.is_empty()
+}
+
+test "the memory that's kept for reading follows the mail that takes the most" {
+  var mailroom = Mailroom.new(1 << 20)
+  for (recipient, content) in [("ann@x", "abc"), ("bob@x", "a")] {
+    _ = mailroom.deliver(mail_for([try envelope.Address.of(recipient)], content))
+  }
+
+  expect mailroom.most_to_read() == 12
+  expect mailroom.clear_inbox("ann@x") == 1
+  mailroom.recount_most_to_read()
+  expect mailroom.most_to_read() == 4
+  expect mailroom.clear() == 1 and mailroom.most_to_read() == 0
 }
 
 table Person | address: Str | owner: Int {

@@ -217,7 +217,7 @@ fn batch_size(messages: [Message]) -> Size {
 fn select_batch(edit connection: Connection, query: Query, batch: [Message]) -> List<Message>? {
   claim if succeeds and result is some(found) { found == matches_in(query, batch) }
 
-  if query.needs_opening() { connection.reserve_memory(4 * batch[0].mail.content.size) }
+  if query.needs_opening() { connection.reserve_memory(batch[0].mail.memory_to_read) }
   matching: List<Message>? = limited.compute(() => filter_matches(query, batch)) catch Refusal(_) {
     none
   }

@@ -220,6 +220,12 @@ fn receive_mail(
       and identical(delivered.ambiguous_dots, whole.ambiguous_dots)
   }
 
+  // It's only kept if there's memory to read it, and all the mail that's already there.
+  claim before Kept.deliver(delivered) {
+    last memory.to_read(delivered.content.value) returned delivered.memory_to_read
+      and last memory.has_spare(delivered.memory_to_read) returned true
+  }
+
   // No input is dropped before the body, or after one that's whole.
   claim before read_body(reader, limit) {
     reader.consumed == old connection.consumed and limit == max_size and read_body never called
@@ -237,6 +243,7 @@ fn receive_mail(
 
   connection.send(Reply.send_body.line())
   Written { content, ambiguous_dots, subject } = read_body(edit connection, max_size)
+  memory_to_read = memory.to_read(content.value)
   mail = Frozen.of(Mail {
     envelope: addressed,
     received: Clock.now(),
@@ -244,9 +251,10 @@ fn receive_mail(
     subject,
     content,
     ambiguous_dots,
+    memory_to_read,
   })
 
-  if not memory.has_spare(memory.to_copy(mail.content.size)) { fail Reply.mailroom_full }
+  if not memory.has_spare(memory_to_read) { fail Reply.mailroom_full }
   Kept.deliver(mail) catch _ { fail Reply.mailroom_full }
 }
 

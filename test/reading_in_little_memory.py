@@ -1,6 +1,7 @@
 #!/usr/bin/env python3
 """Fills the server under a memory limit. All that it accepted has to stay readable."""
 import base64
+import contextlib
 import time
 
 from support.catcher import connect, refusal, running
@@ -94,6 +95,17 @@ def check_every_kind(megabytes):
             inspector.ask("CLEAR")
 
 
+def check_idle_clients():
+    with running("16M") as inspector, connect() as app, contextlib.ExitStack() as idle:
+        app.helo()
+        content = with_file(random_file(MB // 2))
+        id = send(app, content)
+        fill(app, b"\r\nHi\r\n")
+        for _ in range(50):
+            idle.enter_context(connect()).helo()
+        assert promptly(inspector, f"RAW {id}") == content
+
+
 def check_crafted_message():
     """It's too complex, and not a sign that the server is busy, however much else is kept."""
     with running("256M") as inspector, connect() as app:
@@ -116,7 +128,8 @@ def check_plenty():
 
 
 check_full_of_files()
-for megabytes in [64, 256]:
+for megabytes in [32, 256]:
     check_every_kind(megabytes)
+check_idle_clients()
 check_crafted_message()
 check_plenty()

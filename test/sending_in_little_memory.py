@@ -57,7 +57,7 @@ def check_crowds(megabytes):
 
         # What was refused has left nothing behind.
         inspector.ask("CLEAR")
-        assert send_alone(with_file(random_file(megabytes * MB // 13)))
+        assert send_alone(with_file(random_file(megabytes * MB // 16)))
 
 
 def check_too_large_as_well():
