@@ -6,6 +6,7 @@ import ./uuencode
 
 // The parts of the message's own text, in order. `prefer` is "text/plain" or "text/html".
 pub fn texts(root: Part, prefer: Str) -> List<Part> {
+  if not may_be_misread(root) { return root.body_parts(prefer) }
   var tree = copy root, texts = List<Part>()
   close_attachments(edit tree)
   put_stand_ins(edit tree)
@@ -20,6 +21,7 @@ pub fn texts(root: Part, prefer: Str) -> List<Part> {
 
 // The attachments, inline images and forwarded messages, in order.
 pub fn files(root: Part) -> List<Part> {
+  if not may_be_misread(root) { return root.attachments() }
   var tree = copy root, files = List<Part>()
   close_attachments(edit tree)
   for file in tree.attachments() {
@@ -29,10 +31,17 @@ pub fn files(root: Part) -> List<Part> {
   files
 }
 
+// Most mail has neither fault, and a search of it would be slowed by copying each tree.
+fn may_be_misread(part: Part) -> Bool {
+  if is_attached_multipart(part) { return true }
+  if not part.is_multipart { return uuencode.has_unended_block(part) }
+  part.parts.any(inner => may_be_misread(inner))
+}
+
 // Makes each multipart inside `outer` that's marked as an attachment into a single part.
 fn close_attachments(edit outer: Part) {
   for edit inner in outer.parts {
-    if inner.headers.content_type().starts_with("multipart/") and is_attachment(inner.headers) {
+    if is_attached_multipart(inner) {
       inner.is_multipart = false
       inner.parts = []
     } else if inner.is_multipart {
@@ -43,8 +52,9 @@ fn close_attachments(edit outer: Part) {
 }
 
 // The mark can have comments and quotes, so this asks the library about a text that's marked alike.
-fn is_attachment(headers: mime.Headers) -> Bool {
-  disposition = headers.get("content-disposition") else return false
+fn is_attached_multipart(part: Part) -> Bool {
+  if not part.is_multipart { return false }
+  disposition = part.headers.get("content-disposition") else return false
   marked_text = concat(["Content-Disposition: ", disposition, "\r\n\r\n-"])
   mime.parse(marked_text, mime.Limits {}).0.body_parts("text/plain").is_empty()
 }
