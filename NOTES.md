@@ -34,6 +34,7 @@ Sending:
 - Toward `--max-total-size`, a message counts its bytes, its subject, 1 KiB, and 1 KiB for each recipient. The record of its ambiguous dots, which takes up to a bit for each byte, isn't counted.
 - A body is dropped as soon as there's no memory for it, and gets its 452 even if there's enough by its dot. One that's also too large gets a 552.
 - Under a memory limit, one large message leaves less room for all other mail until it's cleared, since the memory to read it is kept free. That's four times its size, or five times its text's, with more for its links and parts.
+- The server takes about five connections for each MiB of its memory limit. Any more get a 421.
 - Ids count up from 1, and don't start again after `CLEAR`.
 
 Signing in:

@@ -129,7 +129,7 @@ An unknown or repeated key, a value of the wrong type or out of range, an empty 
 - AUTH never changes the envelope, and a sign-in only begins after a greeting and between messages. It reads one line after each 334, so that line isn't left to be run as a command, and it sends only fixed prompts. Which answers get a 235, a 500, a 501 or a 504 is only tested.
 - A command is never the end of a line that was too long. That one of 2,048 bytes is accepted is only tested.
 - A kept message is every line between DATA and the first lone dot, in order, each less its leading dot and the first of two after a bare LF, under the envelope that its commands built. Stet's listener splits the input into lines. That it ends them only at CR LF is only tested, and given that, no byte of a kept message is skipped.
-- A body is only refused after its dot. It gets a 552 just if it's too large, and is otherwise only refused for lack of room or memory. That the server doesn't run out of memory before it can reply is only tested.
+- A body is only refused after its dot. It gets a 552 just if it's too large, and is otherwise only refused for lack of room or memory. Judging that memory is short, and not running out of it before the reply, are only tested.
 - The reply to a body is a 250 if the message was kept, and a 4xx or a 5xx if it wasn't. If the connection ends just then, the message may be kept with no reply. The id in the reply is only tested.
 
 *Keeping*

@@ -5,7 +5,7 @@ import bitset { BitSet }
 
 // The content is set aside in chunks of about this size. Those count as the server's memory and not
 // the connection's, so every sender sees them, and the runtime has no cause to stop this one.
-const chunk_size = 60 << 10
+const chunk_size = 12 << 10
 
 // `written` is all that has been added. A body that's dropped is still measured, since it may turn
 // out to be too large as well.

@@ -23,6 +23,7 @@ pub const options: listener.Options = listener.Options {
   crlf: true,        // A dot between bare LFs must not end a message.
   shutdown_timeout: 4s,
   files_per_connection: 0,
+  memory_per_connection: 96 << 10,  // in the middle of a body
 
   // A few slow searches can look like overload, which would hold up a new client's greeting.
   queues_new_callers: false,

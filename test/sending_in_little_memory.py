@@ -1,7 +1,9 @@
 #!/usr/bin/env python3
 """Sends more than fits under a memory limit. Each sender has to be told what became of its mail."""
 import concurrent.futures
+import contextlib
 import random
+import smtplib
 
 from support.catcher import connect, running
 from support.parcels import MB, listed, random_file, send, with_file
@@ -60,6 +62,26 @@ def check_crowds(megabytes):
         assert send_alone(with_file(random_file(megabytes * MB // 16)))
 
 
+def check_many_halfway():
+    """Each of these holds a little memory until its dot, and together they could hold it all."""
+    with running("32M") as inspector, contextlib.ExitStack() as connections:
+        apps = []
+        for _ in range(600):
+            try:
+                app = connections.enter_context(connect())
+            except smtplib.SMTPConnectError as error:
+                assert error.smtp_code == 421
+                continue
+            app.send("HELO app\r\nMAIL FROM:<>\r\nRCPT TO:<ann@x>\r\nDATA\r\n")
+            assert [app.getreply()[0] for _ in range(4)] == [250, 250, 250, 354]
+            app.send((b"x" * 98 + b"\r\n") * 600)
+            apps.append(app)
+
+        codes = [app.docmd(".")[0] for app in apps]
+        assert len(codes) > 100 and set(codes) <= {250, 452}
+        assert len(listed(inspector)) == codes.count(250)
+
+
 def check_too_large_as_well():
     """A 452 would have the sender try again, though this message can never be kept."""
     with running("64M"), connect() as app:
@@ -74,4 +96,5 @@ check_one_at_a_time()
 check_eight_at_once()
 for megabytes in [32, 100, 256]:
     check_crowds(megabytes)
+check_many_halfway()
 check_too_large_as_well()
