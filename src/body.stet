@@ -55,28 +55,24 @@ pub fn last_safe_cut(start: [u8]) -> Size {
   start.size - if start.ends_with("\n.") { 2 } else if start.ends_with("\n") { 1 } else { 0 }
 }
 
+// A line comes to the same whether it's added whole or in pieces.
 pub proof fn undoubles_apart(start: [u8], rest: [u8]) {
   require rest.is_empty() or is_safe_cut(start, rest)
   claim undoubled(start + rest) == undoubled(start) + undoubled(rest)
   decreases start.size
 
+  // The first LF with two dots is in the same place, whether or not the halves are joined.
   if start.find_bytes("\n..") is some(at) {
     prove every before in 0..=at {
       appears_at(start + rest, "\n..", before) == appears_at(start, "\n..", before)
     }
 
     prove (start + rest).find_bytes("\n..") == at
-    prove (start + rest)[at + 3..] == start[at + 3..] + rest
     undoubles_apart(start[at + 3..], rest)
   } else if rest.find_bytes("\n..") is some(at) {
-    prove every before in 0..start.size { not appears_at(start + rest, "\n..", before) }
     prove every before in start.size..=start.size + at {
       appears_at(start + rest, "\n..", before) == appears_at(rest, "\n..", before - start.size)
     }
-
-    prove (start + rest).find_bytes("\n..") == start.size + at
-  } else {
-    prove (start + rest).find_bytes("\n..") is none
   }
 }
 

@@ -497,6 +497,8 @@ fn discard(edit messages: SortedMap<Int, Message>, message: Message) {
 
   spec before = values_of(messages)
   spec place = before.find(message) else 0
+
+  // The map removes the entry at that same place.
   prove messages.entries()[place].key == message.id
   proof messages.is_ascending_when_valid()
   proof counts_below(messages.entries(), message.id, place)
