@@ -44,6 +44,9 @@ pub fn read_piece(edit connection: Connection) -> Piece {
         + if result.ends_line { listener.line_ending(connection.had_crlf) } else { [] }
   }
 
+  // It's the listener that says where a line ends.
+  claim Connection.read_line.calls.size == 1
+  claim if succeeds { result.ends_line == (Connection.read_line returned _) }
   claim if succeeds and not result.ends_line { result.bytes.size == max_piece_size }
 
   bytes = connection.read_line(max_piece_size) catch :too_long {

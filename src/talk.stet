@@ -321,6 +321,7 @@ fn read_body(edit connection: Connection, max_size: MessageSize) -> Written {
 fn put_together(collected: Body) -> Written {
   proved require not collected.is_dropped
   claim if succeeds { result.content.value == collected.written }
+  claim if succeeds { identical(result.ambiguous_dots, collected.ambiguous_dots) }
   claim if fails Reply(refusal) { refusal is :mailroom_full }
 
   tasks.isolated(() => {
@@ -344,6 +345,12 @@ fn read_line(edit connection: Connection, edit collected: Body) -> Line {
   claim if succeeds {
     connection.consumed
       == old connection.consumed + result.bytes + listener.line_ending(connection.had_crlf)
+  }
+
+  // It reads to the end of one line, and no further.
+  claim if succeeds { last lines.read_piece returned piece and piece.ends_line }
+  claim before lines.read_piece {
+    every lines.read_piece returned piece { not piece.ends_line }
   }
 
   claim if succeeds { result.is_closing_dot == (result.bytes == ".") }
