@@ -51,11 +51,11 @@ Inspecting:
   - its own header has a line that isn't a field, or no blank line before its content,
   - it runs to the end of a multipart, at any depth, that lacks its closing boundary. A forward of such a multipart is itself whole, unless it runs to the end of the message too, or
   - its multipart's boundary appears again after that has closed, and it isn't in Base64.
-- A message is `too_complex` past 100 levels, 10,000 parts, 1 MiB of headers in one part or 998 bytes in a boundary, and `SHOW` then gives what was read and names the problem. So is a request that would list over 100,000 links, or take over 1 GiB or 30 seconds of work. Under a memory limit, so is one about a crafted message that takes more than was kept free for it. `RAW` still has the message.
+- A message is `too_complex` past 100 levels, 10,000 parts, 1 MiB of headers in one part or 998 bytes in a boundary, and `SHOW` then gives what was read and names the problem. So is a request that would list over 100,000 links, or take over 1 GiB or 30 seconds of work. Under a memory limit, so is one that runs out of memory, unless the server is mostly full of other work, when it gets a 421. With no other client busy, only a crafted message runs out. `RAW` still has the message.
 - A header that's neither encoded nor UTF-8 is read in the first charset that the message names. For the `subject` that `LIST` gives, that has to be in its first MiB. `SHOW` may be slow on a crafted header, up to its 30 seconds.
 - `TEXT` and `HTML` end lines with LF, and show bytes that are invalid in their charset as U+FFFD. Files keep their own line endings and charset.
 - A file's name has its folders removed.
-- A message's own outermost multipart is read as its text even if it's marked `attachment`, and so is one that only has a name.
+- A message's own outermost multipart isn't a file, even if it's marked `attachment`. Nor is an inner one that only has a name.
 - Where a uuencoded file parts a text, `TEXT` joins the pieces with a line break, and leaves out any that's blank. Blocks aren't looked for in a text that's in Base64 or quoted-printable.
 - CSS isn't applied, so text and links that it would hide are included. Images are read as their alt text.
 - A link is the href of an `<a>` or `<area>`, or an http or https URL that's written in the text, less any punctuation after it. A last `/`, `-`, `_`, `=` or the like is kept. Most punctuation from outside ASCII ends a written URL even with no space after it, unless the URL is in angle brackets. A link that's in both versions is listed twice. Files and forwarded messages aren't searched.

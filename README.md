@@ -16,7 +16,7 @@ Point your application at 127.0.0.1:1025, with no TLS. It needn't sign in, but i
 
 ### Under a memory limit
 
-The limit is `STET_MEMORY`, as in `STET_MEMORY=512M`, or else the container's or the machine's memory. The server keeps enough of it free to read and search every message that it has accepted. A message that wouldn't leave that much gets a 452 after its dot, and the connection goes on. While other clients are busy, a request may have to wait for memory, or get a 421.
+The limit is `STET_MEMORY`, as in `STET_MEMORY=512M`, or else the container's or the machine's memory. The server keeps enough of it free to read and search every message that it has accepted. A message that wouldn't leave that much gets a 452 after its dot, and the connection goes on. While other clients are busy, a request may have to wait for memory, or be refused for lack of it.
 
 Mail can fill about half of the limit, or less if some of it is very large. These sizes are as sent, so a 10 MB file in Base64 is about 14 MB.
 

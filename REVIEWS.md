@@ -28,7 +28,7 @@ README.md or NOTES.md allows each of these, but each could hurt a user. I saw th
 
 ## 2027-01-07, at 294540e
 
-**Four bugs found.** This review looked where the last one didn't.
+**Four bugs found,** which are now fixed, as is the last review's first gap. This review looked where the last one didn't.
 
 ### Bugs, worst first
 1. **Ordinary prose is taken for a uuencoded file, and goes missing from the text with no warning.**
@@ -58,7 +58,7 @@ README.md or NOTES.md allows each of these, but each could hurt a user. I saw th
 - Waits of 400 and 600 real seconds, a body sent over eight minutes, idle and stalled clients, half-closed connections, odd options, and a second server on the same port.
 
 ### For the owner to decide
-I saw each of these. The last review's seven are still open.
+I saw each of these. The last review's other six are still open.
 
 1. **A message's body can be listed as a file.** In a multipart/related of plain text and then HTML, `HTML` is null and `LINKS` lacks the HTML's links. If an attached CSV comes before the HTML, `TEXT` is empty. Python's parser reads them that way too, but nothing warns of it.
 2. **A named text can replace the body.** In a multipart/alternative of `Your code is 1234` and then an inline `log.txt`, `TEXT` gives only the log, and `FIND` doesn't find the code.
