@@ -54,10 +54,13 @@ Inspecting:
 - A message is `too_complex` past 100 levels, 10,000 parts, 1 MiB of headers in one part or 998 bytes in a boundary, and `SHOW` then gives what was read and names the problem. So is a request that would list over 100,000 links, or take over 1 GiB or 30 seconds of work. Under a memory limit, so is one that runs out of memory, unless the server is mostly full of other work, when it gets a 421. With no other client busy, only a crafted message runs out. `RAW` still has the message.
 - A header that's neither encoded nor UTF-8 is read in the first charset that the message names. For the `subject` that `LIST` gives, that has to be in its first MiB. `SHOW` may be slow on a crafted header, up to its 30 seconds.
 - `TEXT` and `HTML` end lines with LF, and show bytes that are invalid in their charset as U+FFFD. Files keep their own line endings and charset.
-- A file's name has its folders removed.
+- A file's name loses its folders and any drive letter, so `Invoice 1/2027.pdf` is `2027.pdf`, and `Q:answers.pdf` is `answers.pdf`.
+- In quoted-printable, unencoded blanks at the end of a line are dropped, as the standard asks. That isn't counted as damage, even in a file.
+- Only the first part of a multipart/related is its text, unless its `start` names another. The rest are files, even if one is HTML.
+- Of two plain texts in a multipart/alternative, the later is the body, even if it's inline with a file's name. `TEXT` and `FIND` don't see the earlier one.
 - A message's own outermost multipart isn't a file, even if it's marked `attachment`. Nor is an inner one that only has a name.
 - Where a uuencoded file parts a text, `TEXT` joins the pieces with a line break, and leaves out any that's blank. Blocks aren't looked for in a text that's in Base64 or quoted-printable.
-- CSS isn't applied, so text and links that it would hide are included. Images are read as their alt text.
+- Neither CSS nor `hidden` is applied, so text and links that they would hide are included. Nor is `<base>`, so a relative link is listed as it's written. Images are read as their alt text.
 - A link is the href of an `<a>` or `<area>`, or an http or https URL that's written in the text, less any punctuation after it. A last `/`, `-`, `_`, `=` or the like is kept. Most punctuation from outside ASCII ends a written URL even with no space after it, unless the URL is in angle brackets. A link that's in both versions is listed twice. Files and forwarded messages aren't searched.
 - A link's text ends at its `</a>` or the next `<a>`. One that begins in a table's cell or caption ends with that at the latest, whether or not its end tag is written. One around a whole table isn't ended by the table's cells.
 
@@ -70,10 +73,11 @@ Searching:
 - A request is one line, so a `FIND` can have 2,048 bytes, as any other can.
 - A number is written in digits, so `1.0` and `1e2` are refused, and so is a null. `after` and `count` can be of any size. A string can't have half of a surrogate pair.
 - `to` and `sender` may be in angle brackets, as `LIST`'s address may.
-- Whitespace is what Unicode calls so, which leaves out the zero-width characters. A phrase isn't trimmed, so `" 48 "` isn't found in `1482`. A message with no subject meets no `subject`.
+- Whitespace is what Unicode calls so, which leaves out the zero-width characters. A soft hyphen is an ordinary character, so `password` isn't found in `pass&shy;word`. A phrase isn't trimmed, so `" 48 "` isn't found in `1482`. A message with no subject meets no `subject`.
 - `text` searches the two versions separately, so no phrase runs from one into the other. Whatever `TEXT` shows is searched, even an inline text that `FILES` also lists because it has a name.
 - `headers` looks at the message's own headers, and any one of a repeated header will do. Two names that differ only in case are two conditions, and `{}` is none.
 - A message that's `too_complex` for `TEXT` is so for `headers` too, though `SHOW` gives what was read. One with over 100,000 links is only so for `link`, and only if it meets every other condition. `FIND` names the oldest such message, and that ends a wait at once.
 - The 1 GiB and 30 seconds are for each message, and not for the whole search.
 - An answer covers the mail that had been accepted when the search last looked for more. Mail that's cleared before the answer begins isn't listed or named, even without `wait`. With `to`, that means cleared from that inbox, even if another recipient still has it.
+- A client that leaves during a `WAIT` or a waiting `FIND` keeps its connection's slot until that wait ends, so enough of them get new clients a 421.
 - Mail that's accepted before a wait's time is up is searched even if that takes longer, and mail that comes later isn't.

@@ -88,7 +88,7 @@ If the server has to close the connection, as after five idle minutes, it sends 
 
 `LIST` or `CLEAR` with only whitespace after it is a `bad_request`, so an empty address is never taken for everyone's.
 
-A message with several recipients stays in the others' inboxes when one is cleared, with its envelope unchanged. Once the last is cleared, it's gone and its room is free, so a test should clear every address that it sent to, including any Bcc. Mail that's cleared from an inbox no longer counts toward a wait on that inbox.
+A message with several recipients stays in the others' inboxes when one is cleared, with its envelope unchanged. Once the last is cleared, it's gone and its room is free, so a test should clear every address that it sent to. A standing Bcc, such as an audit address that gets a copy of everything, fills the server unless it's cleared too. Mail that's cleared from an inbox no longer counts toward a wait on that inbox.
 
 `FIND` takes these conditions:
 
