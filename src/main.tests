@@ -23,14 +23,15 @@ fn send(connection: Str, bytes: [u8]) -> Text {
 fn receive(connection: Str) -> Text { send(connection, "") }
 
 // Like `send`, but returns just the code of each SMTP reply, as in "250 354".
-fn codes(connection: Str, bytes: [u8]) -> Text {
-  replies = send(connection, bytes)
+fn codes(connection: Str, bytes: [u8]) -> Text { codes_in(send(connection, bytes)) }
+
+fn codes_in(replies: Str) -> Text {
   replies.lines().filter(line => line.get(3) == ' ').map(line => line.first_bytes(3)).join(" ")
 }
 
 fn greet(connection: Str) { expect codes(connection, "EHLO app\r\n") == "220 250" }
 
-// Sends the commands that come before a message's body.
+// Sends the commands that come before a message's body, one at a time.
 fn begin_body(connection: Str, recipients: [Str]) {
   expect codes(connection, "MAIL FROM:<app@x>\r\n") == "250"
   for recipient in recipients {
@@ -40,10 +41,22 @@ fn begin_body(connection: Str, recipients: [Str]) {
   expect codes(connection, "DATA\r\n") == "354"
 }
 
-fn send_mail(connection: Str, recipients: [Str], content: Str) {
-  begin_body(connection, recipients)
-  expect codes(connection, "{content}.\r\n") == "250"
+// Sends a whole message from "app" in one write. Returns its id, or none if it gets a 452.
+fn offer_mail(content: Str, to: [Str] = ["ann@x"], sender: Str = "app@x") -> Int? {
+  named = to.map(recipient => "RCPT TO:<{recipient}>\r\n").join("")
+  replies = send("app", "MAIL FROM:<{sender}>\r\n{named}DATA\r\n{content}.\r\n")
+  before_dot = "{"250 ".repeat(1 + to.size)}354"
+  if codes_in(replies) == "{before_dot} 452" { return none }
+  expect codes_in(replies) == "{before_dot} 250"
+  replies.cut_text("250 Kept as ").1?.trim().to_int() else panic("that isn't an id")
 }
+
+// The same, for a message that has to be kept.
+fn send_mail(content: Str, to: [Str] = ["ann@x"], sender: Str = "app@x") {
+  expect offer_mail(content, to, sender) is not none
+}
+
+const hello_mail = "Subject: Hi\r\n\r\nHello\r\n"
 
 fn begin_inspecting(connection: Str) { expect codes(connection, "INSPECT\r\n") == "220 250" }
 
@@ -64,7 +77,17 @@ fn listed_in(answer: Str) -> List<Listed> {
   json.try_decode<List<Listed>>(answer.trim_prefix("OK ")) else panic("that isn't a list")
 }
 
-fn ids(request: Str) -> List<Int> { listed_in(ask(request)).map(listed => listed.id) }
+fn ids_in(answer: Str) -> List<Int> { listed_in(answer).map(listed => listed.id) }
+
+fn ids(request: Str) -> List<Int> { ids_in(ask(request)) }
+
+fn found_by(conditions: Str) -> List<Int> { ids("FIND {conditions}") }
+
+// The ids in an answer that has already been sent.
+fn awaited_ids() -> List<Int> { ids_in(write_bytes("test", "", 1ms).bytes().utf8_lossy()) }
+
+const bad_request = "ERR bad_request That isn't a request\r\n"
+const timed_out = "ERR timed_out That many messages didn't arrive in time\r\n"
 
 // ## Greeting and leaving
 
@@ -96,8 +119,8 @@ test "a command can have 2,048 bytes, however its line ends" {
     (size, code, answer) = each(
       (2047, "250", "OK []\r\n"),
       (2048, "250", "OK []\r\n"),
-      (2049, "500", "ERR bad_request That isn't a request\r\n"),
-      (2050, "500", "ERR bad_request That isn't a request\r\n"),
+      (2049, "500", bad_request),
+      (2050, "500", bad_request),
     )
     expect codes("app", "{"NOOP ".pad_end(size, 'x')}{ending}NOOP\r\n") == "{code} 250"
 
@@ -109,9 +132,9 @@ test "a command can have 2,048 bytes, however its line ends" {
 
 test "the end of a line that's too long isn't run as a command" {
   with_clients(() => {
-    send_mail("app", ["ann@x"], "")
+    send_mail("")
     padding = " ".repeat(each(2044, 2048, 2049, 2050, 4096, 4098))
-    expect ask("{padding}CLEAR") == "ERR bad_request That isn't a request\r\n"
+    expect ask("{padding}CLEAR") == bad_request
     expect ids("LIST") == [1]
   })
 }
@@ -292,11 +315,9 @@ test "a shutdown lets a message that has begun finish" {
 
 test "the envelope decides who received a message, whatever the headers say" {
   with_clients(() => {
-    send_mail(
-      "app",
-      ["Ann@x", "hidden@x"],
-      "From: eve@x\r\nTo: bob@x\r\nCc: cy@x\r\nBcc: di@x\r\n\r\n",
-    )
+    send_mail("From: eve@x\r\nTo: bob@x\r\nCc: cy@x\r\nBcc: di@x\r\n\r\n", to: [
+      "Ann@x", "hidden@x",
+    ])
     expected = Listed { id: 1, sender: "app@x", recipients: ["Ann@x", "hidden@x"] }
     for request in ["LIST", "LIST ann@x", "list <HIDDEN@x>"] {
       expect listed_in(ask(request)) == [expected]
@@ -310,8 +331,8 @@ test "a reset leaves no recipients behind" {
   with_clients(() => {
     expect codes("app", "MAIL FROM:<old@x>\r\nRCPT TO:<ann@x>\r\n") == "250 250"
     expect codes("app", "{each("RSET", "HELO app", "EHLO app")}\r\n") == "250"
-    send_mail("app", ["bob@x"], "")
-    send_mail("app", [`"c y"@x`], "")
+    send_mail("", to: ["bob@x"])
+    send_mail("", to: [`"c y"@x`])
     expect ids("LIST ann@x") == [] and ids("LIST bob@x") == [1] and ids(`LIST "c y"@x`) == [2]
   })
 }
@@ -332,7 +353,7 @@ test "a message isn't there before its dot, or ever if it's cut off" {
 
 test "RAW returns what the application wrote, without the dots that SMTP added" {
   with_clients(() => {
-    send_mail("app", ["ann@x"], "A: b\r\n\r\n..\r\n...é\n.\r\n")
+    send_mail("A: b\r\n\r\n..\r\n...é\n.\r\n")
     expect ask("RAW 1") == "BYTES 19\r\nA: b\r\n\r\n.\r\n..é\n.\r\n"
   })
 }
@@ -379,7 +400,7 @@ fn with_bare_lfs(parts: [Text]) -> Text {
 test "mail with two dots after a bare LF is kept with one, and its other files come back" {
   parts = [samples.plain("Hi\n..btn \{}\nBye"), samples.attachment("a.bin", "base64", "YWJj")]
   with_clients(() => {
-    send_mail("app", ["ann@x"], with_bare_lfs(parts))
+    send_mail(with_bare_lfs(parts))
     expect ask("TEXT 1").lines() == [`OK "Hi\n.btn {}\nBye"`]
     expect ask("FILE 1 1") == "BYTES 3\r\nabc"
     expect ask("SHOW 1").contains(`"problems":["ambiguous_dots"]`)
@@ -389,7 +410,7 @@ test "mail with two dots after a bare LF is kept with one, and its other files c
 test "a file that lost a dot after a bare LF is refused, and one that had a single dot isn't" {
   files = [samples.attachment("a", "7bit", "a\n..b"), samples.attachment("b", "7bit", "a\n.b")]
   with_clients(() => {
-    send_mail("app", ["ann@x"], with_bare_lfs(files))
+    send_mail(with_bare_lfs(files))
     expect ask("FILE 1 1").starts_with("ERR damaged ")
     expect ask("FILE 1 2") == "BYTES 4\r\na\n.b"
     expect ask("FILES 1").count(`"size":null`) == 1
@@ -399,7 +420,7 @@ test "a file that lost a dot after a bare LF is refused, and one that had a sing
 test "a single dot between bare LFs stays, and isn't a problem" {
   content = "Subject: x\n\na\n.\nQUIT\r\n"
   with_clients(() => {
-    send_mail("app", ["ann@x"], content)
+    send_mail(content)
     expect ids("LIST") == [1] and ask("RAW 1") == "BYTES {content.size}\r\n{content}"
     expect ask("SHOW 1").contains(`"problems":[]`)
   })
@@ -408,7 +429,7 @@ test "a single dot between bare LFs stays, and isn't a problem" {
 test "the dots that are removed after bare LFs don't count toward the size limit" {
   with_clients(() => {
     line = ".{"\n..".repeat(2499)}"
-    send_mail("app", ["ann@x"], "{line}\r\n")
+    send_mail("{line}\r\n")
     expect ask("RAW 1") == "BYTES 5000\r\n{"\n.".repeat(2499)}\r\n"
     begin_body("app", ["ann@x"])
     expect codes("app", "{line}{each("a", "\n..")}\r\n.\r\n") == "552"
@@ -452,13 +473,13 @@ test "a long line comes back as it was written, wherever it's cut into pieces" {
 
 test "when there's no room, new mail is refused until a test clears the old" {
   with_clients(() => {
-    for _ in 0..14 { send_mail("app", ["ann@x"], "{"x".repeat(4998)}\r\n") }
+    for _ in 0..14 { send_mail("{"x".repeat(4998)}\r\n") }
     begin_body("app", ["bob@x"])
     expect codes("app", ".\r\n") == "452"
     expect ids("LIST ann@x").size == 14 and ids("LIST bob@x") == []
 
     expect ask("CLEAR") == "OK 14\r\n"
-    send_mail("app", ["ann@x"], "")
+    send_mail("")
     expect ids("LIST") == [15] and ids("LIST ann@x") == [15]
     expect ask("RAW 1").starts_with("ERR no_message ")
   })
@@ -475,7 +496,7 @@ test "a message that memory runs short for gets a 452 at its dot, even if there'
       runtime.simulate_memory_shortage(false)
       expect codes("app", "\r\n{rest}\r\n.\r\nNOOP\r\n") == "{code} 250" and ids("LIST") == []
 
-      send_mail("app", ["bob@x"], "{text}\r\n")
+      send_mail("{text}\r\n", to: ["bob@x"])
       expect ids("LIST") == [1] and ids("LIST ann@x") == []
     },
     max_size: "200000",
@@ -487,9 +508,7 @@ test "a list that's sent in several pieces has each message once" {
   with_clients(() => {
     // JSON needs two bytes for each quote, so the first piece ends with the seventh message.
     count = each(6, 7, 8)
-    for _ in 0..count {
-      send_mail("app", ["ann@x"], "Subject: {"\"".repeat(4900)}\r\n")
-    }
+    for _ in 0..count { send_mail("Subject: {"\"".repeat(4900)}\r\n") }
 
     expect ids("LIST ann@x") == List.filled_by(count, at => at + 1)
   })
@@ -497,9 +516,9 @@ test "a list that's sent in several pieces has each message once" {
 
 test "a bad request is refused, and the connection stays open until QUIT" {
   with_clients(() => {
-    send_mail("app", ["ann@x"], "")
+    send_mail("")
     for request in ["", "RAW", "RAW one", "RAW 1 2", "CLEAR<ann@x>", "EHLO app", "x".repeat(5000)] {
-      expect ask(request) == "ERR bad_request That isn't a request\r\n"
+      expect ask(request) == bad_request
     }
 
     expect ids("LIST") == [1]
@@ -510,7 +529,7 @@ test "a bad request is refused, and the connection stays open until QUIT" {
 
 test "neither an application's connection nor a web page can inspect" {
   with_clients(() => {
-    send_mail("app", ["ann@x"], "")
+    send_mail("")
     expect codes("app", "INSPECT\r\nCLEAR\r\n") == "503 500"
     expect write_bytes("browser", "POST / HTTP/1.1\r\n\r\nINSPECT\r\nCLEAR\r\n", 1s).is_closed()
     expect ids("LIST") == [1]
@@ -522,7 +541,8 @@ test "applications that send at once don't get their messages mixed up" {
     simulate(only: [], () => {
       _ = tasks.map(["a", "b", "c"], name => {
         greet(name)
-        send_mail(name, ["{name}@x", "all@x"], "{name}\r\n")
+        begin_body(name, ["{name}@x", "all@x"])
+        expect codes(name, "{name}\r\n.\r\n") == "250"
       })
     })
 
@@ -537,16 +557,15 @@ test "applications that send at once don't get their messages mixed up" {
 
 test "WAIT answers as soon as its recipient has enough mail" {
   with_clients(() => {
-    send_mail("app", ["ann@x"], "")
+    send_mail("")
     expect ids("WAIT 0 1 ann@x") == [1]
     expect ask("LIST bob@x\r\nWAIT 600 2 Ann@x") == "OK []\r\n"
 
-    send_mail("app", ["bob@x"], "To: ann@x\r\n")
+    send_mail("To: ann@x\r\n", to: ["bob@x"])
     begin_body("app", ["ann@x"])
     expect receive("test") == ""
     _ = write_bytes("app", ".\r\n", 1s)
-    answer = write_bytes("test", "", 1ms).bytes().utf8_lossy()
-    expect listed_in(answer).map(listed => listed.id) == [1, 3]
+    expect awaited_ids() == [1, 3]
   })
 }
 
@@ -616,11 +635,7 @@ test "a shutdown ends a wait" {
 
 test "SHOW has a message's envelope, headers and parts" {
   with_clients(() => {
-    send_mail(
-      "app",
-      ["ann@x"],
-      "Subject: Hello\r\n there\r\nContent-Transfer-Encoding: base64\r\n\r\nSGk=\r\n",
-    )
+    send_mail("Subject: Hello\r\n there\r\nContent-Transfer-Encoding: base64\r\n\r\nSGk=\r\n")
     expect ask("LIST").contains(`"subject":"Hello there"`)
 
     answer = ask("SHOW 1")
@@ -639,7 +654,7 @@ test "SHOW has a message's envelope, headers and parts" {
 test "a file comes back as it was before it was encoded and its dots were doubled" {
   with_clients(() => {
     file = samples.attachment("a.bin", "quoted-printable", "=00=\r\n..=FF")
-    send_mail("app", ["ann@x"], samples.multipart("mixed", [samples.plain("Hi"), file]))
+    send_mail(samples.multipart("mixed", [samples.plain("Hi"), file]))
     expect ask("FILES 1")
       == `OK [{"number":1,"name":"a.bin","content_type":"application/octet-stream","content_id":null,"size":3}]`
         + "\r\n"
@@ -649,8 +664,8 @@ test "a file comes back as it was before it was encoded and its dots were double
 
 test "TEXT and HTML are JSON strings" {
   with_clients(() => {
-    send_mail("app", ["ann@x"], samples.page("<p>\"Hi\"</p><p>Zoë</p>\r\n"))
-    send_mail("app", ["ann@x"], samples.plain("Hi\r\n"))
+    send_mail(samples.page("<p>\"Hi\"</p><p>Zoë</p>\r\n"))
+    send_mail(samples.plain("Hi\r\n"))
     expect ask("TEXT 1\r\nHTML 1\r\nHTML 2").lines()
       == [`OK "\"Hi\"\nZoë"`, `OK "<p>\"Hi\"</p><p>Zoë</p>\n"`, "OK null"]
   })
@@ -658,23 +673,23 @@ test "TEXT and HTML are JSON strings" {
 
 test "LINKS says where each link goes and what it looks like" {
   with_clients(() => {
-    send_mail("app", ["ann@x"], samples.page("<a href='https://x/?a&amp;b'>Reset</a>\r\n"))
+    send_mail(samples.page("<a href='https://x/?a&amp;b'>Reset</a>\r\n"))
     expect ask("LINKS 1").lines()
       == [`OK [{"url":"https://x/?a&b","text":"Reset","version":"html"}]`]
   })
 }
 
-fn deliver_lines(lines: [Str]) { deliver("\r\n{lines.join("\r\n")}\r\n") }
+fn send_lines(lines: [Str]) { send_mail("\r\n{lines.join("\r\n")}\r\n") }
 
 test "prose that begins like a uuencoded file keeps its words and its links" {
   with_clients(() => {
-    deliver_lines(["Here is a way to", "begin 2027 with a saving:", "$20 OFF", "Use it."])
+    send_lines(["Here is a way to", "begin 2027 with a saving:", "$20 OFF", "Use it."])
     expect ask("TEXT 1\r\nFILES 1").lines()
       == [`OK "Here is a way to\nbegin 2027 with a saving:\n$20 OFF\nUse it.\n"`, "OK []"]
     expect found_by(`{"text":"begin 2027"}`) == [1]
 
     url = "https://x.test/plan?t=1"
-    deliver_lines(["You can", "begin 2027 at {url}", "-".repeat(20)])
+    send_lines(["You can", "begin 2027 at {url}", "-".repeat(20)])
     expect ask("LINKS 2\r\nFILES 2").lines()
       == [`OK [{"url":"URL","text":"URL","version":"plain"}]`.replace("URL", url), "OK []"]
   })
@@ -684,7 +699,7 @@ test "only a block that has its end is a file, even beside one that hasn't" {
   prose = "begin 2027 with a saving:\r\n$20 OFF\r\nUse it."
   with_clients(() => {
     for line in ["#86)C", "#86)"] {
-      deliver_lines([prose, "begin 644 a.txt", line, "`", "end", "Bye"])
+      send_lines([prose, "begin 644 a.txt", line, "`", "end", "Bye"])
     }
 
     expect ask("TEXT 1").lines() == [`OK "begin 2027 with a saving:\n$20 OFF\nUse it.\n\nBye\n"`]
@@ -692,7 +707,7 @@ test "only a block that has its end is a file, even beside one that hasn't" {
     expect ask("FILES 1").count(`"number"`) == 1 and ask("FILE 1 1") == "BYTES 3\r\nabc"
     expect ask("FILE 2 1").starts_with("ERR damaged ")
 
-    deliver_lines(["Hi", "begin 644 a.txt", "#86)C"])
+    send_lines(["Hi", "begin 644 a.txt", "#86)C"])
     expect ask("TEXT 3\r\nFILES 3").lines() == [`OK "Hi\nbegin 644 a.txt\n#86)C\n"`, "OK []"]
   })
 }
@@ -700,12 +715,12 @@ test "only a block that has its end is a file, even beside one that hasn't" {
 const earlier_body = "--b\r\n\r\nOld code 1111\r\n--b\r\nContent-Type: text/html\r\n\r\n"
   + "<a href=\"https://x.test/old\">Old</a>\r\n--b--"
 
-fn deliver_with_earlier(disposition: Str) {
+fn send_with_earlier(disposition: Str) {
   earlier = samples.leaf(
     "Content-Type: multipart/alternative; boundary=b\nContent-Disposition: {disposition}",
     earlier_body,
   )
-  deliver(
+  send_mail(
     samples.leaf(
       "Content-Type: multipart/mixed; boundary=a",
       "--a\r\n\r\nSee the attached.\r\n--a\r\n{earlier}\r\n--a--\r\n",
@@ -715,7 +730,7 @@ fn deliver_with_earlier(disposition: Str) {
 
 test "a multipart that's marked as an attachment is one file, and not the message's text" {
   with_clients(() => {
-    deliver_with_earlier(`attachment; filename="earlier.eml"`)
+    send_with_earlier(`attachment; filename="earlier.eml"`)
     expect ask("TEXT 1\r\nHTML 1\r\nLINKS 1\r\nFILES 1").lines() == [
       `OK "See the attached."`,
       "OK null",
@@ -731,7 +746,7 @@ test "a multipart that's marked as an attachment is one file, and not the messag
 
 test "a multipart that's marked as inline is part of the message's text" {
   with_clients(() => {
-    deliver_with_earlier("inline")
+    send_with_earlier("inline")
     expect ask("TEXT 1\r\nLINKS 1\r\nFILES 1").lines() == [
       `OK "See the attached.\nOld code 1111"`,
       `OK [{"url":"https://x.test/old","text":"Old","version":"html"}]`,
@@ -745,7 +760,7 @@ test "a multipart that's marked as inline is part of the message's text" {
 test "MARK is the id of the last message that was accepted, even after CLEAR" {
   with_clients(() => {
     expect ask("MARK") == "OK 0\r\n"
-    for _ in 0..2 { send_mail("app", ["ann@x"], "") }
+    for _ in 0..2 { send_mail("") }
     begin_body("app", ["ann@x"])
     expect ask("MARK") == "OK 2\r\n"
     expect codes("app", "{"x".repeat(5000)}\r\n.\r\n") == "552"
@@ -754,21 +769,14 @@ test "MARK is the id of the last message that was accepted, even after CLEAR" {
   })
 }
 
-fn found_by(conditions: Str) -> List<Int> { ids("FIND {conditions}") }
-
-// Unlike `send_mail`, this names a sender.
-fn deliver(content: Str, sender: Str = "app@x.test", recipients: [Str] = ["ann@x.test"]) {
-  named = recipients.map(recipient => "RCPT TO:<{recipient}>\r\n").join("")
-  expect codes("app", "MAIL FROM:<{sender}>\r\n{named}DATA\r\n{content}.\r\n").ends_with("354 250")
-}
-
 fn reset_mail(token: Str) -> Text {
   "Subject: Reset your password\r\n\r\nGo to https://x.test/reset?t={token}\r\n"
 }
 
 const welcome_mail = "Subject: Welcome\r\n\r\nHello\r\n"
 
-const cafe_mail = "From: app@x.test\r\nTo: ann@x.test\r\nX-Test-Id: run 7\r\nSubject: =?UTF-8?Q?Caf=C3=A9_order?=\r\n\r\n"
+const cafe_mail =
+  "From: app@x\r\nTo: ann@x\r\nX-Test-Id: run 7\r\nSubject: =?UTF-8?Q?Caf=C3=A9_order?=\r\n\r\n"
 
 fn shipped_mail() -> Text {
   versions = [
@@ -787,9 +795,9 @@ fn deep_mail() -> Text { "Subject: Deep\r\n{samples.nested(150)}" }
 // Starts the server with five messages, and room for a deep one.
 fn with_five_messages(scenario: fn()) {
   with_clients(() => {
-    for content in [reset_mail("old"), welcome_mail, reset_mail("new")] { deliver(content) }
-    deliver(cafe_mail, sender: "", recipients: ["bob@x.test", "bob@x.test"])
-    deliver(shipped_mail())
+    for content in [reset_mail("old"), welcome_mail, reset_mail("new")] { send_mail(content) }
+    send_mail(cafe_mail, to: ["bob@x", "bob@x"], sender: "")
+    send_mail(shipped_mail())
     scenario()
   }, max_size: "20000")
 }
@@ -797,23 +805,23 @@ fn with_five_messages(scenario: fn()) {
 test "FIND lists what matches in LIST's form, and `after` leaves out what came before a mark" {
   with_clients(() => {
     expect ask(`FIND {}`) == "OK []\r\n"
-    deliver(reset_mail("old"))
+    send_mail(reset_mail("old"))
     expect ask("MARK") == "OK 1\r\n"
-    expect ask(`FIND {"to":"ANN@x.test","subject":"reset"}`) == ask("LIST") and ids("LIST") == [1]
-    expect found_by(`{"to":"ANN@x.test","subject":"reset","after":1}`) == []
+    expect ask(`FIND {"to":"ANN@x","subject":"reset"}`) == ask("LIST") and ids("LIST") == [1]
+    expect found_by(`{"to":"ANN@x","subject":"reset","after":1}`) == []
   })
 }
 
 test "FIND goes by the envelope and the decoded subject" {
   with_clients(() => {
-    for content in [reset_mail("old"), welcome_mail, reset_mail("new")] { deliver(content) }
-    deliver(cafe_mail, sender: "", recipients: ["bob@x.test", "bob@x.test"])
+    for content in [reset_mail("old"), welcome_mail, reset_mail("new")] { send_mail(content) }
+    send_mail(cafe_mail, to: ["bob@x", "bob@x"], sender: "")
     expect found_by(`{}`) == [1, 2, 3, 4]
-    expect found_by(`{"to":"bob@x.test","sender":""}`) == [4]
+    expect found_by(`{"to":"bob@x","sender":""}`) == [4]
     expect found_by(`{"subject":"CAFé ORDER"}`) == [4]
-    expect found_by(`{"to":"ann@x.test","after":3}`) == []
+    expect found_by(`{"to":"ann@x","after":3}`) == []
     expect found_by(`{"subject":"CAFÉ"}`) == []
-    expect found_by(`{"sender":"App@x.test"}`) == [1, 2, 3]
+    expect found_by(`{"sender":"App@x"}`) == [1, 2, 3]
   })
 }
 
@@ -847,12 +855,12 @@ fn too_complex(id: Int) -> Text {
 
 test "FIND names the oldest message that may match and can't be taken apart" {
   with_five_messages(() => {
-    deliver(deep_mail(), recipients: ["zed@x.test"])
+    send_mail(deep_mail(), to: ["zed@x"])
     expect ask(`FIND {"text":"shipped"}`) == too_complex(6)
-    expect found_by(`{"text":"shipped","to":"ann@x.test"}`) == [5]
+    expect found_by(`{"text":"shipped","to":"ann@x"}`) == [5]
     expect found_by(`{"subject":"deep"}`) == [6]
 
-    for content in [deep_mail(), shipped_mail()] { deliver(content) }
+    for content in [deep_mail(), shipped_mail()] { send_mail(content) }
     expect ask(`FIND {"text":"shipped"}`) == too_complex(6)
     expect ask(`FIND {"text":"shipped","after":6}`) == too_complex(7)
     expect found_by(`{"text":"shipped","after":7}`) == [8]
@@ -865,7 +873,7 @@ test "a bad FIND or MARK is refused, and the connection goes on" {
       "FIND",
       "FIND []",
       `FIND {"subjet":"a"}`,
-      `FIND {"to":"a@x.test","to":"b@x.test"}`,
+      `FIND {"to":"a@x","to":"b@x"}`,
       `FIND {"text":""}`,
       `FIND {"after":"1"}`,
       `FIND {"after":-1}`,
@@ -873,7 +881,7 @@ test "a bad FIND or MARK is refused, and the connection goes on" {
       `FIND {"wait":601}`,
       "MARK 1",
     ] {
-      expect ask(request) == "ERR bad_request That isn't a request\r\n"
+      expect ask(request) == bad_request
     }
 
     expect ask(`FIND {}`) == "OK []\r\n"
@@ -882,20 +890,13 @@ test "a bad FIND or MARK is refused, and the connection goes on" {
 
 // ## Waiting on a search
 
-const timed_out = "ERR timed_out That many messages didn't arrive in time\r\n"
-
-// The ids in an answer that has already been sent.
-fn awaited_ids() -> List<Int> {
-  listed_in(write_bytes("test", "", 1ms).bytes().utf8_lossy()).map(listed => listed.id)
-}
-
 test "a wait for a second reset is ended by that, and not by the first or by other mail" {
   with_clients(() => {
-    deliver(reset_mail("old"))
-    expect ask(`FIND {"to":"ann@x.test","subject":"reset","after":1,"wait":5}`) == ""
-    deliver(welcome_mail)
+    send_mail(reset_mail("old"))
+    expect ask(`FIND {"to":"ann@x","subject":"reset","after":1,"wait":5}`) == ""
+    send_mail(welcome_mail)
     expect receive("test") == ""
-    deliver(reset_mail("new"))
+    send_mail(reset_mail("new"))
     expect awaited_ids() == [3]
   })
 }
@@ -915,12 +916,12 @@ test "a wait counts old matches and new ones, each once" {
   with_five_messages(() => {
     request = `FIND {"link":"/reset","count":4,"wait":600}`
     expect ask("MARK\r\n{request}") == "OK 5\r\n"
-    deliver(reset_mail("third"), recipients: ["ann@x.test", "ann@x.test", "bob@x.test"])
+    send_mail(reset_mail("third"), to: ["ann@x", "ann@x", "bob@x"])
     wait(400s)
     expect receive("test") == ""
     close("app")
     greet("app")
-    deliver(reset_mail("fourth"))
+    send_mail(reset_mail("fourth"))
     expect awaited_ids() == [1, 3, 6, 7]
   })
 }
@@ -928,7 +929,7 @@ test "a wait counts old matches and new ones, each once" {
 test "a wait can be for mail after an id that hasn't been reached" {
   with_clients(() => {
     expect ask(`FIND {"after":2,"wait":5}`) == ""
-    for _ in 0..3 { deliver(welcome_mail) }
+    for _ in 0..3 { send_mail(welcome_mail) }
     expect awaited_ids() == [3]
   })
 }
@@ -938,7 +939,7 @@ test "mail that doesn't match doesn't lengthen a wait" {
     (answer, _) = tasks.all(
       () => write_bytes("test", `FIND {"text":"reset","wait":3}` + "\r\n", 3050ms).bytes(),
       () => for _ in 0..10 {
-        deliver(welcome_mail)
+        send_mail(welcome_mail)
         wait(300ms)
       },
     )
@@ -949,10 +950,10 @@ test "mail that doesn't match doesn't lengthen a wait" {
 test "mail that's cleared during a wait no longer counts" {
   with_five_messages(() => {
     begin_inspecting("other")
-    deliver(deep_mail(), recipients: ["zed@x.test"])
+    send_mail(deep_mail(), to: ["zed@x"])
     expect ask(`FIND {"subject":"reset","count":3,"wait":2}`) == ""
     expect send("other", "CLEAR\r\n") == "OK 6\r\n"
-    deliver(reset_mail("old"))
+    send_mail(reset_mail("old"))
     expect receive("test") == timed_out
     expect ask("MARK\r\nCLEAR\r\nMARK").lines() == ["OK 7", "OK 1", "OK 7"]
   })
@@ -963,17 +964,17 @@ test "a wait goes on after CLEAR, and lists only what came since" {
     begin_inspecting("other")
     expect ask(`FIND {"subject":"reset","count":3,"wait":9}`) == ""
     expect send("other", "CLEAR\r\n") == "OK 5\r\n"
-    for _ in 0..3 { deliver(reset_mail("new")) }
+    for _ in 0..3 { send_mail(reset_mail("new")) }
     expect awaited_ids() == [6, 7, 8]
   })
 }
 
 test "a message that's too complex ends a wait only if it meets the other conditions" {
   with_five_messages(() => {
-    expect ask(`FIND {"to":"ann@x.test","text":"refund","wait":9}`) == ""
-    deliver(deep_mail(), recipients: ["zed@x.test"])
+    expect ask(`FIND {"to":"ann@x","text":"refund","wait":9}`) == ""
+    send_mail(deep_mail(), to: ["zed@x"])
     expect receive("test") == ""
-    deliver(deep_mail())
+    send_mail(deep_mail())
     expect receive("test") == too_complex(7)
   })
 }
@@ -993,14 +994,14 @@ test "tests that start to search as mail arrives each get their own, once" {
 
     expect listed_in(answers[2] + receive("test")) is [own]
       and answers[0] == "250 Kept as {own.id}\r\n"
-    expect listed_in(answers[3] + receive("waiter")).map(listed => listed.id) == [1, 2]
+    expect ids_in(answers[3] + receive("waiter")) == [1, 2]
   })
 }
 
 test "a search that races with CLEAR never counts mail from both sides of it" {
   with_clients(() => {
     begin_inspecting("waiter")
-    send_mail("app", ["ann@x"], "\r\nHi\r\n")
+    send_mail("\r\nHi\r\n")
     begin_body("app", ["ann@x"])
     answers = simulate(only: [], () => tasks.map(["app", "test", "waiter"], name => {
       send(name, match name {
@@ -1013,7 +1014,7 @@ test "a search that races with CLEAR never counts mail from both sides of it" {
     wait(10s)
     awaited = answers[2] + receive("waiter")
     if awaited != timed_out {
-      expect answers[1] == "OK 2\r\n" and listed_in(awaited).map(listed => listed.id) == [1, 2]
+      expect answers[1] == "OK 2\r\n" and ids_in(awaited) == [1, 2]
     }
   })
 }
@@ -1036,7 +1037,7 @@ fn Resets.play(edit self, event: Event) {
   match event {
     :reset(first, second) | :welcome(first, second) => {
       is_reset = event is :reset(_, _)
-      deliver(if is_reset { reset_mail("a") } else { welcome_mail }, recipients: [
+      send_mail(if is_reset { reset_mail("a") } else { welcome_mail }, to: [
         first.address,
         second.address,
       ])
@@ -1076,7 +1077,7 @@ test "a wait ends just when a plain list has enough matches" (
     }
 
     if resets.ids(is_for_ann).size >= count {
-      expect listed_in(answer).map(listed => listed.id) == resets.ids(is_for_ann)
+      expect ids_in(answer) == resets.ids(is_for_ann)
     } else {
       wait(60s)
       expect answer == "" and receive("test") == timed_out
@@ -1086,72 +1087,59 @@ test "a wait ends just when a plain list has enough matches" (
 
 // ## Clearing one recipient's mail
 
-const hello_mail = "Subject: Hi\r\n\r\nHello\r\n"
-
-// Returns the message's id, or none if there's no room.
-fn send_hello(recipients: [Str]) -> Int? {
-  named = recipients.map(recipient => "RCPT TO:<{recipient}>\r\n").join("")
-  expect codes("app", "MAIL FROM:<app@x.test>\r\n{named}DATA\r\n").ends_with("354")
-  reply = send("app", "{hello_mail}.\r\n")
-  if reply.starts_with("452 ") { return none }
-  reply.trim_prefix("250 Kept as ").trim().to_int() else panic("that isn't an id")
-}
-
 test "CLEAR with an address removes just that recipient's mail, and frees its room" {
   with_clients(() => {
-    expect ask("CLEAR ann@x.test") == "OK 0\r\n"
-    for at, recipient in ["bob@x.test", "ann@x.test", "ann+tag@x.test", "Ann@X.test"] {
-      expect send_hello([recipient]) == at + 1
+    expect ask("CLEAR ann@x") == "OK 0\r\n"
+    for at, recipient in ["bob@x", "ann@x", "ann+tag@x", "Ann@X"] {
+      expect offer_mail(hello_mail, to: [recipient]) == at + 1
     }
 
-    expect send_hello(["cy@x.test"]) is none
+    expect offer_mail(hello_mail, to: ["cy@x"]) is none
 
-    expect ask("clear <ANN@x.test>") == "OK 2\r\n"
-    expect ids("LIST ann@x.test") == []
+    expect ask("clear <ANN@x>") == "OK 2\r\n"
+    expect ids("LIST ann@x") == []
     expect ids("LIST") == [1, 3] and found_by(`{"text":"hello"}`) == [1, 3]
     for request in ["RAW 2", "SHOW 4"] { expect ask(request).starts_with("ERR no_message ") }
     for id in [1, 3] { expect ask("RAW {id}") == "BYTES 22\r\n{hello_mail}" }
     expect ask("MARK") == "OK 4\r\n"
 
-    for address in ["ann@x.test", "*", "1", "<>"] { expect ask("CLEAR {address}") == "OK 0\r\n" }
+    for address in ["ann@x", "*", "1", "<>"] { expect ask("CLEAR {address}") == "OK 0\r\n" }
     expect ids("LIST") == [1, 3]
 
-    expect send_hello(["ann@x.test"]) == 5 and send_hello([`"a b"@x.test`]) == 6
-    expect send_hello(["cy@x.test"]) is none
-    expect ask(`CLEAR "a b"@x.test`) == "OK 1\r\n"
-    expect ids("LIST ann@x.test") == [5] and found_by(`{"after":1}`) == [3, 5]
+    expect offer_mail(hello_mail) == 5 and offer_mail(hello_mail, to: [`"a b"@x`]) == 6
+    expect offer_mail(hello_mail, to: ["cy@x"]) is none
+    expect ask(`CLEAR "a b"@x`) == "OK 1\r\n"
+    expect ids("LIST ann@x") == [5] and found_by(`{"after":1}`) == [3, 5]
 
     for name in ["finder", "waiter"] { begin_inspecting(name) }
-    request = `FIND {"to":"ann@x.test","count":2,"wait":2}`
+    request = `FIND {"to":"ann@x","count":2,"wait":2}`
     expect write_bytes("finder", "{request}\r\n", 100ms).bytes() == ""
-    expect write_bytes("waiter", "WAIT 2 2 ann@x.test\r\n", 100ms).bytes() == ""
-    expect ask("CLEAR ann@x.test") == "OK 1\r\n"
-    expect send_hello(["ann@x.test"]) == 7
+    expect write_bytes("waiter", "WAIT 2 2 ann@x\r\n", 100ms).bytes() == ""
+    expect ask("CLEAR ann@x") == "OK 1\r\n"
+    expect offer_mail(hello_mail) == 7
     wait(2s)
     expect receive("finder") == timed_out and receive("waiter") == timed_out
 
     expect ask("CLEAR") == "OK 3\r\n" and ids("LIST") == []
-    for id in 8..=11 { expect send_hello(["cy@x.test"]) == id }
-    expect send_hello(["cy@x.test"]) is none
+    for id in 8..=11 { expect offer_mail(hello_mail, to: ["cy@x"]) == id }
+    expect offer_mail(hello_mail, to: ["cy@x"]) is none
   }, total_size: "9000")
 }
 
 test "a blank address is refused, and isn't taken for everyone's" {
   with_clients(() => {
-    expect send_hello(["ann@x.test"]) == 1 and send_hello(["bob@x.test"]) == 2
-    for request in ["CLEAR ", "clear\t", "LIST  "] {
-      expect ask(request) == "ERR bad_request That isn't a request\r\n"
-    }
+    expect offer_mail(hello_mail) == 1 and offer_mail(hello_mail, to: ["bob@x"]) == 2
+    for request in ["CLEAR ", "clear\t", "LIST  "] { expect ask(request) == bad_request }
 
     expect ask("CLEAR <>") == "OK 0\r\n" and ids("LIST") == [1, 2]
-    expect ask("CLEAR ann@x.test ") == "OK 1\r\n"
+    expect ask("CLEAR ann@x ") == "OK 1\r\n"
     expect ask("CLEAR") == "OK 1\r\n"
   })
 }
 
 test "a message's other recipients keep it, with its whole envelope, until they're cleared too" {
   with_clients(() => {
-    expect send_hello(["ann@x", "bob@x"]) == 1
+    expect offer_mail(hello_mail, to: ["ann@x", "bob@x"]) == 1
     listed = ask("LIST")
 
     expect ask("CLEAR ann@x") == "OK 1\r\n"
@@ -1161,21 +1149,21 @@ test "a message's other recipients keep it, with its whole envelope, until they'
     }
 
     expect ask("RAW 1") == "BYTES 22\r\n{hello_mail}"
-    expect send_hello(["ann@x"]) is none
+    expect offer_mail(hello_mail) is none
 
     expect ask("CLEAR bob@x") == "OK 1\r\n"
     expect ids("LIST") == [] and ask("RAW 1").starts_with("ERR no_message ")
-    expect send_hello(["ann@x"]) == 2 and send_hello(["bob@x"]) == 3
+    expect offer_mail(hello_mail) == 2 and offer_mail(hello_mail, to: ["bob@x"]) == 3
   }, total_size: "4144")
 }
 
 test "a wait stops counting a cleared match, even if an older one is still kept" {
   with_clients(() => {
     begin_inspecting("other")
-    for recipient in ["bob@x", "ann@x"] { deliver(hello_mail, recipients: [recipient]) }
+    for recipient in ["bob@x", "ann@x"] { send_mail(hello_mail, to: [recipient]) }
     expect ask(`FIND {"count":3,"wait":9}`) == ""
     expect send("other", "CLEAR ann@x\r\n") == "OK 1\r\n"
-    for _ in 0..2 { deliver(hello_mail) }
+    for _ in 0..2 { send_mail(hello_mail) }
     expect awaited_ids() == [1, 3, 4]
   })
 }
@@ -1185,11 +1173,11 @@ test "a wait on an inbox stops counting a shared message only if that inbox is c
   (cleared, expected): (Str, List<Int>) = each(("ann@x", [2, 3]), ("bob@x", [1, 2]))
   with_clients(() => {
     begin_inspecting("other")
-    deliver(hello_mail, recipients: ["ann@x", "bob@x"])
+    send_mail(hello_mail, to: ["ann@x", "bob@x"])
     expect ask(request) == ""
     expect send("other", "CLEAR {cleared}\r\n") == "OK 1\r\n"
     for _ in 0..2 {
-      deliver(hello_mail, recipients: ["ann@x"])
+      send_mail(hello_mail)
       wait(100ms)
     }
 
@@ -1200,7 +1188,7 @@ test "a wait on an inbox stops counting a shared message only if that inbox is c
 test "tests that clear as shared mail arrives each either count it or keep it" {
   with_clients(() => {
     for name in ["ann", "bob"] { begin_inspecting(name) }
-    send_mail("app", ["ann@x", "bob@x"], "")
+    send_mail("", to: ["ann@x", "bob@x"])
     begin_body("app", ["ann@x", "bob@x"])
     answers = simulate(only: [], () => tasks.map(["ann", "bob", "app"], name => {
       send(name, if name == "app" { ".\r\n" } else { "CLEAR {name}@x\r\n" })
