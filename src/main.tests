@@ -1,93 +1,23 @@
 // These tests run the real main on a simulated network and clock.
-import json
 import runtime
 import tasks
 import server/scenarios { checkpoint, close, send_sigterm, wait, write_bytes }
 import ./samples
+import ./scenes/clients {
+  Listed, Person, ask, awaited_ids, bad_request, begin_body, begin_inspecting, codes, found_by,
+  greet, hello_mail, ids, ids_in, listed_in, offer_mail, receive, send, send_mail, timed_out,
+  with_clients,
+}
 
 with scenarios
 
-fn with_server(scenario: fn(), max_size: Str = "5000", total_size: Str = "100000") {
+pub fn with_server(scenario: fn(), max_size: Str = "5000", total_size: Str = "100000") {
   scenarios.run(
     main,
     settings: ["--port", "8090", "--max-message-size", max_size, "--max-total-size", total_size],
     scenario,
   )
 }
-
-// Sends bytes on the named connection, which stays open, and returns what arrives within a second.
-fn send(connection: Str, bytes: [u8]) -> Text {
-  write_bytes(connection, bytes, 1s).bytes().utf8_lossy()
-}
-
-fn receive(connection: Str) -> Text { send(connection, "") }
-
-// Like `send`, but returns just the code of each SMTP reply, as in "250 354".
-fn codes(connection: Str, bytes: [u8]) -> Text { codes_in(send(connection, bytes)) }
-
-fn codes_in(replies: Str) -> Text {
-  replies.lines().filter(line => line.get(3) == ' ').map(line => line.first_bytes(3)).join(" ")
-}
-
-fn greet(connection: Str) { expect codes(connection, "EHLO app\r\n") == "220 250" }
-
-// Sends the commands that come before a message's body, one at a time.
-fn begin_body(connection: Str, recipients: [Str]) {
-  expect codes(connection, "MAIL FROM:<app@x>\r\n") == "250"
-  for recipient in recipients {
-    expect codes(connection, "RCPT TO:<{recipient}>\r\n") == "250"
-  }
-
-  expect codes(connection, "DATA\r\n") == "354"
-}
-
-// Sends a whole message from "app" in one write. Returns its id, or none if it gets a 452.
-fn offer_mail(content: Str, to: [Str] = ["ann@x"], sender: Str = "app@x") -> Int? {
-  named = to.map(recipient => "RCPT TO:<{recipient}>\r\n").join("")
-  replies = send("app", "MAIL FROM:<{sender}>\r\n{named}DATA\r\n{content}.\r\n")
-  before_dot = "{"250 ".repeat(1 + to.size)}354"
-  if codes_in(replies) == "{before_dot} 452" { return none }
-  expect codes_in(replies) == "{before_dot} 250"
-  replies.cut_text("250 Kept as ").1?.trim().to_int() else panic("that isn't an id")
-}
-
-// The same, for a message that has to be kept.
-fn send_mail(content: Str, to: [Str] = ["ann@x"], sender: Str = "app@x") {
-  expect offer_mail(content, to, sender) is not none
-}
-
-const hello_mail = "Subject: Hi\r\n\r\nHello\r\n"
-
-fn begin_inspecting(connection: Str) { expect codes(connection, "INSPECT\r\n") == "220 250" }
-
-// Starts the server with one connection that has greeted, "app", and one that's inspecting, "test".
-fn with_clients(scenario: fn(), max_size: Str = "5000", total_size: Str = "100000") {
-  with_server(() => {
-    greet("app")
-    begin_inspecting("test")
-    scenario()
-  }, max_size, total_size)
-}
-
-fn ask(request: Str) -> Text { send("test", "{request}\r\n") }
-
-data Listed is json.Json { id: Int, sender: Text?, recipients: List<Text> }
-
-fn listed_in(answer: Str) -> List<Listed> {
-  json.try_decode<List<Listed>>(answer.trim_prefix("OK ")) else panic("that isn't a list")
-}
-
-fn ids_in(answer: Str) -> List<Int> { listed_in(answer).map(listed => listed.id) }
-
-fn ids(request: Str) -> List<Int> { ids_in(ask(request)) }
-
-fn found_by(conditions: Str) -> List<Int> { ids("FIND {conditions}") }
-
-// The ids in an answer that has already been sent.
-fn awaited_ids() -> List<Int> { ids_in(write_bytes("test", "", 1ms).bytes().utf8_lossy()) }
-
-const bad_request = "ERR bad_request That isn't a request\r\n"
-const timed_out = "ERR timed_out That many messages didn't arrive in time\r\n"
 
 // ## Greeting and leaving
 
@@ -1207,12 +1137,6 @@ test "tests that clear as shared mail arrives each either count it or keep it" {
 // ## The whole server against a plain model
 
 type App = first | second
-
-table Person | address: Str | inbox: Str {
-  ann        | "ann@x"      | "ann@x"
-  loud_ann   | "ANN@X"      | "ann@x"
-  bob        | "bob@x"      | "bob@x"
-}
 
 // In a body, each of these but the dot is only text.
 type Line =
