@@ -8,43 +8,71 @@ import ./clients {
 
 with scenarios
 
-test "CLEAR with an address removes just that recipient's mail, and frees its room" {
+// Starts a server that four messages fill. The second and the fourth are Ann's.
+fn with_full_server(scenario: fn()) {
   with_clients(() => {
-    expect ask("CLEAR ann@x") == "OK 0\r\n"
     for at, recipient in ["bob@x", "ann@x", "ann+tag@x", "Ann@X"] {
       expect offer_mail(hello_mail, to: [recipient]) == at + 1
     }
 
-    expect offer_mail(hello_mail, to: ["cy@x"]) is none
+    expect is_full()
+    scenario()
+  }, total_size: "9000")
+}
 
+fn is_full() -> Bool { offer_mail(hello_mail, to: ["cy@x"]) is none }
+
+test "CLEAR with an address removes just that recipient's mail" {
+  with_full_server(() => {
     expect ask("clear <ANN@x>") == "OK 2\r\n"
     expect ids("LIST ann@x") == []
     expect ids("LIST") == [1, 3] and found_by(`{"text":"hello"}`) == [1, 3]
     for request in ["RAW 2", "SHOW 4"] { expect ask(request).starts_with("ERR no_message ") }
     for id in [1, 3] { expect ask("RAW {id}") == "BYTES 22\r\n{hello_mail}" }
     expect ask("MARK") == "OK 4\r\n"
+  })
+}
 
+test "clearing an inbox that has never had mail does nothing" {
+  with_clients(() => {
+    expect ask("CLEAR ann@x") == "OK 0\r\n"
+    expect offer_mail(hello_mail) == 1 and ids("LIST ann@x") == [1]
+  })
+}
+
+test "a second CLEAR removes nothing, and nor does what looks like a wildcard or an id" {
+  with_full_server(() => {
+    expect ask("CLEAR ann@x") == "OK 2\r\n"
     for address in ["ann@x", "*", "1", "<>"] { expect ask("CLEAR {address}") == "OK 0\r\n" }
     expect ids("LIST") == [1, 3]
+  })
+}
 
-    expect offer_mail(hello_mail) == 5 and offer_mail(hello_mail, to: [`"a b"@x`]) == 6
-    expect offer_mail(hello_mail, to: ["cy@x"]) is none
+test "clearing an inbox frees just its room, for new mail with new ids" {
+  with_full_server(() => {
+    expect ask("CLEAR ann@x") == "OK 2\r\n"
+    expect offer_mail(hello_mail) == 5 and offer_mail(hello_mail, to: ["di@x"]) == 6
+    expect is_full()
+    expect ids("LIST ann@x") == [5] and found_by(`{"after":1}`) == [3, 5, 6]
+  })
+}
+
+test "an address with a space in its quotes can be cleared" {
+  with_clients(() => {
+    for recipient in ["bob@x", "ann@x", `"a b"@x`] { send_mail(hello_mail, to: [recipient]) }
     expect ask(`CLEAR "a b"@x`) == "OK 1\r\n"
-    expect ids("LIST ann@x") == [5] and found_by(`{"after":1}`) == [3, 5]
+    expect ids("LIST ann@x") == [2] and found_by(`{"after":1}`) == [2]
+  })
+}
 
-    for name in ["finder", "waiter"] { begin_inspecting(name) }
-    request = `FIND {"to":"ann@x","count":2,"wait":2}`
-    expect write_bytes("finder", "{request}\r\n", 100ms).bytes() == ""
-    expect write_bytes("waiter", "WAIT 2 2 ann@x\r\n", 100ms).bytes() == ""
-    expect ask("CLEAR ann@x") == "OK 1\r\n"
-    expect offer_mail(hello_mail) == 7
-    wait(2s)
-    expect receive("finder") == timed_out and receive("waiter") == timed_out
-
+test "CLEAR with no address counts what's left after an inbox is cleared, and frees all the room" {
+  with_full_server(() => {
+    expect ask("CLEAR ann@x") == "OK 2\r\n"
+    send_mail(hello_mail)
     expect ask("CLEAR") == "OK 3\r\n" and ids("LIST") == []
-    for id in 8..=11 { expect offer_mail(hello_mail, to: ["cy@x"]) == id }
-    expect offer_mail(hello_mail, to: ["cy@x"]) is none
-  }, total_size: "9000")
+    for id in 6..=9 { expect offer_mail(hello_mail, to: ["cy@x"]) == id }
+    expect is_full()
+  })
 }
 
 test "a blank address is refused, and isn't taken for everyone's" {
@@ -76,6 +104,22 @@ test "a message's other recipients keep it, with its whole envelope, until they'
     expect ids("LIST") == [] and ask("RAW 1").starts_with("ERR no_message ")
     expect offer_mail(hello_mail) == 2 and offer_mail(hello_mail, to: ["bob@x"]) == 3
   }, total_size: "4144")
+}
+
+// ## Clearing while other clients act
+
+test "waits time out if they'd only have enough with mail that's cleared meanwhile" {
+  with_clients(() => {
+    send_mail(hello_mail)
+    for name in ["finder", "waiter"] { begin_inspecting(name) }
+    request = `FIND {"to":"ann@x","count":2,"wait":2}`
+    expect write_bytes("finder", "{request}\r\n", 100ms).bytes() == ""
+    expect write_bytes("waiter", "WAIT 2 2 ann@x\r\n", 100ms).bytes() == ""
+    expect ask("CLEAR ann@x") == "OK 1\r\n"
+    expect offer_mail(hello_mail) == 2
+    wait(2s)
+    expect receive("finder") == timed_out and receive("waiter") == timed_out
+  })
 }
 
 test "a wait stops counting a cleared match, even if an older one is still kept" {
