@@ -183,10 +183,11 @@ test "the dots that are removed after bare LFs don't count toward the size limit
 }
 
 test "a line that's too long still ends at its CR LF, however that's split" {
+  // These end near the size limit, near the end of the line's second piece, and far past both.
+  size = each(4999, 5000, 5001, 5002, 8189, 8190, 8191, 8192, 8193, 20_000)
   with_clients(() => {
     begin_body("app", ["ann@x"])
-    expect send("app", "x".repeat(each(4999, 5000, 5001, 5002, 7499, 7500, 7501, 7502, 20_000)))
-      == ""
+    expect send("app", "x".repeat(size)) == ""
     for packet in "\n.\r\nNOOP\r\n.\r".bytes.chunks(each(1, 2, 3)) {
       expect send("app", packet) == ""
     }
