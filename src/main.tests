@@ -1,11 +1,9 @@
 // Starts and stops the real main, on a simulated network and clock. The tests in scenes/ run it in
 // the same way.
 import tasks
-import server/scenarios { checkpoint, close, send_sigterm, wait, write_bytes }
+import server/scenarios { checkpoint, run_command, send_sigterm, wait }
 import ./scenes/clients {
-  Listed, Person, ask, awaited_ids, bad_request, begin_body, begin_inspecting, codes, found_by,
-  greet, hello_mail, ids, ids_in, listed_in, offer_mail, receive, send, send_mail, timed_out,
-  with_clients,
+  ask, begin_body, greet, hello_mail, ids, receive, send, send_mail, with_clients,
 }
 
 with scenarios
@@ -16,6 +14,24 @@ pub fn with_server(scenario: fn(), max_size: Str = "5000", total_size: Str = "10
     settings: ["--port", "8090", "--max-message-size", max_size, "--max-total-size", total_size],
     scenario,
   )
+}
+
+// ## Starting
+
+test "a message size that's out of range is a bad option" {
+  scenarios.run(main, autostart: false, () => {
+    ended = run_command("--port 8090 --max-message-size {each(0, 52_428_801)}")
+    expect ended.exit_code == 2 and not ended.stdout.contains("listening on port")
+  })
+}
+
+test "a second server on the same port exits, and the first still has its mail" {
+  with_clients(() => {
+    send_mail(hello_mail)
+    second = run_command("--port 8090")
+    expect second.exit_code == 1 and not second.stdout.contains("listening on port")
+    expect ids("LIST") == [1]
+  })
 }
 
 // ## Stopping

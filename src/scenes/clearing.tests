@@ -65,6 +65,14 @@ test "an address with a space in its quotes can be cleared" {
   })
 }
 
+test "an address in quotes is another inbox than the same one without them" {
+  with_clients(() => {
+    for recipient in [`"ann"@x.test`, "ann@x.test"] { send_mail(hello_mail, to: [recipient]) }
+    expect ask("CLEAR ann@x.test") == "OK 1\r\n"
+    expect ids(`LIST "ann"@x.test`) == [1]
+  })
+}
+
 test "CLEAR with no address counts what's left after an inbox is cleared, and frees all the room" {
   with_full_server(() => {
     expect ask("CLEAR ann@x") == "OK 2\r\n"

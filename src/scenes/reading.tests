@@ -1,9 +1,20 @@
 // The requests that show one message.
+import json
 import server/scenarios { write_bytes }
+import ../letter
 import ../samples
 import ./clients { ask, found_by, send_mail, with_clients }
 
 with scenarios
+
+fn send_lines(lines: [Str]) { send_mail("\r\n{lines.join("\r\n")}\r\n") }
+
+fn files_of(id: Int) -> List<letter.File> {
+  answer = ask("FILES {id}").trim_prefix("OK ")
+  json.try_decode<List<letter.File>>(answer) else panic("that isn't a list of files")
+}
+
+// ## Each view
 
 test "SHOW has a message's envelope, headers and parts" {
   with_clients(() => {
@@ -51,7 +62,7 @@ test "LINKS says where each link goes and what it looks like" {
   })
 }
 
-fn send_lines(lines: [Str]) { send_mail("\r\n{lines.join("\r\n")}\r\n") }
+// ## Text and files that look alike
 
 test "prose that begins like a uuencoded file keeps its words and its links" {
   with_clients(() => {
@@ -124,5 +135,91 @@ test "a multipart that's marked as inline is part of the message's text" {
       `OK [{"url":"https://x.test/old","text":"Old","version":"html"}]`,
       "OK []",
     ]
+  })
+}
+
+// ## The limits of reading
+
+test "a file's name loses a drive letter as well as its folders" {
+  files = ["Invoice 1/2027.pdf", "Q:answers.pdf"].map(name => samples.attachment(name, "7bit", "a"))
+  with_clients(() => {
+    send_mail(samples.multipart("mixed", files))
+    expect files_of(1).map(file => file.name else "") == ["2027.pdf", "answers.pdf"]
+    expect found_by(`{"file":"2027.pdf"}`) == [1] and found_by(`{"file":"Q:answers.pdf"}`) == []
+  })
+}
+
+test "neither <base> nor `hidden` is applied" {
+  markup = `<base href="https://x.test/app/"><a href="confirm?t=1">Go</a>`
+    + `<p hidden><a href="https://x.test/h">Unseen</a></p>`
+  with_clients(() => {
+    send_mail(samples.page("{markup}\r\n"))
+    expect ask("LINKS 1\r\nTEXT 1").lines() == [
+      `OK [{"url":"confirm?t=1","text":"Go","version":"html"},`
+        + `{"url":"https://x.test/h","text":"Unseen","version":"html"}]`,
+      `OK "Go\nUnseen"`,
+    ]
+  })
+}
+
+test "a quoted-printable file loses the unencoded blanks at the end of a line" {
+  file = samples.attachment("a.txt", "quoted-printable", "one  \r\ntwo=20\r\nthree")
+  with_clients(() => {
+    send_mail(samples.multipart("mixed", [file]))
+    expect ask("FILE 1 1") == "BYTES 16\r\none\r\ntwo \r\nthree"
+    expect ask("SHOW 1").contains(`"problems":[]`)
+  })
+}
+
+test "only the first part of a multipart/related is its text" {
+  parts = [samples.plain("Hello"), samples.page(`<a href="https://x.test/go">Go</a>`)]
+  with_clients(() => {
+    send_mail(samples.multipart("related", parts))
+    expect ask("TEXT 1\r\nHTML 1\r\nLINKS 1").lines() == [`OK "Hello"`, "OK null", "OK []"]
+    expect files_of(1) is [file] and file.content_type == "text/html"
+  })
+}
+
+test "the later of two plain versions is the body, even if it has a file's name" {
+  log = samples.leaf(
+    "Content-Type: text/plain\nContent-Disposition: inline; filename=\"log.txt\"",
+    "the log",
+  )
+  with_clients(() => {
+    send_mail(samples.multipart("alternative", [samples.plain("Your code is 1234"), log]))
+    expect ask("TEXT 1").lines() == [`OK "the log"`]
+    expect found_by(`{"text":"code is 1234"}`) == []
+  })
+}
+
+test "an attached multipart that lacks its closing boundary is one damaged file" {
+  attached = samples.leaf(
+    "Content-Type: multipart/mixed; boundary=b\nContent-Disposition: attachment; filename=\"e.eml\"",
+    "--b\r\n{samples.plain("Theirs")}",
+  )
+  with_clients(() => {
+    send_mail(samples.multipart("mixed", [samples.plain("Ours"), attached]))
+    expect ask("TEXT 1").lines() == [`OK "Ours"`]
+    expect files_of(1) is [file] and file.name == "e.eml" and file.size is none
+    expect ask("FILE 1 1").starts_with("ERR damaged ")
+    expect ask("SHOW 1").contains(`"problems":["missing_final_boundary"]`)
+  })
+}
+
+test "prose that begins like a block is taken for a file, as far as a line that's just `end`" {
+  with_clients(() => {
+    send_lines(["Hi", "begin 2027 with a saving:", "$20 OFF", "Use it.", "end", "Bye"])
+    expect ask("TEXT 1").lines() == [`OK "Hi\n\nBye\n"`]
+    expect files_of(1) is [file] and file.name == "with a saving:"
+    expect ask("FILE 1 1").starts_with("ERR damaged ")
+  })
+}
+
+test "flowed prose that begins like a block is still unwrapped" {
+  prose = "begin 2027 with a saving:\r\n$20 OFF\r\nUse \r\nit.\r\n"
+  with_clients(() => {
+    send_mail(samples.leaf("Content-Type: text/plain; format=flowed", prose))
+    expect ask("TEXT 1\r\nFILES 1").lines()
+      == [`OK "begin 2027 with a saving:\n$20 OFF\nUse it.\n"`, "OK []"]
   })
 }
