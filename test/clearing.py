@@ -2,22 +2,15 @@
 """Clears many addresses one by one, as the tests that share a server would."""
 import time
 
-from support.catcher import connect, running
+from support.catcher import greeted, keep, running, send
 
 ADDRESSES = 20_000
-
-
-def send(envelopes):
-    with connect() as app:
-        app.helo()
-        for recipients in envelopes:
-            named = "".join(f"RCPT TO:<{recipient}>\r\n" for recipient in recipients)
-            app.send(f"MAIL FROM:<>\r\n{named}DATA\r\nSubject: Hi\r\n.\r\n")
-            assert [app.getreply()[0] for _ in range(len(recipients) + 3)][-1] == 250
+MAIL = b"Subject: Hi\r\n"
 
 
 def check_many_addresses(inspector):
-    send([f"{number}@x"] for number in range(ADDRESSES))
+    with greeted() as app:
+        assert all(send(app, MAIL, to=[f"{number}@x"]) for number in range(ADDRESSES))
 
     # Each CLEAR is timed against a MARK, so that a busy machine's round trips don't count.
     seconds = 0
@@ -33,7 +26,7 @@ def check_many_addresses(inspector):
 
 def check_most_recipients(inspector):
     recipients = [f"{number}@x".rjust(254, "a") for number in range(1000)]
-    send([recipients] * 20)
+    keep([MAIL] * 20, to=recipients)
     for recipient in recipients[:-1]:
         assert inspector.ask(f"CLEAR {recipient}") == 20
     assert [found["recipients"] for found in inspector.ask("LIST")] == [recipients] * 20

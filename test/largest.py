@@ -2,10 +2,10 @@
 """Runs the largest messages and the most mail that the default limits allow."""
 import base64
 import concurrent.futures
-import json
 import random
+import smtplib
 
-from support.catcher import connect, refusal, running
+from support.catcher import found_by, greeted, keep, refusal, running, send_alone
 
 LARGEST = 50 << 20
 
@@ -15,34 +15,18 @@ def filled(head, unit):
     return head + unit * ((LARGEST - len(head) - 2) // len(unit)) + b"\r\n"
 
 
-def send(content, recipients=("ann@x",)):
-    """Returns the reply to the closing dot. No size is declared, so the body is always sent."""
-    with connect() as app:
-        app.helo()
-        app.mail("app@x")
-        for recipient in recipients:
-            assert app.rcpt(recipient)[0] == 250
-        assert app.docmd("DATA")[0] == 354
-        app.send(content.replace(b"\n.", b"\n..") + b".\r\n")  # This is far faster than app.data.
-        code, text = app.getreply()
-        return code, text.decode()
-
-
-def keep(content):
-    code, text = send(content)
-    assert code == 250, text
-    return text.split()[-1]
-
-
-def found_by(inspector, **query):
-    """Returns ids as `keep` does."""
-    return [str(found["id"]) for found in inspector.ask(f"FIND {json.dumps(query)}")]
+def is_too_large(content):
+    try:
+        send_alone(content)
+    except smtplib.SMTPDataError as error:
+        return error.smtp_code == 552
+    return False
 
 
 def check_largest_file(inspector):
     original = random.Random(1).randbytes(36 << 20)
     head = b"Content-Type: application/pdf\r\nContent-Transfer-Encoding: base64\r\n\r\n"
-    id = keep(head + base64.encodebytes(original).replace(b"\n", b"\r\n"))
+    [id] = keep([head + base64.encodebytes(original).replace(b"\n", b"\r\n")])
     assert [file["size"] for file in inspector.ask(f"FILES {id}")] == [len(original)]
     assert inspector.ask(f"FILE {id} 1") == original == inspector.ask(f"PART {id} 1")
 
@@ -50,8 +34,8 @@ def check_largest_file(inspector):
 def check_longest_line(inspector):
     # JSON needs six bytes for each of these, so this is also the largest answer.
     content = filled(b"Content-Type: text/plain\r\n\r\n", b"\1")
-    assert send(b"x" + content)[0] == 552
-    id = keep(content)
+    assert is_too_large(b"x" + content)
+    [id] = keep([content])
     assert inspector.ask(f"SHOW {id}")["size"] == LARGEST
     assert inspector.ask(f"RAW {id}") == content
     assert inspector.ask(f"TEXT {id}") == "\1" * content.count(1) + "\n"
@@ -61,8 +45,8 @@ def check_longest_line(inspector):
 def check_most_dots(inspector):
     # With its dots doubled, this is sent as one line of 75 MiB.
     content = filled(b"Content-Type: text/csv\n", b"\n.")
-    assert send(b"xx" + content)[0] == 552
-    id = keep(content)
+    assert is_too_large(b"xx" + content)
+    [id] = keep([content])
     assert inspector.ask(f"RAW {id}") == content
     assert inspector.ask(f"SHOW {id}")["problems"] == ["ambiguous_dots"]
     assert refusal(inspector, f"FILE {id} 1") == "damaged"
@@ -70,11 +54,12 @@ def check_most_dots(inspector):
 
 def check_most_links(inspector):
     head, link = b"Content-Type: text/html\r\n\r\n", b"<a href=/a>" + b"x" * 500 + b"</a>\r\n"
-    id = keep(head + link * 100_000)
+    [id] = keep([head + link * 100_000])
     assert len(inspector.ask(f"LINKS {id}")) == 100_000
     assert len(inspector.ask(f"HTML {id}")) == (len(link) - 1) * 100_000
     assert found_by(inspector, link="/a") == [id]
-    assert refusal(inspector, f"LINKS {keep(head + link * 100_001)}") == "too_complex"
+    [id] = keep([head + link * 100_001])
+    assert refusal(inspector, f"LINKS {id}") == "too_complex"
     assert refusal(inspector, 'FIND {"link":"/a"}') == "too_complex"
 
 
@@ -84,29 +69,28 @@ def check_crafted_messages(inspector):
         filled(b"Content-Type: multipart/mixed; boundary=b\r\n\r\n", b"--b\r\n\r\n"),
         filled(b"a: " + b"x" * 900_000 + b"\r\n\r\n", b"begin 644 a\r\n#86)C\r\n`\r\nend\r\nx\r\n"),
     ]:
-        id = keep(content)
+        [id] = keep([content])
         assert refusal(inspector, f"FILES {id}") == "too_complex"
-        assert refusal(inspector, f'FIND {{"file":"a","after":{int(id) - 1}}}') == "too_complex"
+        assert refusal(inspector, f'FIND {{"file":"a","after":{id - 1}}}') == "too_complex"
         assert inspector.ask(f"RAW {id}") == content
 
 
 def check_full_of_large_messages(inspector):
     content = filled(b"\r\n", b"x" * 998 + b"\r\n")
     with concurrent.futures.ThreadPoolExecutor(6) as pool:
-        codes = sorted(code for code, _ in pool.map(send, [content] * 24))
-    assert codes == [250] * 20 + [452] * 4, codes
+        ids = list(pool.map(send_alone, [content] * 24))
+    assert ids.count(None) == 4, ids
     assert len(inspector.ask("LIST ann@x")) == 20
     assert len(found_by(inspector, text="x x")) == 20
     assert inspector.ask("CLEAR ann@x") == 20
-    keep(content)
+    keep([content])
 
 
 def check_many_messages(inspector):
-    send(b"\r\n", [f"{number}@x".rjust(254, "a") for number in range(1000)])
+    keep([b"\r\n"], to=[f"{number}@x".rjust(254, "a") for number in range(1000)])
     assert len(inspector.ask("LIST " + "999@x".rjust(254, "a"))[0]["recipients"]) == 1000
 
-    with connect() as app:
-        app.helo()
+    with greeted() as app:
         for _ in range(200):
             app.send(b"MAIL FROM:<>\r\nRCPT TO:<ann@x>\r\nDATA\r\nSubject: Hi\r\n.\r\n" * 500)
             assert [app.getreply()[0] for _ in range(2000)] == [250, 250, 354, 250] * 500

@@ -4,8 +4,8 @@ import base64
 import contextlib
 import time
 
-from support.catcher import connect, refusal, running
-from support.parcels import MB, random_file, send, with_file
+from support.catcher import greeted, refusal, running, send
+from support.parcels import MB, random_file, with_file
 
 
 def promptly(inspector, request):
@@ -16,13 +16,12 @@ def promptly(inspector, request):
 
 
 def fill(app, content):
-    while send(app, content, "filler@x"):
+    while send(app, content, to=["filler@x"]):
         pass
 
 
 def check_full_of_files():
-    with running("512M") as inspector, connect() as app:
-        app.helo()
+    with running("512M") as inspector, greeted() as app:
         assert send(app, b"\r\nYour code 1234\r\n") == 1
         original = random_file(10 * MB)
         content = with_file(original)
@@ -70,8 +69,7 @@ KINDS = {
 
 def check_every_kind(megabytes):
     """Sends about the largest of each kind that's accepted, and then as much more as is."""
-    with running(f"{megabytes}M") as inspector, connect() as app:
-        app.helo()
+    with running(f"{megabytes}M") as inspector, greeted() as app:
         for kind, write in KINDS.items():
             size = megabytes * MB // 5
             while not (id := send(app, content := write(size))):
@@ -96,20 +94,18 @@ def check_every_kind(megabytes):
 
 
 def check_idle_clients():
-    with running("16M") as inspector, connect() as app, contextlib.ExitStack() as idle:
-        app.helo()
+    with running("16M") as inspector, greeted() as app, contextlib.ExitStack() as idle:
         content = with_file(random_file(MB // 2))
         id = send(app, content)
         fill(app, b"\r\nHi\r\n")
         for _ in range(50):
-            idle.enter_context(connect()).helo()
+            idle.enter_context(greeted())
         assert promptly(inspector, f"RAW {id}") == content
 
 
 def check_crafted_message():
     """It's too complex, and not a sign that the server is busy, however much else is kept."""
-    with running("256M") as inspector, connect() as app:
-        app.helo()
+    with running("256M") as inspector, greeted() as app:
         content = repeated(f"a: {'x' * 100_000}\n", b"begin 644 a\r\n#86)C\r\nend\r\nx", 200_000)
         id = send(app, content)
         for size in [MB, 20_000]:
@@ -121,8 +117,7 @@ def check_crafted_message():
 
 def check_plenty():
     """This is as many as --max-total-size allows."""
-    with running("2G"), connect() as app:
-        app.helo()
+    with running("2G"), greeted() as app:
         content = with_file(random_file(36 << 20))
         assert all(send(app, content) for _ in range(20))
 

@@ -7,7 +7,7 @@ import json
 import random
 import socket
 
-from support.catcher import PORT, Inspector, connect, running
+from support.catcher import PORT, Inspector, connect, listed, running
 
 WORDS = ["reset", "Zoë", "日本語", ".", "..", "=41", "a" * 50, "--", "From", "😀"]
 FILE_PIECES = [b"\r\n", b"\n", b"\r", b".", b"\r\n.\r\n", b" ", b"\t", b"=", b"\0", b"\xff", b"--", b"text"]
@@ -99,7 +99,7 @@ def check_wait_after_half_close(request):
 with running() as inspector:
     with concurrent.futures.ThreadPoolExecutor(20) as pool:
         list(pool.map(check_one_message, range(300)))
-    assert [found["id"] for found in inspector.ask("LIST all@example.com")] == list(range(1, 301))
+    assert listed(inspector, "LIST all@example.com") == list(range(1, 301))
     assert inspector.ask("LIST nobody@example.com") == []
     check_bare_line_feeds(inspector)
     check_wait_after_half_close(b"WAIT %d 1 late@example.com\n")

@@ -1,12 +1,12 @@
 #!/usr/bin/env python3
 """Runs searches that take real time, while other clients send, read and clear mail."""
 import concurrent.futures
+import contextlib
 import email.message
 import email.policy
-import json
 import time
 
-from support.catcher import PORT, Inspector, Refused, connect, running
+from support.catcher import PORT, Inspector, found_by, keep, running
 
 ORDERS = 20_000
 
@@ -26,68 +26,50 @@ def order_template():
     return message.as_bytes()
 
 
-def send(recipient, contents):
-    """Returns the messages' ids."""
-    ids = []
-    with connect() as app:
-        app.helo()
-        for content in contents:
-            app.send(f"MAIL FROM:<>\r\nRCPT TO:<{recipient}>\r\nDATA\r\n".encode() + content + b".\r\n")
-            code, text = [app.getreply() for _ in range(4)][-1]
-            assert code == 250, text
-            ids.append(int(text.split()[-1]))
-    return ids
-
-
-def find(**query):
-    """Asks on a connection of its own. Returns the ids, or the word that it's refused with."""
-    inspector = Inspector(port=PORT)
-    try:
-        return [found["id"] for found in inspector.ask(f"FIND {json.dumps(query)}")]
-    except Refused as error:
-        return str(error).split()[1]
-    finally:
-        inspector.close()
+def found_alone(**query):
+    """Searches on a connection of its own."""
+    with contextlib.closing(Inspector(port=PORT)) as inspector:
+        return found_by(inspector, **query)
 
 
 def start_finding(pool, **query):
     """Returns a search that's under way."""
-    search = pool.submit(find, **query)
+    search = pool.submit(found_alone, **query)
     time.sleep(0.2)
     return search
 
 
 def check_many_orders(inspector, pool):
     template = order_template()
-    ids = send("ann@x", (template.replace(b"NUMBER", b"%d" % number) for number in range(ORDERS)))
+    ids = keep(template.replace(b"NUMBER", b"%d" % number) for number in range(ORDERS))
 
     began = time.monotonic()
-    assert find(text="order 19999 has shipped", wait=0) == [ids[19_999]]
+    assert found_by(inspector, text="order 19999 has shipped", wait=0) == [ids[19_999]]
     seconds = time.monotonic() - began
     assert seconds < 15, seconds  # It takes about two on an idle machine.
 
-    assert find(text="parcel 777.") == find(link="/777/") == [ids[777]]
-    assert find(file="777.pdf") == find(headers={"x-order": "777"}) == [ids[777]]
-    assert find(text="café", count=ORDERS, wait=0) == ids
+    assert found_by(inspector, text="parcel 777.") == found_by(inspector, link="/777/") == [ids[777]]
+    assert found_by(inspector, file="777.pdf") == found_by(inspector, headers={"x-order": "777"}) == [ids[777]]
+    assert found_by(inspector, text="café", count=ORDERS, wait=0) == ids
 
 
 def check_others_go_on(inspector, pool):
-    send("slow@x", [SLOW_MAIL] * 2)
+    keep([SLOW_MAIL] * 2, to=["slow@x"])
     searches = [start_finding(pool, to="slow@x", text="missing") for _ in range(5)]
-    [id] = send("bob@x", [b"\r\nHi\r\n"])
+    [id] = keep([b"\r\nHi\r\n"], to=["bob@x"])
     assert inspector.ask(f"TEXT {id}") == "Hi\n"
-    assert find(to="bob@x", text="hi") == [id]
+    assert found_alone(to="bob@x", text="hi") == [id]
     assert not searches[-1].done()
     assert [search.result() for search in searches] == [[]] * 5
 
 
 def check_new_clients_are_greeted(inspector, pool):
     """A read among slow searches can look like overload, but nobody waits for a search to end."""
-    send("slow@x", [b"Content-Type: text/html\r\n\r\n" + (b"<p>a" * 20 + b"\r\n") * 600_000])
-    searches = [pool.submit(find, to="slow@x", text="missing") for _ in range(5)]
+    keep([b"Content-Type: text/html\r\n\r\n" + (b"<p>a" * 20 + b"\r\n") * 600_000], to=["slow@x"])
+    searches = [pool.submit(found_alone, to="slow@x", text="missing") for _ in range(5)]
     time.sleep(0.3)
     for _ in range(20):
-        [id] = send("bob@x", [b"\r\nHi\r\n"])
+        [id] = keep([b"\r\nHi\r\n"], to=["bob@x"])
         assert inspector.ask(f"TEXT {id}") == "Hi\n"
         time.sleep(0.01)
     assert not any(search.done() for search in searches)
@@ -96,34 +78,34 @@ def check_new_clients_are_greeted(inspector, pool):
 
 def check_search_that_ends_late(inspector, pool):
     """Both messages arrive while the slow mail is being searched, but only one comes in time."""
-    send("slow@x", [SLOW_MAIL] * 5)
+    keep([SLOW_MAIL] * 5, to=["slow@x"])
     search = start_finding(pool, text="refund", wait=2)
-    in_time = send("ann@x", [b"\r\nRefund\r\n"])
+    in_time = keep([b"\r\nRefund\r\n"])
     time.sleep(3)
-    send("ann@x", [b"\r\nRefund\r\n"])
+    keep([b"\r\nRefund\r\n"])
     assert search.result() == in_time
 
 
 def check_clear_during_search(inspector, pool):
-    send("ann@x", [b"\r\nRefund\r\n"])
-    send("slow@x", [SLOW_MAIL] * 4)
+    keep([b"\r\nRefund\r\n"])
+    keep([SLOW_MAIL] * 4, to=["slow@x"])
     at_once, waiting = start_finding(pool, text="refund"), start_finding(pool, text="refund", wait=60)
     inspector.ask("CLEAR")
     assert at_once.result() == []
-    ids = send("ann@x", [b"\r\nRefund\r\n"])
+    ids = keep([b"\r\nRefund\r\n"])
     assert waiting.result() == ids
 
 
 def check_one_inbox_cleared_during_search(inspector, pool):
     """Bob has a match on each side of the slow mail, and Ann's last is beyond them all."""
     refund = b"\r\nRefund\r\n"
-    ids = send("ann@x", [refund])
-    send("bob@x", [refund] + [SLOW_MAIL] * 4 + [refund])
-    ids += send("ann@x", [refund])
+    ids = keep([refund])
+    keep([refund] + [SLOW_MAIL] * 4 + [refund], to=["bob@x"])
+    ids += keep([refund])
     at_once, waiting = start_finding(pool, text="refund"), start_finding(pool, text="refund", count=3, wait=60)
     assert inspector.ask("CLEAR bob@x") == 6
     assert at_once.result() == ids
-    ids += send("bob@x", [refund])
+    ids += keep([refund], to=["bob@x"])
     assert waiting.result() == ids
 
 

@@ -5,22 +5,12 @@ import contextlib
 import random
 import smtplib
 
-from support.catcher import connect, running
-from support.parcels import MB, listed, random_file, send, with_file
-
-
-def send_alone(content):
-    """Sends on a connection of its own, which has to go on afterward."""
-    with connect() as app:
-        app.helo()
-        id = send(app, content)
-        assert app.noop()[0] == 250
-        return id
+from support.catcher import connect, greeted, listed, running, send, send_alone
+from support.parcels import MB, random_file, with_file
 
 
 def check_one_at_a_time():
-    with running("256M") as inspector, connect() as app:
-        app.helo()
+    with running("256M") as inspector, greeted() as app:
         original = random_file(20 * MB)
         ids = [send(app, with_file(original)) for _ in range(6)]
         assert ids[0] == 1 and app.noop()[0] == 250
@@ -84,8 +74,7 @@ def check_many_halfway():
 
 def check_too_large_as_well():
     """A 452 would have the sender try again, though this message can never be kept."""
-    with running("64M"), connect() as app:
-        app.helo()
+    with running("64M"), greeted() as app:
         for unit in [b"x" * 62 + b"\r\n", b"x" * 64]:
             app.send("MAIL FROM:<>\r\nRCPT TO:<ann@x>\r\nDATA\r\n")
             app.send(unit * ((50 << 20) // 64) + b"\r\n.\r\n")
