@@ -3,11 +3,12 @@ import net
 import tasks
 import server/listener
 import ./inspect
+import ./intake
 import ./mailroom { Kept, Mailroom }
 import ./talk
 
 // There's only one way for mail to be kept.
-claim never uses Kept.deliver except [talk.receive_mail]
+claim never uses Kept.deliver except [intake.receive_mail]
 
 // And only one way for it to be removed.
 claim never uses Kept.clear except [inspect.handle_connection]
@@ -17,7 +18,7 @@ claim never uses Kept.clear_inbox except [inspect.handle_connection]
 data Options is cli.Cli {
   host: net.Host = "127.0.0.1",  // where to listen. Anyone who can connect can read all the mail
   port: net.Port = 1025,  // the port, or 0 for any free one
-  max_message_size: talk.MessageSize = talk.largest_message,  // in bytes, up to 50 MiB
+  max_message_size: intake.MessageSize = intake.largest_message,  // in bytes, up to 50 MiB
   max_total_size: Size = 1 << 30,  // how many bytes of mail to keep before refusing more
 }
 
