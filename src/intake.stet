@@ -3,6 +3,7 @@ import bitset { BitSet }
 import tasks
 import server/listener { Connection }
 import ./body { Body }
+import ./dots
 import ./envelope { Envelope }
 import ./letter
 import ./lines
@@ -85,7 +86,7 @@ pub fn read_body(edit connection: Connection, max_size: MessageSize) -> Written 
 
   // The content is every line before the dot, in order.
   claim if succeeds {
-    result.content.value == body.content_in(lines_read()[..lines_read().size - 1])
+    result.content.value == dots.content_in(lines_read()[..lines_read().size - 1])
   }
 
   // Those lines are all of the input that it took. It's the listener that ends them only at CR LF.
@@ -96,7 +97,7 @@ pub fn read_body(edit connection: Connection, max_size: MessageSize) -> Written 
 
   // A body gets a 552 just if it's too large, and is otherwise only refused for lack of memory.
   claim if succeeds or fails Reply(_) {
-    (fails :too_large) == (body.content_in(lines_read()[..lines_read().size - 1]).size > max_size)
+    (fails :too_large) == (dots.content_in(lines_read()[..lines_read().size - 1]).size > max_size)
   }
 
   claim if fails Reply(refusal) {
@@ -107,7 +108,7 @@ pub fn read_body(edit connection: Connection, max_size: MessageSize) -> Written 
   var collected = Body.new(max_size)
   loop {
     invariant every read_body_line returned earlier { earlier.bytes != "." }
-    invariant collected.written == body.content_in(lines_read())
+    invariant collected.written == dots.content_in(lines_read())
     invariant collected.max_size == max_size
     invariant if collected.is_dropped { collected.is_too_large or memory.has_spare returned false }
     invariant if are_lines_crlf() {
@@ -163,7 +164,7 @@ fn read_body_line(edit connection: Connection, edit collected: Body) -> SentLine
   claim if succeeds {
     collected.written
       == old collected.written
-        + if result.is_closing_dot { [] } else { body.as_written(result.bytes) + ['\r', '\n'] }
+        + if result.is_closing_dot { [] } else { dots.as_written(result.bytes) + ['\r', '\n'] }
   }
 
   var piece = lines.read_piece(edit connection)
@@ -171,30 +172,22 @@ fn read_body_line(edit connection: Connection, edit collected: Body) -> SentLine
     return SentLine { is_closing_dot: true, bytes: proof_only(piece.bytes) }
   }
 
-  spec var line = piece.bytes
-  if piece.bytes.first() == '.' { _ = piece.bytes.remove(0) }  // The sender doubled it.
-  spec var added: List<u8> = []
-  while not piece.ends_line {
-    invariant piece.ends_line or (line.size > 1 and piece.bytes.size > 1)
-    invariant line != "."
-    invariant added + piece.bytes == if line.first() == '.' { line[1..] } else { line }
-    invariant collected.written == old collected.written + body.undoubled(added)
-    invariant body.is_safe_cut(added, piece.bytes)
+  var line = dots.Line.new(collected)
+  loop {
+    invariant not line.has_ended and line.sent + piece.bytes != "."
+    invariant line.is_last_in(collected) and line.earlier == old collected.written
+    invariant last lines.read_piece returned piece
+    invariant connection.consumed
+      == old connection.consumed
+        + line.sent
+        + piece.bytes
+        + if piece.ends_line { listener.line_ending(connection.had_crlf) } else { [] }
 
-    cut = body.last_safe_cut(piece.bytes)
-    proof body.undoubles_apart(added, piece.bytes[..cut])
-    spec added += piece.bytes[..cut]
-    collected.add(piece.bytes[..cut])
+    line.copy_piece(piece, edit collected)
     keep_or_drop(edit collected)
-    next = lines.read_piece(edit connection)
-    spec line += next.bytes
-    piece = lines.Piece { bytes: piece.bytes[cut..] + next.bytes, ends_line: next.ends_line }
+    if line.has_ended { return SentLine { is_closing_dot: false, bytes: line.sent } }
+    piece = lines.read_piece(edit connection)
   }
-
-  proof body.undoubles_apart(added, piece.bytes)
-  collected.end_line(piece.bytes)
-  keep_or_drop(edit collected)
-  SentLine { is_closing_dot: false, bytes: proof_only(line) }
 }
 
 // A body is dropped as soon as there's no memory for it, which leaves more for the other senders.

@@ -1,19 +1,16 @@
-// Adds a line as a connection would, in pieces of `piece_size`.
-fn Body.add_line(edit self, line: [u8], piece_size: Int = 1000) {
-  var pending = List<u8>()
-  for piece in (line.strip_prefix(".") else line).chunks(piece_size) {
-    cut = last_safe_cut(pending)
-    @add(pending[..cut])
-    pending = pending[cut..] + piece
+fn copy_line(edit collected: Body, sent: [u8], piece_size: Int = 1000) {
+  var line = Line.new(collected), rest = sent
+  while not line.has_ended {
+    bytes = rest.first_items(piece_size)
+    line.copy_piece(Piece { bytes, ends_line: rest.size <= piece_size }, edit collected)
+    rest = rest[bytes.size..]
   }
-
-  @end_line(pending)
 }
 
 fn content_of(lines: [Str], max_size: Size = 1000) -> List<u8>? {
-  var body = Body.new(max_size)
-  for line in lines { body.add_line(line) }
-  if body.is_too_large { none } else { body.content() }
+  var collected = Body.new(max_size)
+  for line in lines { copy_line(edit collected, line) }
+  if collected.is_too_large { none } else { collected.content() }
 }
 
 expect content_of([]) == ""
@@ -30,13 +27,13 @@ test "the size counts line endings, but not a dot that the sender added" {
   expect content_of(["too long", "b"], max_size: 6) is none
 }
 
-type Piece = text | dot | bare_lf | crlf
+type Symbol = text | dot | bare_lf | crlf
 
 test "a dot is marked just where a sender that doubles them after a bare LF had one" (
-  pieces: List<Piece>,
+  symbols: List<Symbol>,
 ) {
-  original = pieces
-    .map(piece => match piece {
+  original = symbols
+    .map(symbol => match symbol {
       :text => "a"
       :dot => "."
       :bare_lf => "\n"
@@ -44,17 +41,18 @@ test "a dot is marked just where a sender that doubles them after a bare LF had 
     })
     .join("")
 
-  var body = Body.new(1 << 20)
+  var collected = Body.new(1 << 20)
   piece_size = each(1, 2, 3, 1000)
   for line in "\n{original}".replace("\n.", "\n..")[1..].split_text("\r\n") {
-    body.add_line(line, piece_size)
-    if line.size % 2 == 0 { body.set_chunk_aside() }
+    copy_line(edit collected, line, piece_size)
+    if line.size % 2 == 0 { collected.set_chunk_aside() }
   }
 
-  content = body.content()
+  content = collected.content()
   expect content == "{original}\r\n"
   for at in 0..content.size {
     start = content[..at + 1]
-    expect body.ambiguous_dots.has(at) == (start.ends_with("\n.") and not start.ends_with("\r\n."))
+    expect collected.ambiguous_dots.has(at)
+      == (start.ends_with("\n.") and not start.ends_with("\r\n."))
   }
 }
