@@ -8,8 +8,9 @@ import ./reading { Link }
 import ./requests { Refusal }
 import ./uuencode
 
-const max_links = 100_000
-const limits = mime.Limits { max_depth: 100, max_header_bytes: 1 << 20, max_parts: 10_000 }
+pub const max_links = 100_000
+pub const max_parts = 10_000
+const limits = mime.Limits { max_depth: 100, max_header_bytes: 1 << 20, max_parts }
 
 // `ambiguous_dots` has the offset of each dot that the sender may have meant as two, if there are
 // any.
@@ -173,35 +174,10 @@ pub fn Letter.links(self) -> List<Link> fails Refusal {
   links
 }
 
-fn Letter.parts_of_both_versions(self) -> List<mime.Part> {
+pub fn Letter.parts_of_both_versions(self) -> List<mime.Part> {
   plain_parts = contents.texts(@root, "text/plain")
   seen = Set.of(plain_parts.map(part => part.start))
   plain_parts + contents.texts(@root, "text/html").filter(part => not seen.has(part.start))
-}
-
-// What decides how much memory it takes to read a message. The text is in UTF-8, and a control
-// character counts as three bytes, since JSON spells it out.
-pub data Bulk { text_size: Size, link_count: Size, part_count: Size }
-
-// The most that `bulk` gives for a message of this size. A byte can become three in UTF-8.
-pub fn Bulk.at_worst(size: Size) -> Bulk {
-  Bulk {
-    text_size: 3 * size,
-    link_count: min(size / 2, max_links),
-    part_count: min(1 + size / 4, limits.max_parts),
-  }
-}
-
-// This is quicker than finding the links, and may count too many.
-pub fn Letter.bulk(self) -> Bulk {
-  var text_size = 0, link_count = 0
-  for part in @parts_of_both_versions() {
-    text = part.text_lossy()
-    text_size += text.size + 2 * text.bytes.count(byte => byte < ' ' and not byte.is_space())
-    link_count += text.count("://") + text.count("<a") + text.count("<A")
-  }
-
-  Bulk { text_size, link_count: min(link_count, max_links), part_count: @outline().size }
 }
 
 fn visit_links<E>(part: mime.Part, visit: fn(take Link) fails E) fails E {

@@ -1,5 +1,5 @@
 import codec
-import ./samples { attachment, leaf, multipart, nested, page, plain }
+import ./samples { Piece, attachment, leaf, multipart, multipart_header, nested, page, plain }
 
 // ## Headers and parts
 
@@ -621,31 +621,6 @@ test "an ambiguous dot damages just the parts that it's inside" {
 
 // ## Malformed mail
 
-const fragments = [
-  "\r\n",
-  "\n",
-  "\r",
-  " ",
-  "--b",
-  "--b--",
-  "Content-Type: multipart/mixed; boundary=b\r\n",
-  "Content-Type: message/rfc822\r\n",
-  "Content-Type: text/html\r\n",
-  "Content-Type: text/plain; format=flowed; delsp=yes\r\n",
-  "Content-Transfer-Encoding: base64\r\n",
-  "Content-Disposition: attachment\r\n",
-  "Subject: =?utf-8?B?",
-  "?=",
-  "<a href=",
-  "</a>",
-  "<title>",
-  ">",
-  "http://",
-  "é",
-  ".",
-  ")",
-]
-
 // Whether some boundary couldn't be written on one line, so that its parts can't be found.
 fn has_impossible_boundary(part: mime.Part) -> Bool {
   boundary = part.headers.param_lossy("content-type", "boundary") else ""
@@ -661,10 +636,6 @@ test "a boundary that's longer than a line can be is refused" {
   expect open(content).text() fails :too_complex
 }
 
-fn multipart_header(boundary_size: Size) -> Text {
-  "Content-Type: multipart/mixed; boundary={"b".repeat(boundary_size)}\r\n\r\n"
-}
-
 test "a boundary can have 998 bytes" {
   boundary = "b".repeat(998)
   expect open("{multipart_header(998)}--{boundary}\r\n\r\nHi\r\n--{boundary}--\r\n").text() == "Hi"
@@ -672,17 +643,8 @@ test "a boundary can have 998 bytes" {
     .text() fails :too_complex
 }
 
-// Random bytes almost never add up to a boundary that's near its limit, so that's a piece too.
-type Piece = fragment(u8) | bytes(List<u8>) | long_boundary(BoundarySize)
-type BoundarySize = Int where 997 <= it <= 1000
-
 test "any message can be taken apart" (pieces: List<Piece>) {
-  content = pieces.flat_map(piece => match piece {
-    :fragment(at) => copy fragments[Int(at) % fragments.size].bytes
-    :bytes(bytes) => copy bytes
-    :long_boundary(size) => multipart_header(size).into_bytes()
-  })
-
+  content = samples.put_together(pieces)
   letter = open(content)
   subjects = letter.headers().filter(header => header.name.equals_no_case_ascii("subject"))
   expect (subject_of(content) is none) == subjects.is_empty()
@@ -692,10 +654,6 @@ test "any message can be taken apart" (pieces: List<Piece>) {
     expect letter.text() fails :too_complex
     return
   }
-
-  (bulk, worst) = (letter.bulk(), Bulk.at_worst(content.size))
-  expect letter.links().size <= bulk.link_count <= worst.link_count
-  expect bulk.text_size <= worst.text_size and bulk.part_count <= worst.part_count
 
   _ = (letter.text(), letter.html())
   for file in letter.files() {

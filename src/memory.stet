@@ -3,10 +3,12 @@
 import runtime
 import server/config
 import server/listener
-import ./letter { Bulk }
+import ./letter { Letter }
 import ./limited
 import ./mailroom { Kept }
 import ./requests { Refusal }
+
+// ## What's kept free
 
 // Whether a message that takes `to_read` could be read, and so could each kept one, beside all the
 // kept mail and the bodies that are arriving.
@@ -32,14 +34,20 @@ fn leaves_free(bytes: Size) -> Bool {
 
 fn process_limit() -> Size? { Size.of(try runtime.read(:memory_limit)) }
 
-// This keeps the mail under three fifths of the limit. Past that, the runtime would blame other
-// work whenever a crafted message ran out of memory, and the answer would be a 421 and not
-// too_complex.
-fn always_free(limit: Size) -> Size { limit / 10 }
+// `has_memory_for_growth` lets what's kept reach this much of the limit.
+const runtime_percent = 70
+
+// The mail stays under this much. Past it, the runtime would blame other work whenever a crafted
+// message ran out of memory, and the answer would be a 421 and not too_complex.
+const mail_percent = 60
+
+fn always_free(limit: Size) -> Size { limit * (runtime_percent - mail_percent) / 100 }
 
 // Clients may connect after the server has filled up, and each takes about 15 KB. Under a small
 // limit, the runtime counts the program's code too.
 fn margin(limit: Size) -> Size { limit / 32 + (4 << 20) }
+
+// ## What a message takes
 
 // What it takes to put a message of this size together, or to send back its bytes or a file's.
 // That's a little over twice its size, and the rest allows for other clients.
@@ -51,7 +59,7 @@ pub fn to_read(content: [u8]) -> Size {
   at_worst = to_take_apart(content.size, Bulk.at_worst(content.size))
   limit = process_limit() else return to_copy(content.size)
   if at_worst <= always_free(limit) { return to_copy(content.size) }
-  bulk = limited.compute(() => letter.open(content).bulk()) catch failure {
+  bulk = limited.compute(() => Bulk.of(letter.open(content))) catch failure {
     match failure {
       Refusal(_) | listener.EndReason(:full) => return at_worst
       listener.EndReason(reason) => fail reason
@@ -62,6 +70,41 @@ pub fn to_read(content: [u8]) -> Size {
 }
 
 // These are measured, with a margin. test/reading_in_little_memory.py checks that they're enough.
+const copies_of_text = 5
+const bytes_per_link = 400
+const bytes_per_part = 2048
+
 fn to_take_apart(size: Size, bulk: Bulk) -> Size {
-  max(to_copy(size), 5 * bulk.text_size) + 400 * bulk.link_count + 2048 * bulk.part_count
+  max(to_copy(size), copies_of_text * bulk.text_size)
+    + bytes_per_link * bulk.link_count
+    + bytes_per_part * bulk.part_count
+}
+
+// What decides how much memory it takes to read a message. The text is in UTF-8, and a control
+// character counts as three bytes, since JSON spells it out.
+data Bulk { text_size: Size, link_count: Size, part_count: Size }
+
+// This is quicker than finding the links, and may count too many.
+fn Bulk.of(opened: Letter) -> Bulk {
+  var text_size = 0, link_count = 0
+  for part in opened.parts_of_both_versions() {
+    text = part.text_lossy()
+    text_size += text.size + 2 * text.bytes.count(byte => byte < ' ' and not byte.is_space())
+    link_count += text.count("://") + text.count("<a") + text.count("<A")
+  }
+
+  Bulk {
+    text_size,
+    link_count: min(link_count, letter.max_links),
+    part_count: opened.outline().size,
+  }
+}
+
+// The most that `Bulk.of` gives for a message of this size. A byte can become three in UTF-8.
+fn Bulk.at_worst(size: Size) -> Bulk {
+  Bulk {
+    text_size: 3 * size,
+    link_count: min(size / 2, letter.max_links),
+    part_count: min(1 + size / 4, letter.max_parts),
+  }
 }
