@@ -4,6 +4,7 @@ import server/listener { Connection }
 import ./limited
 import ./lines
 import ./mailroom { Kept, Message }
+import ./memory
 import ./requests { Refusal, Request }
 import ./search
 import ./views { Answer }
@@ -90,7 +91,7 @@ fn run_request(edit connection: Connection, request: Request) {
     }
     :read(id, view) => {
       message = Kept.find(id) else fail Refusal.no_message
-      connection.reserve_memory(message.mail.memory_to_read)
+      memory.reserve(edit connection, message.mail.value)
       send_answer(edit connection, read_message(message, view).value)
     }
     :mark => send_answer(edit connection, :json("{Kept.mark()}"))

@@ -184,18 +184,8 @@ fn read_body_line(edit connection: Connection, edit collected: Body) -> SentLine
         + if piece.ends_line { listener.line_ending(connection.had_crlf) } else { [] }
 
     line.copy_piece(piece, edit collected)
-    keep_or_drop(edit collected)
+    memory.keep_or_drop(edit collected)
     if line.has_ended { return SentLine { is_closing_dot: false, bytes: line.sent } }
     piece = lines.read_piece(edit connection)
-  }
-}
-
-// A body is dropped as soon as there's no memory for it, which leaves more for the other senders.
-fn keep_or_drop(edit collected: Body) {
-  if not collected.has_full_chunk() { return }
-  if memory.has_spare(memory.to_copy(collected.size)) {
-    collected.set_chunk_aside()
-  } else {
-    collected.drop()
   }
 }

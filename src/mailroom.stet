@@ -22,8 +22,8 @@ pub shared port Kept = Mailroom {
   newer_than,
   has_newer_than,
   mark,
-  most_to_read,
-  recount_most_to_read,
+  reading_ceiling,
+  recount_reading_ceiling,
   clear,
   clear_inbox,
 }
@@ -361,14 +361,14 @@ pub fn Mailroom.mark(self) -> Size {
 
 // No kept message takes more memory than this to read. Clearing an inbox doesn't lower it, since
 // that would mean going through all the other mail.
-pub fn Mailroom.most_to_read(self) -> Size {
+pub fn Mailroom.reading_ceiling(self) -> Size {
   claim every message in @kept() { message.mail.memory_to_read <= result }
 
   @reading_ceiling
 }
 
-// Makes `most_to_read` exact.
-pub fn Mailroom.recount_most_to_read(edit self) {
+// Makes `reading_ceiling` exact.
+pub fn Mailroom.recount_reading_ceiling(edit self) {
   claim @reading_ceiling == 0
     or any message in @kept() { message.mail.memory_to_read == @reading_ceiling }
 

@@ -57,11 +57,11 @@ test "the memory that's kept for reading follows the mail that takes the most" {
     _ = mailroom.deliver(mail_for([try envelope.Address.of(recipient)], content))
   }
 
-  expect mailroom.most_to_read() == 12
+  expect mailroom.reading_ceiling() == 12
   expect mailroom.clear_inbox("ann@x") == 1
-  mailroom.recount_most_to_read()
-  expect mailroom.most_to_read() == 4
-  expect mailroom.clear() == 1 and mailroom.most_to_read() == 0
+  mailroom.recount_reading_ceiling()
+  expect mailroom.reading_ceiling() == 4
+  expect mailroom.clear() == 1 and mailroom.reading_ceiling() == 0
 }
 
 table Person | address: Str | owner: Int {

@@ -2,10 +2,11 @@
 // runtime stops any task that holds much, and a client whose task is stopped gets no reply.
 import runtime
 import server/config
-import server/listener
+import server/listener { Connection }
+import ./body { Body }
 import ./letter { Letter }
 import ./limited
-import ./mailroom { Kept }
+import ./mailroom { Kept, Mail }
 import ./requests { Refusal }
 
 // ## What's kept free
@@ -14,17 +15,17 @@ import ./requests { Refusal }
 // kept mail and the bodies that are arriving.
 pub fn has_spare(to_read: Size) -> Bool {
   claim if result {
-    last Kept.most_to_read returned kept
+    last Kept.reading_ceiling returned kept
       and last config.has_memory_for_growth(free) returned true
       and free >= max(to_read, kept)
   }
 
-  if leaves_free(max(to_read, Kept.most_to_read())) { return true }
+  if leaves_free(max(to_read, Kept.reading_ceiling())) { return true }
   if not leaves_free(to_read) { return false }
 
   // The message that took the most may have been cleared.
-  Kept.recount_most_to_read()
-  leaves_free(max(to_read, Kept.most_to_read()))
+  Kept.recount_reading_ceiling()
+  leaves_free(max(to_read, Kept.reading_ceiling()))
 }
 
 fn leaves_free(bytes: Size) -> Bool {
@@ -47,11 +48,31 @@ fn always_free(limit: Size) -> Size { limit * (runtime_percent - mail_percent) /
 // limit, the runtime counts the program's code too.
 fn margin(limit: Size) -> Size { limit / 32 + (4 << 20) }
 
+// ## What a connection holds
+
+// The listener is told that each connection takes this, which it does in the middle of a body.
+pub const per_connection = 96 << 10
+
+// A body is dropped as soon as there's no memory for it, which leaves more for the other senders.
+pub fn keep_or_drop(edit collected: Body) {
+  if not collected.has_full_chunk() { return }
+  if has_spare(to_copy(collected.size)) { collected.set_chunk_aside() } else { collected.drop() }
+}
+
+// Waits until there's memory to read this message, and holds it until the connection next sends.
+pub fn reserve(edit connection: Connection, mail: Mail) {
+  connection.reserve_memory(mail.memory_to_read)
+}
+
+// Gives back what `reserve` holds, when there's no answer to send yet. The listener has no call for
+// just that, and `mark_idle` would also let a shutdown cancel the request.
+pub fn release(edit connection: Connection) { connection.send("") }
+
 // ## What a message takes
 
 // What it takes to put a message of this size together, or to send back its bytes or a file's.
 // That's a little over twice its size, and the rest allows for other clients.
-pub fn to_copy(size: Size) -> Size { 4 * size }
+fn to_copy(size: Size) -> Size { 4 * size }
 
 // What has to be kept free for any request about this message, unless `always_free` is more. To
 // save time, it's only taken apart if that might not be enough.

@@ -3,6 +3,7 @@ import server/listener { Connection }
 import ./conditions
 import ./limited
 import ./mailroom { Kept, Message }
+import ./memory
 import ./requests { Query, Refusal }
 
 // Going to another thread costs more than searching a small message, so several go together.
@@ -217,12 +218,14 @@ fn batch_size(messages: [Message]) -> Size {
 fn select_batch(edit connection: Connection, query: Query, batch: [Message]) -> List<Message>? {
   claim if succeeds and result is some(found) { found == matches_in(query, batch) }
 
-  if query.needs_opening() { connection.reserve_memory(batch[0].mail.memory_to_read) }
+  // A large message has a batch to itself. Those that share one come to `batch_cost` at most, and
+  // are opened one at a time, so the first one's estimate stands for them all.
+  if query.needs_opening() { memory.reserve(edit connection, batch[0].mail.value) }
   matching: List<Message>? = limited.compute(() => filter_matches(query, batch)) catch Refusal(_) {
     none
   }
 
-  connection.send("")  // This gives back the memory that was reserved.
+  memory.release(edit connection)
   matching
 }
 

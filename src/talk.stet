@@ -7,6 +7,7 @@ import ./inspect
 import ./intake { MessageSize, receive_mail }
 import ./lines
 import ./mailroom { Kept }
+import ./memory
 import ./replies { Reply }
 import ./session { Session }
 import ./sign_in
@@ -16,7 +17,7 @@ pub const options: listener.Options = listener.Options {
   crlf: true,        // A dot between bare LFs must not end a message.
   shutdown_timeout: 4s,
   files_per_connection: 0,
-  memory_per_connection: 96 << 10,  // in the middle of a body
+  memory_per_connection: memory.per_connection,
 
   // A few slow searches can look like overload, which would hold up a new client's greeting.
   queues_new_callers: false,
