@@ -2,10 +2,11 @@
 // two things, and each has its own repair here. Most mail needs neither, so a tree is only copied
 // for one that does.
 import extra/mime { Part }
+import ./reading { Version }
 import ./uuencode
 
-// The parts of the message's own text, in order. `prefer` is "text/plain" or "text/html".
-pub fn texts(root: Part, prefer: Str) -> List<Part> {
+// The parts of the message's own text, in order. Where it has both versions, they're from `prefer`.
+pub fn texts(root: Part, prefer: Version) -> List<Part> {
   if not has_attached_multipart(root) { return texts_in(root, prefer) }
   var tree = copy root, texts = List<Part>()
   close_attachments(edit tree)
@@ -62,7 +63,7 @@ fn is_attached_multipart(part: Part) -> Bool {
   if not part.is_multipart { return false }
   disposition = part.headers.get("content-disposition") else return false
   marked_text = concat(["Content-Disposition: ", disposition, "\r\n\r\n-"])
-  mime.parse(marked_text, mime.Limits {}).0.body_parts("text/plain").is_empty()
+  mime.parse(marked_text, mime.Limits {}).0.body_parts(Version.plain.content_type).is_empty()
 }
 
 // ## Blocks with no end, which the library takes for uuencoded files
@@ -75,14 +76,14 @@ fn files_in(root: Part) -> List<Part> {
 
 // The library would cut such a block out of its text, and pass over a version that had nothing
 // else. So it chooses among stand-ins for those texts, and the ones that it picks are cut here.
-fn texts_in(root: Part, prefer: Str) -> List<Part> {
+fn texts_in(root: Part, prefer: Version) -> List<Part> {
   var stood_in_for = Set<Size>()
   find_unended(root, edit stood_in_for)
-  if stood_in_for.is_empty() { return root.body_parts(prefer) }
+  if stood_in_for.is_empty() { return root.body_parts(prefer.content_type) }
 
   var tree = copy root, texts = List<Part>()
   put_stand_ins(edit tree, stood_in_for)
-  for chosen in take tree.body_parts(prefer) {
+  for chosen in take tree.body_parts(prefer.content_type) {
     text = with_real_body(chosen, root)
     if stood_in_for.has(text.start) {
       texts += uuencode.text_around_files(text)

@@ -4,7 +4,7 @@ import json { Json }
 import extra/mime
 import ./contents
 import ./framing { Framing }
-import ./reading { Link }
+import ./reading { Link, Version }
 import ./requests { Refusal }
 import ./uuencode
 
@@ -136,15 +136,15 @@ fn visit_parts<E>(part: mime.Part, depth: Size, visit: fn(mime.Part, Size) fails
 // What a reader who prefers plain text would see. Where there's only HTML, it's that HTML's words.
 pub fn Letter.text(self) -> Text fails Refusal {
   @check_fully_read()
-  words_of(contents.texts(@root, "text/plain"))
+  words_of(contents.texts(@root, :plain))
 }
 
 // What `text` gives, and then what it would give with no plain version, unless that's the same.
 pub fn Letter.text_versions(self) -> List<Text> fails Refusal {
   @check_fully_read()
-  (plain, rich) = (contents.texts(@root, "text/plain"), contents.texts(@root, "text/html"))
-  is_same = plain.map(part => part.start) == rich.map(part => part.start)
-  if is_same { [words_of(plain)] } else { [words_of(plain), words_of(rich)] }
+  both = Versions.of(@root)
+  if both.html.all(part => both.shares(part)) { return [words_of(both.plain)] }
+  [words_of(both.plain), words_of(both.html)]
 }
 
 fn words_of(parts: [mime.Part]) -> Text {
@@ -155,7 +155,7 @@ fn words_of(parts: [mime.Part]) -> Text {
 
 pub fn Letter.html(self) -> Text? fails Refusal {
   @check_fully_read()
-  pages = contents.texts(@root, "text/html")
+  pages = contents.texts(@root, :html)
     .filter_map(part => if is_html(part) { text_of(part) } else { none })
   if pages.is_empty() { none } else { pages.join("\n") }
 }
@@ -174,18 +174,31 @@ pub fn Letter.links(self) -> List<Link> fails Refusal {
   links
 }
 
+// A part that the two versions share, such as a footer, is here once.
 pub fn Letter.parts_of_both_versions(self) -> List<mime.Part> {
-  plain_parts = contents.texts(@root, "text/plain")
-  seen = Set.of(plain_parts.map(part => part.start))
-  plain_parts + contents.texts(@root, "text/html").filter(part => not seen.has(part.start))
+  both = Versions.of(@root)
+  both.plain + both.html.filter(part => not both.shares(part))
 }
+
+// The parts that a reader sees who prefers plain text, and those for one who prefers HTML.
+type Versions { plain: List<mime.Part>, html: List<mime.Part>, plain_starts: Set<Size> }
+
+fn Versions.of(root: mime.Part) -> Versions {
+  plain = contents.texts(root, :plain)
+  var plain_starts = Set<Size>()
+  for part in plain { plain_starts.add(part.start) }
+  Versions { plain, html: contents.texts(root, :html), plain_starts }
+}
+
+// Whether this part of the HTML version is in the plain one too.
+fn Versions.shares(self, part: mime.Part) -> Bool { @plain_starts.has(part.start) }
 
 fn visit_links<E>(part: mime.Part, visit: fn(take Link) fails E) fails E {
   if is_html(part) { return reading.visit_html_links(text_of(part), visit) }
   reading.visit_written_links(text_of(part), :plain, visit)
 }
 
-fn is_html(part: mime.Part) -> Bool { part.headers.content_type() == "text/html" }
+fn is_html(part: mime.Part) -> Bool { part.headers.content_type() == Version.html.content_type }
 
 // Decodes as much as it can, as a mail program does. Lines end with LF.
 fn text_of(part: mime.Part) -> Text {

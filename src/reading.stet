@@ -5,7 +5,11 @@ import html/appearance
 import ./tables { Tables }
 import ./urls
 
-pub type Version = plain | html
+// A message may have its text in either of these versions, or in both.
+pub table Version | content_type: Str {
+  plain           | "text/plain"
+  html            | "text/html"
+}
 
 // `text` is what the reader would click, in the version of the message that has the link.
 pub data Link { url: Text, text: Text, version: Version }
