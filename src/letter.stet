@@ -1,4 +1,6 @@
 // Takes a message apart. It's done when a test asks, so no mail is ever lost for being malformed.
+part letter/headers, letter/outline
+
 import bitset { BitSet }
 import json { Json }
 import extra/mime
@@ -25,17 +27,10 @@ pub type Letter {
     if framing.ends_unclosed(@root, start, end) { @framing.doubts(start, end) }
   }
 
-pub data Header { name: Text, value: Text }
-
-// Parts are numbered from 1, which is the message itself. Each is followed by the parts inside it.
-pub data PartOutline { number: Size, depth: Size, content_type: Text, name: Text? }
-
 // Files are numbered from 1. A damaged one has no size. HTML shows one by its `content_id`.
 pub data File { number: Size, name: Text?, content_type: Text, content_id: Text?, size: Size? }
 
-pub Header is Json
 pub File is Json { writes_null = true }
-pub PartOutline is Json { writes_null = true }
 
 pub fn open(content: [u8], ambiguous_dots: BitSet = BitSet.new()) -> Letter {
   // No problem that the library finds is left out.
@@ -58,42 +53,6 @@ spec fn Letter.has_ambiguous_dot_at(self, at: Int) -> Bool {
   @ambiguous_dots is some(dots) and dots.has(at)
 }
 
-// This reads only the message's start, so it's quick enough to call for every one that arrives. It
-// looks past the header because an unencoded subject is in the charset that a later part names.
-pub fn subject_of(content: [u8]) -> Text? {
-  (root, _) = mime.parse(content.first_items(limits.max_header_bytes), limits)
-  root.headers.get_text("subject")
-}
-
-// The message's own headers, in order, unfolded and decoded.
-pub fn Letter.headers(self) -> List<Header> {
-  fields = @root.headers.fields()
-
-  // Only a lookup by name converts a value from the message's charset. Each one searches the whole
-  // header, so it's done once for a name, and only where it could matter. The last value is first.
-  var converted = Map<Text, List<List<u8>>>()
-  for field in fields {
-    if is_ordinary_utf8(field.value) { continue }
-    name = field.name.lower_ascii()
-    _ = converted.get_or_insert_by(name, () => @root.headers.get_all(name).reversed())
-  }
-
-  fields.map(field => {
-    value = if edit converted.get(field.name.lower_ascii()) is some(values) {
-      values.pop() else panic("get_all has a value for each field of that name")
-    } else {
-      field.unfolded_value()
-    }
-
-    Header { name: field.name, value: mime.decode_header_text(value) }
-  })
-}
-
-// A charset such as ISO-2022-JP is also valid UTF-8, but it shifts with control characters.
-fn is_ordinary_utf8(value: [u8]) -> Bool {
-  value.utf8() is not none and value.all(byte => byte >= ' ' or byte.is_space())
-}
-
 pub fn Letter.problem_names(self) -> List<Text> {
   var names = @problems.map(problem => "{problem.name}")
   if @ambiguous_dots is not none { names.push("ambiguous_dots") }
@@ -102,35 +61,6 @@ pub fn Letter.problem_names(self) -> List<Text> {
   if @problems.has(:too_many_parts) { return names }
   for fault in @framing.faults { _ = names.push_unique("{fault.name}") }
   names
-}
-
-pub fn Letter.outline(self) -> List<PartOutline> {
-  var outline = List<PartOutline>()
-  visit_parts(@root, 0, (part, depth) => outline.push(PartOutline {
-    number: outline.size + 1,
-    depth,
-    content_type: part.headers.content_type(),
-    name: part.headers.file_name(),
-  }))
-
-  outline
-}
-
-pub fn Letter.part_bytes(self, number: Int) -> List<u8> fails Refusal {
-  @check_fully_read()
-  var count = 0, found: List<u8>? = none
-  visit_parts(@root, 0, (part, _) => {
-    count += 1
-    if count != number { return }
-    found = @exact_bytes(part) else fail Refusal.damaged
-  })
-
-  found else fail Refusal.no_part
-}
-
-fn visit_parts<E>(part: mime.Part, depth: Size, visit: fn(mime.Part, Size) fails E) fails E {
-  visit(part, depth)
-  for inner in part.parts { visit_parts(inner, depth + 1, visit) }
 }
 
 // What a reader who prefers plain text would see. Where there's only HTML, it's that HTML's words.
