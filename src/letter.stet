@@ -1,5 +1,5 @@
 // Takes a message apart. It's done when a test asks, so no mail is ever lost for being malformed.
-part letter/headers, letter/outline
+part letter/headers, letter/outline, letter/text, letter/links
 
 import bitset { BitSet }
 import json { Json }
@@ -10,7 +10,6 @@ import ./reading { Link, Version }
 import ./requests { Refusal }
 import ./uuencode
 
-pub const max_links = 100_000
 pub const max_parts = 10_000
 const limits = mime.Limits { max_depth: 100, max_header_bytes: 1 << 20, max_parts }
 
@@ -61,85 +60,6 @@ pub fn Letter.problem_names(self) -> List<Text> {
   if @problems.has(:too_many_parts) { return names }
   for fault in @framing.faults { _ = names.push_unique("{fault.name}") }
   names
-}
-
-// What a reader who prefers plain text would see. Where there's only HTML, it's that HTML's words.
-pub fn Letter.text(self) -> Text fails Refusal {
-  @check_fully_read()
-  words_of(contents.texts(@root, :plain))
-}
-
-// What `text` gives, and then what it would give with no plain version, unless that's the same.
-pub fn Letter.text_versions(self) -> List<Text> fails Refusal {
-  @check_fully_read()
-  both = Versions.of(@root)
-  if both.html.all(part => both.shares(part)) { return [words_of(both.plain)] }
-  [words_of(both.plain), words_of(both.html)]
-}
-
-fn words_of(parts: [mime.Part]) -> Text {
-  parts
-    .map(part => if is_html(part) { reading.text_of_html(text_of(part)) } else { text_of(part) })
-    .join("\n")
-}
-
-pub fn Letter.html(self) -> Text? fails Refusal {
-  @check_fully_read()
-  pages = contents.texts(@root, :html)
-    .filter_map(part => if is_html(part) { text_of(part) } else { none })
-  if pages.is_empty() { none } else { pages.join("\n") }
-}
-
-// The links in both versions of the text. One that's in both is listed for each.
-pub fn Letter.links(self) -> List<Link> fails Refusal {
-  @check_fully_read()
-  var links = List<Link>()
-  for part in @parts_of_both_versions() {
-    visit_links(part, link => {
-      if links.size >= max_links { fail Refusal.too_complex }
-      links.push(link)
-    })
-  }
-
-  links
-}
-
-// A part that the two versions share, such as a footer, is here once.
-pub fn Letter.parts_of_both_versions(self) -> List<mime.Part> {
-  both = Versions.of(@root)
-  both.plain + both.html.filter(part => not both.shares(part))
-}
-
-// The parts that a reader sees who prefers plain text, and those for one who prefers HTML.
-type Versions { plain: List<mime.Part>, html: List<mime.Part>, plain_starts: Set<Size> }
-
-fn Versions.of(root: mime.Part) -> Versions {
-  plain = contents.texts(root, :plain)
-  var plain_starts = Set<Size>()
-  for part in plain { plain_starts.add(part.start) }
-  Versions { plain, html: contents.texts(root, :html), plain_starts }
-}
-
-// Whether this part of the HTML version is in the plain one too.
-fn Versions.shares(self, part: mime.Part) -> Bool { @plain_starts.has(part.start) }
-
-fn visit_links<E>(part: mime.Part, visit: fn(take Link) fails E) fails E {
-  if is_html(part) { return reading.visit_html_links(text_of(part), visit) }
-  reading.visit_written_links(text_of(part), :plain, visit)
-}
-
-fn is_html(part: mime.Part) -> Bool { part.headers.content_type() == Version.html.content_type }
-
-// Decodes as much as it can, as a mail program does. Lines end with LF.
-fn text_of(part: mime.Part) -> Text {
-  text = part.text_lossy().replace("\r\n", "\n")
-  if is_html(part) or not has_type_parameter(part, "format", "flowed") { return text }
-  reading.unwrap_flowed(text, deletes_space: has_type_parameter(part, "delsp", "yes"))
-}
-
-fn has_type_parameter(part: mime.Part, name: Str, value: Str) -> Bool {
-  part.headers.param_lossy("content-type", name) is some(found)
-    and found.equals_no_case_ascii(value)
 }
 
 // The attachments, inline images and forwarded messages, in order.

@@ -71,51 +71,6 @@ test "a bounce names the boundary that its copy of the message lacks" {
   expect open(bounce).problem_names() == ["missing_final_boundary"]
 }
 
-// ## Text
-
-test "each version of the text is found, without the attachments" {
-  notes = leaf("Content-Type: text/plain\nContent-Disposition: attachment; filename=a.txt", "Notes")
-  versions =
-    multipart("alternative", [plain("One\r\ntwo"), multipart("related", [page("<b>Rich</b>")])])
-  content = multipart("mixed", [versions, notes, plain("Footer")])
-  expect open(content).text() == "One\ntwo\nFooter"
-  expect open(content).html() == "<b>Rich</b>"
-}
-
-test "text is decoded from its transfer encoding, its charset and its wrapping" {
-  content = leaf(
-    "Content-Type: text/plain; charset=iso-8859-1; format=Flowed; DelSp=Yes\nContent-Transfer-Encoding: quoted-printable",
-    "Caf=E9 ol=\r\n=E9=20\r\n!\r\n",
-  )
-  expect open(content).text() == "Café olé!\n"
-  expect open(content).html() is none
-}
-
-expect open(page("<p>Your code is <b>1234</b></p>")).text() == "Your code is 1234"
-expect open("No headers\r\n").text() == "No headers\n"
-expect open("").text() == ""
-expect open(concat([plain("a"), [0xff], "b"])).text() == "a\u{FFFD}b"
-
-// ## Links
-
-test "links come from both versions and what they share, and not from files" {
-  wrapped =
-    leaf("Content-Transfer-Encoding: quoted-printable", "Go to https://x/?token=3Dab=\r\ncd.")
-  versions = multipart("alternative", [wrapped, page(`<a href="https://x/?token=abcd">Go</a>`)])
-  notes = leaf("Content-Disposition: attachment; filename=a.txt", "https://file")
-  content = multipart("mixed", [versions, notes, plain("https://footer")])
-  expect open(content).links() == [
-    Link { url: "https://x/?token=abcd", text: "https://x/?token=abcd", version: :plain },
-    Link { url: "https://footer", text: "https://footer", version: :plain },
-    Link { url: "https://x/?token=abcd", text: "Go", version: :html },
-  ]
-}
-
-test "a forwarded message isn't searched for links" {
-  forwarded = leaf("Content-Type: message/rfc822", plain("https://forwarded"))
-  expect open(multipart("mixed", [plain("Hi"), forwarded])).links() == []
-}
-
 // ## Files
 
 test "a uuencoded block in the text is a file, unless it has no end" {
