@@ -1,7 +1,8 @@
 // Decides whether a message is one that a FIND means.
 import ./letter { Letter }
 import ./mailroom { Mail }
-import ./requests { Query, Refusal }
+import ./refusals { Refusal }
+import ./requests { Query }
 
 // `to` and `after` aren't tested here, since the mailroom picks messages by those.
 pub fn are_met(query: Query, mail: Mail) -> Bool fails Refusal {

@@ -79,13 +79,13 @@ test "a message that's too complex is only refused if it has to be taken apart" 
     `"headers":{"subject":"Deep"}`,
     `"headers":{"a":"a"}`,
   )
-  expect meets(content, "\{{inside},\"subject\":\"deep\"}") fails :too_complex
+  expect meets(content, "\{{inside},\"subject\":\"deep\"}") fails :too_complex(none)
   expect not meets(content, "\{{inside},{each(`"subject":"other"`, `"sender":""`)}}")
   expect meets(content, `{"subject":"deep","headers":{}}`)
 }
 
 test "too many links only matter to `link`, in a message that meets the rest" {
   content = plain("http://a ".repeat(100_001))
-  expect meets(content, `{"link":"a"}`) fails :too_complex
+  expect meets(content, `{"link":"a"}`) fails :too_complex(none)
   expect meets(content, `{"text":"a"}`) and not meets(content, `{"link":"a","text":"b"}`)
 }

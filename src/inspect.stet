@@ -5,7 +5,8 @@ import ./limited
 import ./lines
 import ./mailroom { Kept, Message }
 import ./memory
-import ./requests { Refusal, Request }
+import ./refusals { Refusal }
+import ./requests { Request }
 import ./search
 import ./views { Answer }
 
@@ -29,13 +30,10 @@ pub fn handle_connection(edit connection: Connection) {
     {
       line = lines.read_command(edit connection) else fail Refusal.bad_request
       request = requests.parse(line) else fail Refusal.bad_request
-      run_request(edit connection, request) catch search.TooComplex(unread) {
-        connection.send("ERR too_complex Message {unread.id} is too complex to take apart\r\n")
-      }
-
+      run_request(edit connection, request)
       if request is :quit { return }
     } catch Refusal(refusal) {
-      connection.send("ERR {refusal.name} {refusal.message}\r\n")
+      connection.send(refusal.line())
     }
   }
 }

@@ -1,6 +1,5 @@
 // Takes a message apart. It's done when a test asks, so no mail is ever lost for being malformed.
-// This file opens it and says which of its bytes are certain, and each part reads one thing from
-// it.
+// This file opens it and says which bytes are certain. Each file in letter/ reads one thing.
 part letter/headers, letter/outline, letter/text, letter/links, letter/files
 
 import bitset { BitSet }
@@ -9,7 +8,7 @@ import extra/mime
 import ./contents
 import ./framing { Framing }
 import ./reading { Link, Version }
-import ./requests { Refusal }
+import ./refusals { Refusal }
 import ./uuencode
 
 pub const max_parts = 10_000
@@ -62,7 +61,7 @@ pub fn Letter.problem_names(self) -> List<Text> {
 // An answer from only some of a message would pass for the whole, so there's none.
 pub fn Letter.check_fully_read(self) fails Refusal {
   if @problems.any(problem => problem is (:too_deep | :too_many_parts | :header_too_long)) {
-    fail Refusal.too_complex
+    fail Refusal.too_complex(none)
   }
 }
 

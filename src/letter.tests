@@ -260,14 +260,14 @@ test "a boundary that's longer than a line can be is refused" {
   start = "Content-Type: multipart/mixed; boundary=b\r\n"
   content = "{start}{"\0".repeat(964)}Content-Transfer-Encoding: base64\r\n{start}"
   expect has_impossible_boundary(open(content).root)
-  expect open(content).text() fails :too_complex
+  expect open(content).text() fails :too_complex(none)
 }
 
 test "a boundary can have 998 bytes" {
   boundary = "b".repeat(998)
   expect open("{multipart_header(998)}--{boundary}\r\n\r\nHi\r\n--{boundary}--\r\n").text() == "Hi"
   expect open("{multipart_header(999)}--{boundary}b\r\n\r\nHi\r\n--{boundary}b--\r\n")
-    .text() fails :too_complex
+    .text() fails :too_complex(none)
 }
 
 test "any message can be taken apart" (pieces: List<Piece>) {
@@ -278,7 +278,7 @@ test "any message can be taken apart" (pieces: List<Piece>) {
   expect letter.outline().size >= 1
   if letter.problem_names().has("header_too_long") {
     expect has_impossible_boundary(letter.root)
-    expect letter.text() fails :too_complex
+    expect letter.text() fails :too_complex(none)
     return
   }
 

@@ -2,7 +2,7 @@
 import cores
 import tasks
 import server/listener
-import ./requests { Refusal }
+import ./refusals { Refusal }
 
 // The largest ordinary message needs far less. But a crafted one can take thousands of times its
 // size, as when each of a million uuencoded files is given a copy of a long header.
@@ -14,7 +14,7 @@ pub inline fn compute<R: Copy + Owned>(work: pure fn() -> R fails Refusal) -> R 
     () => cores.compute(() => work()),
   ) catch tasks.StopReport(stop) {
     if stop.out_of_shared_memory { fail listener.EndReason.full }
-    if stop.reason is (:memory | :cpu) { fail Refusal.too_complex }
+    if stop.reason is (:memory | :cpu) { fail Refusal.too_complex(none) }
     fail listener.EndReason.stopped(stop.reason)
   }
 

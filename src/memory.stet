@@ -7,7 +7,7 @@ import ./body { Body }
 import ./letter { Letter }
 import ./limited
 import ./mailroom { Kept, Mail }
-import ./requests { Refusal }
+import ./refusals { Refusal }
 
 // ## What's kept free
 

@@ -39,15 +39,6 @@ pub fn Query.needs_opening(self) -> Bool {
   @text is not none or @link is not none or @file is not none or not @headers.is_empty()
 }
 
-pub table Refusal | message: Str {
-  bad_request     | "That isn't a request"
-  no_message      | "No kept message has that id"
-  no_part         | "The message has nothing with that number"
-  damaged         | "That part is cut off or badly encoded, so its bytes aren't known"
-  too_complex     | "The message is too complex to take apart, but RAW has it"
-  timed_out       | "That many messages didn't arrive in time"
-}
-
 // Whether the line is that word, with nothing at all after it.
 pub spec fn says_only(line: [u8], word: Str) -> Bool {
   line.utf8() is some(text) and text.trim_start().upper_ascii() == word

@@ -4,16 +4,14 @@ import ./conditions
 import ./limited
 import ./mailroom { Kept, Message }
 import ./memory
-import ./requests { Query, Refusal }
+import ./refusals { Refusal }
+import ./requests { Query }
 
 // Going to another thread costs more than searching a small message, so several go together.
 const batch_cost = 1 << 20
 
 // How often a wait lets go of cleared mail, and looks for a shutdown.
 const sweep_interval = 1s
-
-// A kept message that may match is too complex to take apart.
-pub data TooComplex { id: Int }
 
 spec fn is_match(query: Query, message: Message) -> Bool {
   opaque
@@ -75,7 +73,7 @@ fn run_until(edit connection: Connection, query: Query, deadline: MonotonicTime)
   }
 
   // It only times out if those are too few, after a look that began once the time was up.
-  claim if fails Refusal(_) {
+  claim if fails Refusal(refusal) and refusal is not :too_complex(some(_)) {
     has_passed(deadline) returned true
       and (has_seen_clear() or matches_by(query, deadline).size < query.count)
   }
@@ -196,7 +194,7 @@ fn select(edit connection: Connection, query: Query, messages: [Message]) -> Lis
       // The limits are for each message, so these are tried again one at a time.
       shares_batches_from = start + size
     } else if Kept.has(messages[start].id, query.to) {
-      fail TooComplex { id: messages[start].id }
+      fail Refusal.too_complex(messages[start].id)
     }
   }
 

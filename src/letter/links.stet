@@ -9,7 +9,7 @@ pub fn Letter.links(self) -> List<Link> fails Refusal {
   var links = List<Link>()
   for part in @parts_of_both_versions() {
     visit_links(part, link => {
-      if links.size >= max_links { fail Refusal.too_complex }
+      if links.size >= max_links { fail Refusal.too_complex(none) }
       links.push(link)
     })
   }

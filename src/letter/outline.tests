@@ -26,15 +26,15 @@ test "every nested part can be reached, even inside a forwarded message" {
 test "a message that's nested too deeply to read in full says so" {
   expect open(nested(100)).part_bytes(101) == "Hi"
   expect open(nested(101)).problem_names() == ["too_deep"]
-  expect open(nested(101)).part_bytes(1) fails :too_complex
-  expect open(nested(101)).files() fails :too_complex
-  expect open(nested(101)).links() fails :too_complex
-  expect open(nested(101)).text() fails :too_complex
+  expect open(nested(101)).part_bytes(1) fails :too_complex(none)
+  expect open(nested(101)).files() fails :too_complex(none)
+  expect open(nested(101)).links() fails :too_complex(none)
+  expect open(nested(101)).text() fails :too_complex(none)
 }
 
 test "a message can have 10,000 parts, counting itself" {
   part = "\r\nHi"
   expect open(multipart("mixed", List.filled(9999, part))).part_bytes(10_000) == "Hi"
-  expect open(multipart("mixed", List.filled(10_000, part))).part_bytes(2) fails :too_complex
+  expect open(multipart("mixed", List.filled(10_000, part))).part_bytes(2) fails :too_complex(none)
   expect open(multipart("mixed", List.filled(10_002, part))).problem_names() == ["too_many_parts"]
 }

@@ -62,6 +62,19 @@ test "LINKS says where each link goes and what it looks like" {
   })
 }
 
+test "a view that's refused says why" {
+  with_clients(() => {
+    send_mail(samples.attachment("a", "base64", "A*\r\n"))
+    send_mail(samples.nested(101))
+    expect ask("TEXT 3\r\nFILE 1 2\r\nFILE 1 1\r\nTEXT 2").lines() == [
+      "ERR no_message No kept message has that id",
+      "ERR no_part The message has nothing with that number",
+      "ERR damaged That part is cut off or badly encoded, so its bytes aren't known",
+      "ERR too_complex The message is too complex to take apart, but RAW has it",
+    ]
+  }, max_size: "20000")
+}
+
 // ## Text and files that look alike
 
 test "prose that begins like a uuencoded file keeps its words and its links" {
