@@ -9,6 +9,7 @@ import ./refusals { Refusal }
 import ./requests { Request }
 import ./search
 import ./views { Answer }
+import ./waiting
 
 pub fn handle_connection(edit connection: Connection) {
   // Everyone's mail is only removed when the line that was just read says CLEAR, and nothing else.
@@ -84,7 +85,7 @@ fn run_request(edit connection: Connection, request: Request) {
     :list(none) => send_list(edit connection, Kept.all())
     :list(some(address)) => send_list(edit connection, Kept.inbox(address))
     :wait(seconds, count, address) => {
-      wait_for_mail(edit connection, Duration.from_seconds(seconds), count, address)
+      wait_for_count(edit connection, Duration.from_seconds(seconds), count, address)
       send_list(edit connection, Kept.inbox(address))
     }
     :read(id, view) => {
@@ -110,21 +111,13 @@ fn read_message(message: Message, view: requests.View) -> Frozen<Answer> {
   limited.compute(() => Frozen.of(views.show(message, view)))
 }
 
-// Returns once the inbox has `count` messages. It waits a second at a time, to notice a shutdown.
-fn wait_for_mail(edit connection: Connection, timeout: Duration, count: Size, address: Str) {
+// Returns once the inbox has `count` messages.
+fn wait_for_count(edit connection: Connection, timeout: Duration, count: Size, address: Str) {
   deadline = Clock.monotonic() + timeout
   connection.flush()
   while Kept.inbox_size(address) < count {
-    time_left = deadline - Clock.monotonic()
-    if time_left <= 0s { fail Refusal.timed_out }
-    if listener.is_draining() { fail listener.EndReason.draining }
-
-    // A client that has closed its sending side may still be waiting for the answer.
-    _ = connection.wait_for(
-      mailroom.mail_arrived,
-      min(time_left, 1s),
-      () => Kept.inbox_size(address) >= count,
-    )
+    if Clock.monotonic() >= deadline { fail Refusal.timed_out }
+    waiting.for_mail(edit connection, deadline, () => Kept.inbox_size(address) >= count)
   }
 }
 

@@ -6,12 +6,10 @@ import ./mailroom { Kept, Message }
 import ./memory
 import ./refusals { Refusal }
 import ./requests { Query }
+import ./waiting
 
 // Going to another thread costs more than searching a small message, so several go together.
 const batch_cost = 1 << 20
-
-// How often a wait lets go of cleared mail, and looks for a shutdown.
-const sweep_interval = 1s
 
 spec fn is_match(query: Query, message: Message) -> Bool {
   opaque
@@ -81,7 +79,7 @@ fn run_until(edit connection: Connection, query: Query, deadline: MonotonicTime)
   claim after has_passed returned true { Kept.newer_than called }
 
   var found = List<Message>(), last_seen = query.after
-  var next_sweep = Clock.monotonic() + sweep_interval
+  var next_sweep = Clock.monotonic() + waiting.interval
   loop {
     invariant last_seen == (mail_seen().last()?.id else query.after)
     invariant has_seen_clear() or found == matches_by(query, deadline)
@@ -118,7 +116,7 @@ fn run_until(edit connection: Connection, query: Query, deadline: MonotonicTime)
       prove every message in unswept { found.has(message) or was_cleared(query.to, message) }
       prove every message in matches { unswept.has(message) or was_cleared(query.to, message) }
       prove every message in matches { found.has(message) or was_cleared(query.to, message) }
-      next_sweep = Clock.monotonic() + sweep_interval
+      next_sweep = Clock.monotonic() + waiting.interval
     }
 
     prove identical(matches, matches_by(query, deadline))
@@ -129,7 +127,11 @@ fn run_until(edit connection: Connection, query: Query, deadline: MonotonicTime)
 
     if found.size >= query.count { return found }
     if is_last_look { fail Refusal.timed_out }
-    wait_for_newer(edit connection, last_seen, query.to, min(deadline, next_sweep))
+    waiting.for_mail(
+      edit connection,
+      min(deadline, next_sweep),
+      () => Kept.has_newer_than(last_seen, query.to),
+    )
   }
 }
 
@@ -146,15 +148,6 @@ fn without_cleared(messages: [Message], address: Text?) -> List<Message> {
   }
 
   kept
-}
-
-fn wait_for_newer(edit connection: Connection, id: Int, address: Text?, deadline: MonotonicTime) {
-  if listener.is_draining() { fail listener.EndReason.draining }
-  time_left = deadline - Clock.monotonic()
-  if time_left <= 0s { return }
-
-  // A client that has closed its sending side may still be waiting for the answer.
-  _ = connection.wait_for(mailroom.mail_arrived, time_left, () => Kept.has_newer_than(id, address))
 }
 
 // Returns those that match. Other clients run meanwhile, and it may skip the messages they clear.
@@ -180,7 +173,7 @@ fn select(edit connection: Connection, query: Query, messages: [Message]) -> Lis
 
     invariant every message in found { was_picked(query, message) }
 
-    if listener.is_draining() { fail listener.EndReason.draining }
+    waiting.end_if_shutting_down()
     if not Kept.has(messages[start].id, query.to) {
       start += 1
       continue
