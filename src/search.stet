@@ -39,6 +39,11 @@ spec fn was_cleared(address: Text?, message: Message) -> Bool {
   any Kept.has(id, asked) returned false { id == message.id and asked == address }
 }
 
+// Whether `found` has each of `matches`, apart from any that was cleared.
+spec fn misses_none(query: Query, found: [Message], matches: [Message]) -> Bool {
+  every message in matches { found.has(message) or was_cleared(query.to, message) }
+}
+
 // Returns the kept messages that match, oldest first, once there are enough.
 pub fn run(edit connection: Connection, query: Query) -> List<Message> {
   // Searching never changes anyone's mail.
@@ -64,11 +69,7 @@ fn run_until(edit connection: Connection, query: Query, deadline: MonotonicTime)
   claim if succeeds and not has_seen_clear() { result == matches_by(query, deadline) }
 
   // Whatever else is cleared, a match is only left out if it was cleared itself.
-  claim if succeeds {
-    every message in matches_by(query, deadline) {
-      result.has(message) or was_cleared(query.to, message)
-    }
-  }
+  claim if succeeds { misses_none(query, result, matches_by(query, deadline)) }
 
   // It only times out if those are too few, after a look that began once the time was up.
   claim if fails Refusal(refusal) and refusal is not :too_complex(some(_)) {
@@ -83,10 +84,7 @@ fn run_until(edit connection: Connection, query: Query, deadline: MonotonicTime)
   loop {
     invariant last_seen == (mail_seen().last()?.id else query.after)
     invariant has_seen_clear() or found == matches_by(query, deadline)
-    invariant every message in matches_by(query, deadline) {
-      found.has(message) or was_cleared(query.to, message)
-    }
-
+    invariant misses_none(query, found, matches_by(query, deadline))
     invariant every message in found { was_picked(query, message) }
 
     // Mail can arrive in time during a search that ends late, so the last look begins once the time
@@ -96,42 +94,22 @@ fn run_until(edit connection: Connection, query: Query, deadline: MonotonicTime)
     unseen = Kept.newer_than(last_seen, query.to)
     if unseen.last() is some(newest) { last_seen = newest.id }
     in_time = unseen.filter(message => message.mail.accepted <= deadline)
-    spec matches = matches_by(query, deadline)
-    prove identical(matches, earlier + matches_in(query, in_time))
+    prove identical(matches_by(query, deadline), earlier + matches_in(query, in_time))
     found += select(edit connection, query, in_time)
-    prove every message in earlier { found.has(message) or was_cleared(query.to, message) }
-    prove every message in matches_in(query, in_time) {
-      found.has(message) or was_cleared(query.to, message)
-    }
-
-    prove every message in matches_by(query, deadline) {
-      found.has(message) or was_cleared(query.to, message)
-    }
+    prove misses_none(query, found, matches_by(query, deadline))
 
     // The matches are always checked before an answer, but a long list of them isn't gone through
-    // for each arrival.
+    // for each arrival. Checking them during a wait lets go of cleared mail.
     if found.size >= query.count or Clock.monotonic() >= next_sweep {
-      spec unswept = found
       found = without_cleared(found, query.to)
-      prove every message in unswept { found.has(message) or was_cleared(query.to, message) }
-      prove every message in matches { unswept.has(message) or was_cleared(query.to, message) }
-      prove every message in matches { found.has(message) or was_cleared(query.to, message) }
       next_sweep = Clock.monotonic() + waiting.interval
     }
 
-    prove identical(matches, matches_by(query, deadline))
-    prove every message in matches { found.has(message) or was_cleared(query.to, message) }
-    prove every message in matches_by(query, deadline) {
-      found.has(message) or was_cleared(query.to, message)
-    }
-
+    prove misses_none(query, found, matches_by(query, deadline))
     if found.size >= query.count { return found }
     if is_last_look { fail Refusal.timed_out }
-    waiting.for_mail(
-      edit connection,
-      min(deadline, next_sweep),
-      () => Kept.has_newer_than(last_seen, query.to),
-    )
+    wake_by = min(deadline, next_sweep)
+    waiting.for_mail(edit connection, wake_by, () => Kept.has_newer_than(last_seen, query.to))
   }
 }
 
@@ -157,20 +135,14 @@ fn select(edit connection: Connection, query: Query, messages: [Message]) -> Lis
   }
 
   claim if succeeds and not has_seen_clear() { result == matches_in(query, messages) }
-  claim if succeeds {
-    every message in matches_in(query, messages) {
-      result.has(message) or was_cleared(query.to, message)
-    }
-  }
+  claim if succeeds { misses_none(query, result, matches_in(query, messages)) }
+  claim if fails Refusal(refusal) { refusal is :too_complex(some(_)) }
 
   var found = List<Message>(), start: Size = 0, shares_batches_from: Size = 0
   while start < messages.size {
     invariant start <= messages.size
     invariant has_seen_clear() or found == matches_in(query, messages[..start])
-    invariant every message in matches_in(query, messages[..start]) {
-      found.has(message) or was_cleared(query.to, message)
-    }
-
+    invariant misses_none(query, found, matches_in(query, messages[..start]))
     invariant every message in found { was_picked(query, message) }
 
     waiting.end_if_shutting_down()
