@@ -500,9 +500,11 @@ fn discard(edit messages: SortedMap<Int, Message>, message: Message) {
 
   // The map removes the entry at that same place.
   prove messages.entries()[place].key == message.id
-  proof messages.is_ascending_when_valid()
-  proof counts_below(messages.entries(), message.id, place)
+  proof messages.is_ascending_when_valid()  // So each key before that place is smaller.
+  proof counts_below(messages.entries(), message.id, place)  // So the map looks there.
   _ = messages.remove(message.id)
+
+  // Only that entry is gone.
   prove identical(
     messages.entries(),
     (old messages).entries()[..place] + (old messages).entries()[place + 1..],
