@@ -1,37 +1,19 @@
 # Test Mail Catcher
 
-An SMTP server that traps an application's outgoing mail, takes each message apart, and lets tests ask what every recipient would have seen. It never passes mail on.
+This is an SMTP server for testing an application's email without reaching real people. It traps the application's outgoing mail, takes each message apart, and lets your tests ask what every recipient would have seen. It never passes mail on.
+
+## Running it
+
+Build the server and start it from the project's top.
 
     stet build
     tmp/main --port 1025
 
 Point your application at 127.0.0.1:1025, with no TLS. It needn't sign in, but if it does, any name and password are accepted. Mail stays in memory until a test clears it or the server stops.
 
-| Option | Default | Meaning |
-|-|-|-|
-| `--host` | 127.0.0.1 | Where to listen. Anyone who can connect can read and clear all the mail. |
-| `--port` | 1025 | With 0 it picks a free port. Either way it prints `listening on port N` once it's ready. |
-| `--max-message-size` | 52428800 (50 MiB) | You can lower this. A larger message gets a 552. |
-| `--max-total-size` | 1073741824 (1 GiB) | Past this, new mail gets a 452. Old mail is never dropped. |
+## A first test
 
-### Under a memory limit
-
-The limit is `STET_MEMORY`, as in `STET_MEMORY=512M`, or else the container's or the machine's memory. The server keeps enough of it free to read and search every message that it has accepted. A message that wouldn't leave that much gets a 452 after its dot, and the connection goes on. While other clients are busy, a request may have to wait for memory, or be refused for lack of it.
-
-Mail can fill about half of the limit, or less if some of it is very large. These sizes are as sent, so a 10 MB file in Base64 is about 14 MB.
-
-| Limit | Mail with 100 KB files | Messages with a 10 MB file | The largest message with a file |
-|-|-|-|-|
-| 256M | 120 MB | 8 | 33 MB |
-| 512M | 240 MB | 20 | 50 MiB |
-| 1G | 490 MB | 41 | 50 MiB |
-| 2G | 990 MB | 78, which is the default total size | 50 MiB |
-
-A text takes more to read than a file does. So the largest is a little smaller, or about a third of the size if it's in a charset such as Windows-874, and smaller too if it has tens of thousands of links or parts.
-
-## A test
-
-This uses [client/inspector.py](client/inspector.py). Run it from the project's top while the server is running.
+This test sends a message, waits for it, and checks its link and its file. It uses [client/inspector.py](client/inspector.py), which you can copy into your own suite. While the server is running, save the test at the project's top and run it with `python3`. It prints nothing if it passes.
 
 ```python
 import json
@@ -58,9 +40,20 @@ assert mail.ask(f"FILE {found['id']} 1") == b"%PDF\x00\xff"
 mail.ask("CLEAR ann@example.com")
 ```
 
+## Options
+
+| Option | Default | Meaning |
+|-|-|-|
+| `--host` | 127.0.0.1 | Where to listen. Anyone who can connect can read and clear all the mail. |
+| `--port` | 1025 | With 0 it picks a free port. Either way it prints `listening on port N` once it's ready. |
+| `--max-message-size` | 52428800 (50 MiB) | You can lower this. A larger message gets a 552. |
+| `--max-total-size` | 1073741824 (1 GiB) | Past this, new mail gets a 452. Old mail is never dropped. |
+
+The program exits with 2 if an option is wrong, and with 1 if it can't listen.
+
 ## Inspection mode
 
-Connect to the SMTP port, read the `220` line, send `INSPECT` in place of a greeting, and read the `250` line. Then send a request on each line. Its answer is one of these:
+A test in any language can do what that client does. Connect to the SMTP port, read the `220` line, send `INSPECT` in place of a greeting, and read the `250` line. Then send a request on each line. Its answer is one of these:
 
 - `OK`, and a JSON value on the same line.
 - `BYTES n` on a line, and then exactly n bytes.
@@ -86,9 +79,13 @@ If the server has to close the connection, as after five idle minutes, it sends 
 | `CLEAR` | Removes everyone's mail, and says how many messages there were. Tests that share a server should each clear their own address instead. |
 | `QUIT` | `null`, and the connection closes. |
 
+### Clearing
+
 `LIST` or `CLEAR` with only whitespace after it is a `bad_request`, so an empty address is never taken for everyone's.
 
 A message with several recipients stays in the others' inboxes when one is cleared, with its envelope unchanged. Once the last is cleared, it's gone and its room is free, so a test should clear every address that it sent to. A standing Bcc, such as an audit address that gets a copy of everything, fills the server unless it's cleared too. Mail that's cleared from an inbox no longer counts toward a wait on that inbox.
+
+### Searching
 
 `FIND` takes these conditions:
 
@@ -111,53 +108,72 @@ To wait for mail, add `wait`, in whole seconds from 0 to 600, and perhaps `count
 
 An unknown or repeated key, a value of the wrong type or out of range, an empty string for any key but `sender`, and `count` without `wait` are a `bad_request`.
 
+### Mail that can be read in two ways
+
 **A uuencoded block in the plain text** is a file only if its `end` line comes before the next block begins and before that text ends. Otherwise it's text, exactly as written. Prose can't always be told from such a file, so the rule has a limit each way. A real file that was cut off is shown as text, with no warning. And prose that begins like a block, as `begin 2027 with a saving:` above `$20 OFF` does, is taken for a file as far as any later line that's just `end`.
 
 **Two dots after a bare LF** are kept as one, since senders such as Python's `sendmail` double a dot there. Another sender may have meant both, so `SHOW` names the problem `ambiguous_dots`, and a file or part that lost such a dot is `damaged`. `TEXT`, `HTML`, `LINKS` and `RAW` give no such warning, and answer with the dot removed. Mail whose lines all end with CR LF never has this problem.
+
+## Under a memory limit
+
+The limit is `STET_MEMORY`, as in `STET_MEMORY=512M`, or else the container's or the machine's memory. The server keeps enough of it free to read and search every message that it has accepted. A message that wouldn't leave that much gets a 452 after its dot, and the connection goes on. While other clients are busy, a request may have to wait for memory, or be refused for lack of it.
+
+Mail can fill about half of the limit, or less if some of it is very large. These sizes are as sent, so a 10 MB file in Base64 is about 14 MB.
+
+| Limit | Mail with 100 KB files | Messages with a 10 MB file | The largest message with a file |
+|-|-|-|-|
+| 256M | 120 MB | 8 | 33 MB |
+| 512M | 240 MB | 20 | 50 MiB |
+| 1G | 490 MB | 41 | 50 MiB |
+| 2G | 990 MB | 78, which is the default total size | 50 MiB |
+
+A text takes more to read than a file does. So the largest is a little smaller, or about a third of the size if it's in a charset such as Windows-874, and smaller too if it has tens of thousands of links or parts.
 
 ## How sure it is
 
 **No mail can leave.** The compiler checks that the program only listens, and never connects out, writes a file or runs another program. It also checks that the code for a connection never prints or logs, so no password is printed.
 
-**Proved,** each with the place where its proof stops. For all of them, it's only tested that a line is understood as the right command or request, with the right address or conditions, that it's then passed on to be run, and that an answer's JSON is written correctly.
+### What is proved
 
-*Sending*
-- A reset, a new greeting and a message, whether it's kept or refused, all leave no recipients behind.
-- An accepted MAIL begins an empty envelope, and an accepted RCPT adds its own address. NOOP, VRFY and a refused command leave the envelope as it was.
-- A command that's run is only refused if it's out of order or over a limit. The body or sign-in that follows it may still be refused.
-- A command that's run gets its reply unless the connection ends first, and a refusal is a 4xx or a 5xx. That an accepted command's code is the right one is only tested.
-- AUTH never changes the envelope, and a sign-in only begins after a greeting and between messages. It reads one line after each 334, so that line isn't left to be run as a command, and it sends only fixed prompts. Which answers get a 235, a 500, a 501 or a 504 is only tested.
-- A command is never the end of a line that was too long. That one of 2,048 bytes is accepted is only tested.
-- A kept message is every line between DATA and the first lone dot, in order, each less its leading dot and the first of two after a bare LF, under the envelope that its commands built. Stet's listener splits the input into lines. That it ends them only at CR LF is only tested, and given that, no byte of a kept message is skipped.
-- A body is only refused after its dot. It gets a 552 just if it's too large, and is otherwise only refused for lack of room or memory. Judging that memory is short, and not running out of it before the reply, are only tested.
-- The reply to a body is a 250 if the message was kept, and a 4xx or a 5xx if it wasn't. If the connection ends just then, the message may be kept with no reply. The id in the reply is only tested.
+These rules are proved for every input. Each one starts from a command or a request that has already been parsed, and ends before an answer's JSON is written.
 
-*Keeping*
-- A message goes to the inbox of each recipient that its envelope names, once and in order of arrival, and to no others. It stays there until that inbox or all the mail is cleared. A message that there's no room for changes nothing.
-- Clearing an address empties its inbox and changes no other. A message is kept just as long as some inbox has it.
-- A message is only kept after a check that memory is free for reading it, and for the kept message that takes the most. That those estimates are enough is only tested.
-- The room that's left is always the total size less what the kept messages count for, as NOTES.md gives it. `CLEAR` with no address removes all the mail and frees all the room, and no id is used twice.
-- Mail is only removed by a line that says `CLEAR`, from a client that hasn't greeted, and everyone's only by a line that has nothing after that word, not even a space.
+- A reset, a new greeting and a message, whether it's kept or refused, all leave no recipients behind. Signing in never changes the envelope.
+- A kept message is every line between DATA and the first lone dot, less the dots that SMTP adds, under the envelope that its commands built.
+- The reply to a body is a 250 if the message was kept, and a 4xx or a 5xx if it wasn't. If the connection ends just then, the message may be kept with no reply.
+- A message is only kept after a check that there's room for it, and memory to read it.
+- A message goes to the inbox of each recipient that its envelope names, once, and to no others. It stays there until that inbox or all the mail is cleared, and its room is freed when no inbox has it.
+- Clearing an address changes no other inbox. Only the bare word `CLEAR` removes everyone's mail, and a client that has greeted can't clear any.
+- `LIST` and `WAIT` list each message of the inbox that was asked for, once and in order.
+- `RAW` sends exactly the kept bytes, and `FILE` sends exactly what the strict decoder of Stet's MIME library made of the file.
+- A search can't add or remove mail. `FIND` only lists messages that it judged to match, and never fewer than it waited for.
 
-*Inspecting*
-- `LIST` and `WAIT` list each message of the inbox that was asked for, once and in order, and `WAIT` only does so after seeing enough messages there. When `WAIT` times out is only tested, and so is what happens when a `CLEAR` comes at the same moment.
-- A request about a message is answered from the one with that id. That a sound message or file isn't refused, as `damaged`, `no_part` or `too_complex`, is only tested.
-- `RAW` sends exactly the kept bytes. `FILE` sends exactly what the strict decoder of Stet's MIME library made of that file. Finding the file, and that those bytes are the original's, are only tested.
-- `FILE` refuses a file that runs to the end of a multipart with no closing boundary, at any depth, and one that has an ambiguous dot. Finding the boundaries and those dots, and noticing other damage, are only tested.
+`stet prove --list-claims` prints these in full, along with the smaller rules.
 
-*Searching*
-- A search can't add or remove mail, and `FIND` never answers with fewer messages than it waited for.
-- `FIND` only lists messages that it judged to match, from the inbox that `to` names and with ids above `after`. Judging whether a message meets the other conditions is only tested.
-- The search finds each match that was accepted in time, unless that message is itself cleared. If no mail is cleared meanwhile, it finds them once each and oldest first, and only times out if they're too few. That the answer then has all that the search found, in that order, is only tested.
-- It's also only tested that `FIND` leaves out mail that's cleared while it runs, waits for the right time, and answers `too_complex` just when it should, and that `MARK` sends the right id.
-- Parsing the request and that test of the conditions are only tested. So are `MARK`'s answer, working out the deadline, answering promptly, leaving out cleared mail, the order of a list and timing out when mail is cleared meanwhile, and which message is named as too complex.
+### What is only tested
 
-**Checked as it runs:** taking a message apart is stopped at 1 GiB or 30 seconds, or sooner if memory runs out.
+- The tests show that the input is split into the right lines, that each is understood and run as the right command or request, and that the answer is written correctly.
+- They show that the right file is found and matches its original byte for byte, that a damaged one is refused, and that a sound one isn't.
+- They cover what `SHOW`, `PART`, `FILES`, `TEXT`, `HTML`, `LINKS` and `MARK` give.
+- They show that `FIND` judges its conditions rightly, answers with all its matches in order, leaves out cleared mail, and says `too_complex` just when it should.
+- They cover how long a wait lasts, what happens when a `CLEAR` comes during one, timeouts and shutdown.
+- They show that the estimates of memory are enough.
 
-**Only tested:** that files match their originals byte for byte, and that one with a reused boundary, a faulty header or a short uuencoded line is refused; `SHOW`, `PART`, `FILES`, `TEXT`, `HTML` and `LINKS`; timeouts and shutdown. The tests use generated files, generated bodies in small packets, messages cut at every line, broken headers and reused boundaries, a plain model of the whole server, mail written by Python's own libraries, clients that act at once, searches of 20,000 orders, 20,000 addresses cleared one by one, messages of the largest size, and servers that are filled under a memory limit.
+The tests use generated and damaged messages, a plain model of the whole server, mail that Python's own libraries wrote, clients that act at once, the largest sizes, and servers that are filled under a memory limit. `stet test --scripts` runs them all.
 
-**Can't be noticed:** damage that leaves a well-formed message. A file comes back short, with no warning, if a line of it is the boundary that opens the next part, if it's all of a forwarded message that was cut off between two lines, or if it has lost the whole of an encoded line.
+One limit is checked as the program runs: taking a message apart is stopped at 1 GiB or 30 seconds, or sooner if memory runs out.
+
+### What can't be noticed
+
+Damage that leaves a well-formed message can't be noticed. A file comes back short, with no warning, if a line of it is the boundary that opens the next part, if it's all of a forwarded message that was cut off between two lines, or if it has lost the whole of an encoded line.
 
 ## The code
 
-In src/, **talk** handles an SMTP connection, using **commands**, **envelope**, **session**, **sign_in** and **body**, and hands each message to the **mailroom** if **memory** allows. **inspect** handles inspection mode, using **requests** and **views**. **search** carries out a `FIND`, using **conditions** and **phrases**, and **limited** keeps slow reading from holding up other clients. **letter** takes a message apart with Stet's MIME library, **contents** sorts the parts into its text and its files, **framing** finds those whose edges are in doubt, **uuencode** finds blocks with no end and lines that were cut short, and **reading**, **tables** and **urls** find its words and links.
+The modules are in src/, and **main** starts the server.
+
+- **talk** runs an SMTP connection's commands, using **lines**, **commands**, **envelope**, **session**, **sign_in** and **replies**.
+- **intake** reads the body after DATA. **dots** removes the dots that SMTP added, and **body** holds the content as it arrives.
+- **mailroom** keeps the messages and the inboxes. **memory** estimates what a message takes to read, and keeps that much free.
+- **inspect** handles inspection mode, using **requests**, **views** and **refusals**. **search** carries out a `FIND`, using **conditions** and **phrases**. Both wait for mail through **waiting**, and **limited** keeps their slow reading from holding up other clients.
+- **letter** takes a message apart with Stet's MIME library, and has a file in src/letter/ for each of its headers, outline, text, links and files. **contents** sorts the parts into text and files, and **framing** finds those whose edges are in doubt. **uuencode** finds blocks with no end and lines that were cut short, and **reading**, **tables** and **urls** find a text's words and links.
+
+A module's tests are beside it. Those in src/main.tests and src/scenes/ run the whole server on a simulated network, and the scripts in test/ run the built program. [NOTES.md](NOTES.md) has the rules that must always hold, and the finer points that this page leaves out.
