@@ -22,12 +22,18 @@ spec fn without_leading_dot(line: [u8]) -> [u8] {
   if line.first() == '.' { line[1..] } else { line }
 }
 
-// A line that's being copied to the end of a body, a piece at a time. A bare LF at a piece's end is
-// held back, with any dot after it, since the next piece may double that dot.
+// The end of a piece that can't be copied yet, since the next piece may double a dot after its LF.
+table Tail   | text: Str {
+  nothing    | ""
+  lf         | "\n"
+  lf_and_dot | "\n."
+}
+
+// A line that's being copied to the end of a body, a piece at a time.
 pub type Line {
   pub readonly has_ended: Bool = false,
   has_begun: Bool = false,
-  held_back: List<u8> = [],
+  held_back: Tail = :nothing,
 
   // What the body had before this line, the pieces so far, and how much of those has been copied.
   pub readonly earlier: ProofOnly<List<u8>>,
@@ -35,8 +41,8 @@ pub type Line {
   pub readonly copied: ProofOnly<List<u8>> = proof_only([]),
 }
   claim @has_begun == not @sent.is_empty()
-  claim @copied + @held_back == without_leading_dot(@sent)
-  claim if @has_ended { @held_back.is_empty() } else { is_safe_cut(@copied, @held_back) }
+  claim @copied + @held_back.text.bytes == without_leading_dot(@sent)
+  claim if @has_ended { @held_back is :nothing } else { is_safe_cut(@copied, @held_back.text) }
 
 pub spec fn Line.is_last_in(self, collected: Body) -> Bool {
   collected.written == @earlier + undoubled(@copied) + if @has_ended { ['\r', '\n'] } else { [] }
@@ -45,33 +51,42 @@ pub spec fn Line.is_last_in(self, collected: Body) -> Bool {
 pub fn Line.new(collected: Body) -> Line { Line { earlier: collected.written } }
 
 // Takes the next piece of any line but the closing dot.
-pub fn Line.copy_piece(edit self, take piece: Piece, edit collected: Body) {
+pub fn Line.copy_piece(edit self, piece: Piece, edit collected: Body) {
   proved require not @has_ended and @is_last_in(collected)
   claim @is_last_in(collected) and @earlier == old @earlier
-  claim @sent == old @sent + old piece.bytes and @has_ended == old piece.ends_line
+  claim @sent == old @sent + piece.bytes and @has_ended == piece.ends_line
   claim collected.is_dropped == (old collected.is_dropped or collected.is_too_large)
 
-  @sent = proof_only(@sent + piece.bytes)
-  var text = take piece.bytes
-  if not @has_begun and not text.is_empty() {
-    @has_begun = true
-    if text[0] == '.' { _ = text.remove(0) }
+  bytes = if @has_begun { piece.bytes[..] } else { piece.bytes.strip_prefix(".") else piece.bytes }
+  spec text = @held_back.text.bytes + bytes
+  @held_back = if @held_back is :nothing {
+    append_all_but_tail(edit collected, bytes, piece.ends_line)
+  } else {
+    append_all_but_tail(edit collected, concat([@held_back.text, bytes]), piece.ends_line)
   }
 
-  if not @held_back.is_empty() { text = @held_back + text }
-  cut = if piece.ends_line { text.size } else { last_safe_cut(text) }
-  proof undoubles_apart(@copied, text[..cut])
-  @copied = proof_only(@copied + text[..cut])
-  append_undoubled(edit collected, text[..cut])
-  @held_back = text[cut..]
-
+  spec newly_copied = text[..text.size - @held_back.text.size]
+  proof undoubles_apart(@copied, newly_copied)
+  @copied = proof_only(@copied + newly_copied)
+  @sent = proof_only(@sent + piece.bytes)
+  @has_begun = @has_begun or not piece.bytes.is_empty()
   @has_ended = piece.ends_line
-  if @has_ended { collected.append("\r\n") }
+}
+
+// Returns what it left out. The end of a line is appended whole, with its CR LF.
+fn append_all_but_tail(edit collected: Body, text: [u8], ends_line: Bool) -> Tail {
+  tail = if ends_line { Tail.nothing } else { tail_of(text) }
+  append_undoubled(edit collected, text[..text.size - tail.text.size])
+  if ends_line { collected.append("\r\n") }
+  tail
 }
 
 fn append_undoubled(edit collected: Body, text: [u8]) {
   claim collected.written == old collected.written + undoubled(text)
   claim collected.is_dropped == (old collected.is_dropped or collected.is_too_large)
+
+  // Most lines have no bare LF, and one byte is quicker to look for than three.
+  if not text.has('\n') { return collected.append(text) }
 
   var rest = text
   while rest.find_bytes("\n..") is some(at) {
@@ -90,11 +105,11 @@ spec fn is_safe_cut(start: [u8], rest: [u8]) -> Bool {
   rest.first() == '\n' or not (start.ends_with("\n") or start.ends_with("\n."))
 }
 
-// How much of a line's start can be added before more of the line is known.
-fn last_safe_cut(start: [u8]) -> Size {
-  claim result <= start.size and is_safe_cut(start[..result], start[result..])
+fn tail_of(text: [u8]) -> Tail {
+  claim text.ends_with(result.text)
+  claim is_safe_cut(text[..text.size - result.text.size], result.text)
 
-  start.size - if start.ends_with("\n.") { 2 } else if start.ends_with("\n") { 1 } else { 0 }
+  if text.ends_with("\n.") { :lf_and_dot } else if text.ends_with("\n") { :lf } else { :nothing }
 }
 
 // A line comes to the same whether it's added whole or in pieces.
