@@ -35,17 +35,17 @@ pub fn Letter.parts_of_both_versions(self) -> List<mime.Part> {
 }
 
 // The parts that a reader sees who prefers plain text, and those for one who prefers HTML.
-type Versions { plain: List<mime.Part>, html: List<mime.Part>, plain_starts: Set<Size> }
+type Versions { plain: List<mime.Part>, html: List<mime.Part> }
 
 fn Versions.of(root: mime.Part) -> Versions {
-  plain = contents.texts(root, :plain)
-  var plain_starts = Set<Size>()
-  for part in plain { plain_starts.add(part.start) }
-  Versions { plain, html: contents.texts(root, :html), plain_starts }
+  Versions { plain: contents.texts(root, :plain), html: contents.texts(root, :html) }
 }
 
-// Whether this part of the HTML version is in the plain one too.
-fn Versions.shares(self, part: mime.Part) -> Bool { @plain_starts.has(part.start) }
+// Whether this part of the HTML version is in the plain one too. Each is in the message's order.
+fn Versions.shares(self, part: mime.Part) -> Bool {
+  place = @plain.partition_point(earlier => earlier.start < part.start)
+  @plain.get(place)?.start == part.start
+}
 
 fn is_html(part: mime.Part) -> Bool { part.headers.content_type() == Version.html.content_type }
 
