@@ -138,7 +138,7 @@ A text takes more to read than a file does. So the largest is a little smaller, 
 These rules are proved for every input. Each one starts from a command or a request that has already been parsed, and ends before an answer's JSON is written.
 
 - A reset, a new greeting and a message, whether it's kept or refused, all leave no recipients behind. Signing in never changes the envelope.
-- A kept message is every line between DATA and the first lone dot, less the dots that SMTP adds, under the envelope that its commands built.
+- A kept message is every line between DATA and the first lone dot, under the envelope that its commands built. A line only loses its leading dot, and the first of two after a bare LF.
 - The reply to a body is a 250 if the message was kept, and a 4xx or a 5xx if it wasn't. If the connection ends just then, the message may be kept with no reply.
 - A message is only kept after a check that there's room for it, and memory to read it.
 - A message goes to the inbox of each recipient that its envelope names, once, and to no others. It stays there until that inbox or all the mail is cleared, and its room is freed when no inbox has it.
